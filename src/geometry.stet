@@ -1,0 +1,124 @@
+// Points and polygons on the plan. Coordinates are whole micrometres, so every test here is exact:
+// two shadows that share an edge leave no gap or sliver between them.
+
+pub const millimetre = 1000
+pub const metre = 1_000_000
+
+// x runs to the right of the plan, and y runs up it.
+pub data Point { x: Int, y: Int }
+
+// The corners in order. The last one joins the first.
+pub type Polygon = List<Point> where it.size >= 3
+
+pub data Bounds { left: Int, bottom: Int, right: Int, top: Int }
+
+pub fn Bounds.around(points: [Point]) -> Bounds {
+  require not points.is_empty()
+
+  first = points[0]
+  var bounds = Bounds { left: first.x, bottom: first.y, right: first.x, top: first.y }
+  for point in points {
+    bounds.left = min(bounds.left, point.x)
+    bounds.bottom = min(bounds.bottom, point.y)
+    bounds.right = max(bounds.right, point.x)
+    bounds.top = max(bounds.top, point.y)
+  }
+
+  bounds
+}
+
+pub fn Bounds.width(self) -> Int { @right - @left }
+pub fn Bounds.height(self) -> Int { @top - @bottom }
+
+pub fn Bounds.overlaps(self, other: Bounds) -> Bool {
+  @left <= other.right and other.left <= @right and @bottom <= other.top and other.bottom <= @top
+}
+
+pub fn midpoint(a: Point, b: Point) -> Point { Point { x: (a.x + b.x) / 2, y: (a.y + b.y) / 2 } }
+
+pub fn edges(polygon: Polygon) -> List<(Point, Point)> {
+  List.filled_by(polygon.size, i => (polygon[i], polygon[(i + 1) % polygon.size]))
+}
+
+// Twice the triangle's area. It's positive if c is to the left of the line from a to b.
+fn turn(a: Point, b: Point, c: Point) -> i128 {
+  i128(b.x - a.x) * i128(c.y - a.y) - i128(b.y - a.y) * i128(c.x - a.x)
+}
+
+// Returns the same polygon, with its corners in anticlockwise order.
+pub fn anticlockwise(polygon: Polygon) -> Polygon {
+  twice_area = edges(polygon).sum(((a, b)) => turn(polygon[0], a, b))
+  if twice_area < 0 { polygon.reversed() } else { polygon }
+}
+
+// The smallest convex polygon around the points, anticlockwise. It's none if they lie on one line.
+pub fn convex_hull(points: [Point]) -> Polygon? {
+  sorted = points.sorted_by(point => (point.x, point.y))
+  Polygon.of(half_hull(sorted) + half_hull(sorted.reversed()))
+}
+
+// Leaves out the last point, which starts the other half.
+fn half_hull(sorted: [Point]) -> List<Point> {
+  var chain = List<Point>()
+  for point in sorted {
+    while chain is [.., a, b] and turn(a, b, point) <= 0 { _ = chain.pop() }
+    chain.push(point)
+  }
+
+  _ = chain.pop()
+  chain
+}
+
+// How far the point is inside an anticlockwise convex polygon's nearest side, or negative if it's
+// outside.
+pub fn depth_inside(convex: Polygon, point: Point) -> F64 {
+  var depth = F64.infinity()
+  for (a, b) in edges(convex) {
+    depth = min(depth, F64(turn(a, b, point)) / F64(b.x - a.x).hypot(F64(b.y - a.y)))
+  }
+
+  depth
+}
+
+fn is_on_segment(point: Point, a: Point, b: Point) -> Bool {
+  turn(a, b, point) == 0 and Bounds.around([a, b]).overlaps(Bounds.around([point]))
+}
+
+fn straddles(a: Point, b: Point, c: Point, d: Point) -> Bool {
+  (turn(a, b, c) < 0 and turn(a, b, d) > 0) or (turn(a, b, c) > 0 and turn(a, b, d) < 0)
+}
+
+// Whether the outline encloses some ground, and never crosses or touches itself.
+pub fn is_simple(polygon: Polygon) -> Bool {
+  sides = edges(polygon)
+  for i, (a, b) in sides {
+    for j, (c, d) in sides {
+      is_own_corner = j == i or j == (i + 1) % sides.size
+      if not is_own_corner and is_on_segment(c, a, b) { return false }
+      if straddles(a, b, c, d) and straddles(c, d, a, b) { return false }
+    }
+  }
+
+  true
+}
+
+// Calls `visit(from, to)` for each stretch `from <= x < to` of the level line at `y` that's inside
+// the polygon, from left to right. A point on a left or bottom edge is inside, and one on a right
+// or top edge isn't, so a point on the edge between two polygons belongs to just one of them.
+// `crossings` is working space, which saves allocating for every line.
+pub fn each_span(polygon: Polygon, y: Int, edit crossings: List<Int>, visit: fn(Int, Int)) {
+  crossings.clear()
+  var previous = polygon[polygon.size - 1]
+  for corner in polygon {
+    if (previous.y <= y) != (corner.y <= y) {
+      run = (y - previous.y).mul_div(corner.x - previous.x, corner.y - previous.y, :ceiling)
+        else panic("a crossing lies between the ends of its edge")
+      crossings.push(previous.x + run)
+    }
+
+    previous = corner
+  }
+
+  crossings.sort()
+  for pair in crossings.chunks(2) { visit(pair[0], pair[1]) }
+}

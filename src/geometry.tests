@@ -1,0 +1,54 @@
+import ./shapes { at, outline, rectangle }
+
+type Small = Int where -4 <= it <= 4
+
+fn spans(polygon: Polygon, y: Int) -> List<(Int, Int)> {
+  var found = List<(Int, Int)>(), crossings = List<Int>()
+  each_span(polygon, y, edit crossings, (from, to) => found.push((from, to)))
+  found
+}
+
+test "a hull drops inner, repeated and in-line points" {
+  points = [at(2, 2), at(4, 4), at(0, 0), at(2, 0), at(0, 4), at(4, 0), at(4, 4)]
+  expect convex_hull(points) == rectangle(0, 0, 4, 4)
+  expect convex_hull([at(0, 0), at(1, 1), at(3, 3), at(1, 1)]) is none
+}
+
+test "a hull is made of the points, and holds them all" (corners: List<(Small, Small)>) {
+  points = corners.map(((x, y)) => at(x, y))
+  hull = convex_hull(points) else return
+  expect is_simple(hull) and anticlockwise(hull) == hull
+  expect hull.all(corner => points.has(corner))
+  expect points.all(point => depth_inside(hull, point) >= 0.0)
+}
+
+test "depth is measured from the nearest side" {
+  expect depth_inside(rectangle(0, 0, 9, 9), at(2, 5)) == 2e6
+  expect depth_inside(rectangle(0, 0, 9, 9), at(5, 10)) == -1e6
+}
+
+test "a clockwise polygon is turned round" {
+  expect anticlockwise(outline([(0, 1), (1, 1), (1, 0), (0, 0)])) == rectangle(0, 0, 1, 1)
+}
+
+test "an outline can't cross itself, touch itself or be flat" {
+  expect is_simple(outline([(0, 0), (2, 0), (4, 0), (4, 2), (2, 2), (2, 4), (0, 4)]))
+  expect not is_simple(outline([(0, 0), (4, 0), (0, 4), (4, 4)]))
+  expect not is_simple(outline([(0, 0), (4, 0), (4, 4), (2, 0), (0, 4)]))
+  expect not is_simple(outline([(0, 0), (4, 0), (2, 0)]))
+  expect not is_simple(outline([(0, 0), (4, 0), (4, 0), (0, 4)]))
+}
+
+test "a line through a U has two spans" {
+  u = outline([(0, 0), (3, 0), (3, 3), (2, 3), (2, 1), (1, 1), (1, 3), (0, 3)])
+  expect spans(u, 2 * metre) == [(0, metre), (2 * metre, 3 * metre)]
+  expect spans(u, 0) == [(0, 3 * metre)]
+  expect spans(u, 3 * metre).is_empty()
+}
+
+test "two polygons meet exactly along a slanting edge" {
+  y = each(0, 1, 1_234_567, 6_999_999)
+  left = spans(outline([(0, 0), (3, 7), (0, 7)]), y)
+  right = spans(outline([(0, 0), (3, 0), (3, 7)]), y)
+  expect left[0].1 == right[0].0
+}
