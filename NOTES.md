@@ -7,7 +7,7 @@
 - **What form does the threshold take?** The officer may give a share of the garden, a share of its former
   sunny area, or both. With both, a garden has to fall below both. There is no default.
 - **Is a garden flagged if it's below the threshold, but the extension takes nothing from it?** No: the
-  complaint is about the extension. The table says "no loss".
+  complaint is about the extension. The table says "no area lost".
 - **Can a proposal knock something down?** No. The spec has no "newly sunny" ground, so an extension only adds.
 
 ## Rules that must always hold

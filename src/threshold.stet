@@ -1,0 +1,67 @@
+// Judges a garden against the officer's threshold. There is deliberately no built-in one.
+import json { Json }
+import ./exposure { Counts }
+
+pub type Percent = Decimal(1) where 0 <= it <= 100
+
+// The sunny area that a garden should keep, as a share of the whole garden or of the area that was
+// sunny before. If both are given, it's enough to meet either.
+pub data Threshold { percent_of_garden: Percent? = none, percent_of_former: Percent? = none }
+  where percent_of_garden is not none or percent_of_former is not none,
+    "needs percent_of_garden, percent_of_former or both"
+
+Threshold is Json
+
+pub table Verdict | label: Str {
+  no_threshold    | "no threshold"
+  no_area_lost    | "no area lost"
+  not_flagged     | "not flagged"
+  flagged         | "FLAGGED"
+}
+
+// Rounds down, so that a share that's just under a threshold never prints as if it met it.
+pub fn share(part: Size, whole: Size) -> Percent {
+  require part <= whole, whole > 0
+
+  claim result.units * whole <= part * 1000 < (result.units + 1) * whole
+
+  Percent.units(part * 1000 / whole)
+}
+
+// A share that wasn't given can't be met.
+fn meets(part: Size, whole: Size, least: Percent?) -> Bool {
+  require part <= whole, whole > 0
+
+  least is some(percent) and share(part, whole) >= percent
+}
+
+spec fn falls_below(counts: Counts, threshold: Threshold) -> Bool {
+  garden = counts.sunny + counts.already_shaded + counts.newly_shaded
+  former = counts.sunny + counts.newly_shaded
+  (if threshold.percent_of_garden is some(least) { counts.sunny * 1000 < least.units * garden })
+    and (if threshold.percent_of_former is some(least) {
+      counts.sunny * 1000 < least.units * former
+    })
+}
+
+pub fn judge(counts: Counts, threshold: Threshold?) -> Verdict {
+  claim (result is :flagged)
+    == (threshold is some(given) and counts.newly_shaded > 0 and falls_below(counts, given))
+
+  // Nobody is blamed without a threshold, or for shade that was already there.
+  claim if threshold is none or counts.newly_shaded == 0 { result is not :flagged }
+
+  given = threshold else return :no_threshold
+  if counts.newly_shaded == 0 { return :no_area_lost }
+  if meets(counts.sunny, counts.total(), given.percent_of_garden) { return :not_flagged }
+  if meets(counts.sunny, counts.formerly_sunny(), given.percent_of_former) { return :not_flagged }
+  :flagged
+}
+
+// More new shade never gets a flagged garden off.
+pub proof fn more_shade_stays_flagged(counts: Counts, worse: Counts, threshold: Threshold) {
+  require worse.already_shaded == counts.already_shaded, worse.sunny <= counts.sunny
+  require worse.sunny + worse.newly_shaded == counts.sunny + counts.newly_shaded
+
+  claim if judge(counts, threshold) is :flagged { judge(worse, threshold) is :flagged }
+}
