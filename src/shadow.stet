@@ -9,7 +9,7 @@ pub type Height = Int where 0 <= it <= 1_000_000
 pub data Ridge { from: Point, to: Point, height: Height }
 
 // A building with a ridge has a convex footprint. One without has a flat roof at its eaves.
-pub data Building { footprint: Polygon, eaves: Height, ridge: Ridge? = none }
+pub data Building { name: Text = "", footprint: Polygon, eaves: Height, ridge: Ridge? = none }
 
 pub data Fence { line: List<Point>, height: Height }
 

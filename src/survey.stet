@@ -1,0 +1,121 @@
+// Turns the outlines and heights that the officer measured, in metres, into shapes that can cast
+// shadows. It refuses those that couldn't be built.
+import json { Json }
+import ./geometry { Point, Polygon, millimetre }
+import ./shadow { Building, Fence, Height, Ridge }
+
+// This is wide enough for National Grid eastings and northings.
+type Coordinate = F64 where -1e6 <= it <= 1e6, "must be from -1,000,000 to 1,000,000 metres"
+type Metres = F64 where 0.0 < it <= 1000.0, "must be above 0 and at most 1,000 metres"
+
+pub type Corner = (Coordinate, Coordinate)
+
+pub type Name = Text
+  where not it.chars.any(c => c.is_unsafe_to_print()),
+    "can't have line breaks or control characters"
+
+pub data BuildingEntry {
+  name: Name = "",
+  footprint: List<Corner>,
+  eaves: Metres,
+  ridge: Metres? = none,
+  ridge_line: (Corner, Corner)? = none,
+}
+
+pub data FenceEntry { line: List<Corner>, height: Metres }
+
+BuildingEntry is Json
+FenceEntry is Json
+
+// `place` is a path in the site file, such as buildings[2].ridge.
+pub data Mistake { place: Text, reason: Text }
+
+// How far a measured corner or ridge may be from where it would ideally be.
+const tolerance = 50.0 * F64(millimetre)
+
+fn millimetres(metres: F64) -> Int {
+  (metres * 1000.0).round().to_int() else panic("lengths are checked as they're read")
+}
+
+fn height(metres: Metres) -> Height { millimetres(metres) }
+
+fn point(corner: Corner) -> Point {
+  Point { x: millimetres(corner.0) * millimetre, y: millimetres(corner.1) * millimetre }
+}
+
+fn distinct_points(corners: [Corner]) -> List<Point> {
+  var points = corners.map(point)
+  points.dedup()
+  points
+}
+
+pub fn outline(corners: [Corner], place: Str) -> Polygon {
+  var points = distinct_points(corners)
+
+  // Mapping software repeats the first corner at the end.
+  if points.first() == points.last() { _ = points.pop() }
+  polygon = Polygon.of(points) else fail Mistake { place, reason: "needs at least three corners" }
+  if not geometry.is_simple(polygon) {
+    fail Mistake { place, reason: "crosses or touches itself; list the corners in order" }
+  }
+
+  polygon
+}
+
+pub fn fence(entry: FenceEntry, place: Str) -> Fence {
+  line = distinct_points(entry.line)
+  if line.size < 2 {
+    fail Mistake { place: "{place}.line", reason: "needs at least two points" }
+  }
+
+  Fence { line, height: height(entry.height) }
+}
+
+pub fn building(entry: BuildingEntry, place: Str) -> Building {
+  footprint = outline(entry.footprint, "{place}.footprint")
+  Building {
+    name: entry.name,
+    footprint,
+    eaves: height(entry.eaves),
+    ridge: ridge(entry, footprint, place),
+  }
+}
+
+fn ridge(entry: BuildingEntry, footprint: Polygon, place: Str) -> Ridge? {
+  top = entry.ridge else {
+    if entry.ridge_line is none { return none }
+    fail Mistake { place: "{place}.ridge", reason: "is needed with a ridge_line" }
+  }
+
+  if top < entry.eaves {
+    fail Mistake { place: "{place}.ridge", reason: "is below the eaves" }
+  }
+
+  if top == entry.eaves { return none }
+
+  hull = geometry.convex_hull(footprint) else panic("a simple outline encloses some ground")
+  if footprint.any(corner => geometry.depth_inside(hull, corner) > tolerance) {
+    fail Mistake {
+      place: "{place}.footprint",
+      reason: "has an inward corner, so one ridge can't roof it; enter each wing as a building",
+    }
+  }
+
+  (from, to) = ridge_line(entry, footprint, place)
+  if min(geometry.depth_inside(hull, from), geometry.depth_inside(hull, to)) < -tolerance {
+    fail Mistake { place: "{place}.ridge_line", reason: "goes outside the footprint" }
+  }
+
+  Ridge { from, to, height: height(top) }
+}
+
+// Unless it's given, the ridge runs from gable to gable, alongside the first wall.
+fn ridge_line(entry: BuildingEntry, footprint: Polygon, place: Str) -> (Point, Point) {
+  if entry.ridge_line is some((from, to)) { return (point(from), point(to)) }
+  [a, b, c, d] = footprint else fail Mistake {
+    place: "{place}.ridge_line",
+    reason: "is needed unless the footprint has four corners",
+  }
+
+  (geometry.midpoint(d, a), geometry.midpoint(b, c))
+}

@@ -1,0 +1,66 @@
+import ./shapes { at, rectangle }
+
+const box = `"footprint": [[0, 0], [6, 0], [6, 8], [0, 8]], "eaves": 5`
+const ell = `"footprint": [[0, 0], [6, 0], [6, 4], [3, 4], [3, 8], [0, 8]], "eaves": 5`
+
+fn built(fields: Str) -> Building {
+  building(json.decode_strict<BuildingEntry>("\{{fields}}"), "house")
+}
+
+fn refusal(fields: Str) -> Text {
+  _ = built(fields) catch Mistake(mistake) { return "{mistake.place} {mistake.reason}" }
+  "accepted"
+}
+
+test "a roof is flat unless its ridge is above its eaves" {
+  expect built(box) == Building { footprint: rectangle(0, 0, 6, 8), eaves: 5000 }
+  expect built(ell + `, "ridge": 5`).ridge is none
+}
+
+test "a ridge runs alongside the first wall, unless its line is given" {
+  expect built(box + `, "ridge": 8.25`).ridge
+    == Ridge { from: at(0, 4), to: at(6, 4), height: 8250 }
+  expect built(box + `, "ridge": 8, "ridge_line": [[3, 2], [3, 6]]`).ridge
+    == Ridge { from: at(3, 2), to: at(3, 6), height: 8000 }
+}
+
+test "a roof that couldn't be built is refused" {
+  expect refusal(box + `, "ridge": 3`) == "house.ridge is below the eaves"
+  expect refusal(box + `, "ridge_line": [[0, 4], [6, 4]]`)
+    == "house.ridge is needed with a ridge_line"
+  expect refusal(ell + `, "ridge": 8`).starts_with("house.footprint has an inward corner")
+  expect refusal(`"footprint": [[0, 0], [6, 0], [0, 8]], "eaves": 5, "ridge": 8`)
+    == "house.ridge_line is needed unless the footprint has four corners"
+}
+
+test "a ridge may miss its wall by 5 cm" {
+  expect refusal(box + `, "ridge": 8, "ridge_line": [[0, 4], [6.05, 4]]`) == "accepted"
+  expect refusal(box + `, "ridge": 8, "ridge_line": [[0, 4], [6.06, 4]]`)
+    == "house.ridge_line goes outside the footprint"
+}
+
+test "repeated corners are dropped, and lengths go to the nearest millimetre" {
+  corners: List<Corner> = [
+    (0.0, 0.0),
+    (6.0004, 0.0),
+    (6.0, 0.0),
+    (5.9996, 8.0),
+    (0.0, 8.0),
+    (0.0, 0.0),
+  ]
+  expect outline(corners, "lawn") == rectangle(0, 0, 6, 8)
+}
+
+test "an outline or a fence has to have a shape" {
+  expect outline([], "lawn") fails Mistake { reason: "needs at least three corners", .. }
+  expect outline([(0.0, 0.0), (4.0, 0.0), (0.0, 4.0), (4.0, 4.0)], "lawn") fails Mistake { .. }
+  expect fence(FenceEntry { line: [(1.0, 1.0), (1.0, 1.0)], height: 2.0 }, "fence") fails Mistake {
+    place: "fence.line",
+    ..,
+  }
+}
+
+test "any building that's accepted can cast a shadow" (entry: BuildingEntry) {
+  accepted = building(entry, "house") catch Mistake(_) { return }
+  expect not shadow.cast([accepted], [], shadow.Reach { x: 212_205, y: -212_205 }).is_empty()
+}
