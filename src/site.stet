@@ -1,0 +1,142 @@
+// Reads the officer's site file, and refuses one with a mistake in it.
+import json { Json }
+import time
+import ./geometry { Bounds, Polygon }
+import ./grid { Grid }
+import ./shadow { Building, Fence }
+import ./sun
+import ./survey { BuildingEntry, Corner, FenceEntry, Mistake, Name }
+import ./threshold { Threshold }
+
+// Times are on the UK's clocks, so the site has to be there. This also catches swapped coordinates.
+type Latitude = F64 where 49.0 <= it <= 61.0, "must be in the UK, from 49 to 61"
+type Longitude = F64 where -9.0 <= it <= 2.0, "must be in the UK, from -9 to 2 (west is negative)"
+
+type Bearing = F64 where -360.0 <= it <= 360.0, "must be from -360 to 360 degrees"
+type Altitude = F64 where 0.0 <= it <= 90.0, "must be from 0 to 90 degrees"
+pub type SquareSide = Decimal(2) where 0 < it <= 100, "must be from 0.01 to 100 metres"
+pub type Hours = Decimal(2) where 0 < it <= 24, "must be above 0 and at most 24"
+pub type Step = Int where 1 <= it <= 60 and 60 % it == 0, "must be a number that divides 60"
+
+data GardenEntry { name: Name, outline: List<Corner> }
+
+data SiteFile {
+  title: Name = "Extension shadow comparison",
+  latitude: Latitude,
+  longitude: Longitude,
+  north: Bearing = 0.0,
+  dates: List<time.Date>,
+  sun_hours: Hours,
+  threshold: Threshold? = none,
+  lowest_sun: Altitude = 0.0,
+  square: SquareSide = 0.1,
+  step_minutes: Step = 1,
+  buildings: List<BuildingEntry> = [],
+  extension: List<BuildingEntry>,
+  fences: List<FenceEntry> = [],
+  gardens: List<GardenEntry>,
+}
+
+GardenEntry is Json
+SiteFile is Json
+
+pub data Garden { name: Text, outline: Polygon, grid: Grid } where grid.size > 0
+
+pub data Site {
+  title: Text,
+  place: sun.Place,
+  north: F64,  // Degrees clockwise from the top of the plan to true north.
+  dates: List<time.Date>,
+  sun_hours: Hours,
+  threshold: Threshold?,
+  lowest_sun: F64,     // Sun below this altitude, in degrees, isn't counted.
+  square: SquareSide,  // In metres.
+  step_minutes: Step,
+  buildings: List<Building>,
+  extension: List<Building>,
+  fences: List<Fence>,
+  gardens: List<Garden>,
+}
+
+// An outline that was entered in millimetres would otherwise use up the machine's memory.
+const max_squares = 10_000_000
+
+pub fn read(source: [u8]) -> Site {
+  file = json.decode_strict<SiteFile>(source, accepts_non_finite: false) catch e {
+    fail Mistake { place: e.path, reason: "{e.reason}" }
+  }
+
+  check_dates(file.dates)
+  if file.extension.is_empty() {
+    fail Mistake { place: "extension", reason: "needs a building" }
+  }
+
+  Site {
+    title: file.title,
+    place: sun.Place { latitude: file.latitude, longitude: file.longitude },
+    north: file.north,
+    dates: file.dates,
+    sun_hours: file.sun_hours,
+    threshold: file.threshold,
+    lowest_sun: file.lowest_sun,
+    square: file.square,
+    step_minutes: file.step_minutes,
+    buildings: buildings(file.buildings, "buildings"),
+    extension: buildings(file.extension, "extension"),
+    fences: List.filled_by(file.fences.size, i => survey.fence(file.fences[i], "fences[{i}]")),
+    gardens: gardens(file.gardens, file.square),
+  }
+}
+
+fn check_dates(dates: [time.Date]) {
+  if dates.is_empty() { fail Mistake { place: "dates", reason: "needs a date" } }
+  for i, date in dates {
+    place = "dates[{i}]"
+
+    // The formulas for the sun's position drift outside these years.
+    if not (1900 <= date.year <= 2100) {
+      fail Mistake { place, reason: "must be from 1900 to 2100" }
+    }
+
+    if dates[..i].has(date) { fail Mistake { place, reason: "is listed twice" } }
+  }
+}
+
+fn buildings(entries: [BuildingEntry], place: Str) -> List<Building> {
+  List.filled_by(entries.size, i => survey.building(entries[i], "{place}[{i}]"))
+}
+
+fn gardens(entries: [GardenEntry], square: SquareSide) -> List<Garden> {
+  if entries.is_empty() { fail Mistake { place: "gardens", reason: "needs a garden" } }
+  var found = List<Garden>()
+  for i, entry in entries {
+    place = "gardens[{i}].name"
+    if entry.name.is_blank() { fail Mistake { place, reason: "can't be blank" } }
+    if found.any(other => other.name == entry.name) {
+      fail Mistake { place, reason: "is used twice" }
+    }
+
+    found.push(garden(entry, square, "gardens[{i}].outline"))
+  }
+
+  found
+}
+
+fn garden(entry: GardenEntry, square: SquareSide, place: Str) -> Garden {
+  outline = survey.outline(entry.outline, place)
+  side = square.units * 10 * geometry.millimetre
+  bounds = Bounds.around(outline)
+  if bounds.width().ceil_div(side) * bounds.height().ceil_div(side) > max_squares {
+    fail Mistake {
+      place,
+      reason: "spans over {max_squares.with_commas()} squares; check that it's in metres, or set a larger square",
+    }
+  }
+
+  grid = Grid.new(outline, side)
+  if grid.size == 0 {
+    fail Mistake { place, reason: "holds no sample square; set a smaller square" }
+  }
+
+  Garden { name: entry.name, outline, grid }
+}
