@@ -1,0 +1,44 @@
+// The words and figures that the tables and the plans share.
+import time
+import zone
+import ./site { Site }
+import ./threshold
+
+type Tenths = Decimal(1)
+type Hundredths = Decimal(2)
+
+pub fn date(day: time.Date) -> Text { zone.format("%-d %B %Y", day.start_of_day()) }
+
+pub fn sun_hours(site: Site) -> Text {
+  unit = if site.sun_hours == 1 { "hour" } else { "hours" }
+  "{site.sun_hours.text().without_trailing_zeros()} {unit} of sun"
+}
+
+// In square metres.
+pub fn area(site: Site, squares: Int) -> Text {
+  square_centimetres = squares * site.square.units * site.square.units
+  (Hundredths.from_ratio(square_centimetres, 10_000, :half_up) else panic("an area fits")).text()
+}
+
+// A percentage without its sign, or a dash if there's nothing to take a share of.
+pub fn share(part: Size, whole: Size) -> Text {
+  if whole == 0 { "-" } else { threshold.share(part, whole).text() }
+}
+
+pub fn mean_hours(minutes: Int, squares: Int) -> Text {
+  (Tenths.from_ratio(minutes, 60 * squares, :half_up) else panic("a garden has squares")).text()
+}
+
+pub fn rule(site: Site) -> Text {
+  given = site.threshold else return "No threshold was supplied, so no garden is flagged."
+  var tests = List<Text>()
+  if given.percent_of_garden is some(least) { tests.push("under {least}% of the garden") }
+  if given.percent_of_former is some(least) { tests.push("under {least}% of its former size") }
+  "A garden is flagged if the extension shrinks its sunny area to {tests.join(" and ")}."
+}
+
+pub fn method(site: Site) -> Text {
+  often = if site.step_minutes == 1 { "minute" } else { "{site.step_minutes} minutes" }
+  low_sun = if site.lowest_sun > 0.0 { " Sun below {site.lowest_sun}° isn't counted." } else { "" }
+  "Level ground, sampled in {site.square.text().without_trailing_zeros()} m squares every {often}.{low_sun}"
+}
