@@ -1,4 +1,4 @@
-// shadows SITE
+// shadows SITE [--out FOLDER]
 //
 // Exits with 1 for a mistake in the site file, 2 for a wrong command line or a file that can't be
 // read, and 3 if the output couldn't be written. A flagged garden is a finding, and not a failure.
@@ -6,15 +6,16 @@ import cli
 import io
 import system
 import ./site { Site }
-import ./study
+import ./study { Day }
 import ./tables
 
 // Compares the shadows on neighbouring gardens with and without an extension.
 data Options {
   site: cli.File,  // the site file, in JSON (see README.md)
+  out: cli.File?,  // save the plans and tables in this folder, which must be new or empty
 }
 
-Options is cli.Cli { site as "SITE" }
+Options is cli.Cli { site as "SITE", out as "-o --out FOLDER" }
 
 type Failure { exit_code: u8, message: Text }
 
@@ -26,10 +27,38 @@ fn read_site(path: Path) -> Site {
   }
 }
 
+// Old plans that were left among the new ones could be taken for part of this study.
+fn check_unused(folder: Path) {
+  names = io.list_names(folder) catch e {
+    if e.reason is :missing { return }
+    fail Failure { exit_code: 2, message: "{e}" }
+  }
+
+  if not names.is_empty() {
+    fail Failure { exit_code: 2, message: "the --out folder isn't empty; name a new one" }
+  }
+}
+
+fn save_study(folder: Path, surveyed: Site, days: [Day]) {
+  io.make_folders(folder)
+  io.save_new("{folder}/hourly.csv", tables.hourly_csv(surveyed, days))
+  io.save_new("{folder}/daily.csv", tables.daily_csv(surveyed, days))
+
+  // This comes last, so a folder that has it is complete.
+  io.save_new("{folder}/summary.txt", tables.summary(surveyed, days))
+}
+
 fn run(options: Options) {
+  // No file is ever replaced or removed.
+  claim never uses files except [files.read, io.make_folders, io.save_new]
+
   surveyed = read_site(options.site.path())
+  if options.out is some(folder) { check_unused(folder.path()) }
   days = surveyed.dates.map(date => study.examine(surveyed, date))
-  io.with_stdout(add => add(tables.summary(surveyed, days))) catch e {
+  {
+    if options.out is some(folder) { save_study(folder.path(), surveyed, days) }
+    io.with_stdout(add => add(tables.summary(surveyed, days)))
+  } catch e {
     fail Failure { exit_code: 3, message: "the output is incomplete: {e}" }
   }
 }

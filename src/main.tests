@@ -1,5 +1,8 @@
 // These tests run the real main on a simulated machine.
-import server/scenarios { CommandResult, read_file, run_command, start_command, write_file }
+import csv
+import server/scenarios {
+  main_host, CommandResult, read_file, run_command, start_command, write_file,
+}
 
 // At the equinox, the fence shades the nearest 6 of the lawn's 24 rows, and the extension 16.
 const lawn = """
@@ -82,5 +85,69 @@ test "a reader that goes away ends the tool with 141" with scenarios {
     process = start_command("site")
     process.close_output()
     expect process.wait_for_exit(1m) == 141
+  })
+}
+
+fn saved(path: Str) -> Text { read_file(path) else panic("{path} wasn't saved") }
+
+fn saved_rows(path: Str) -> List<Text> { csv.rows(saved(path), ',').map(row => row.join("|")) }
+
+test "saves the tables" with scenarios {
+  with_tool(() => {
+    expect run_command("site --out study") == CommandResult { stdout: lawn_summary }
+    expect saved("study/summary.txt") == lawn_summary
+    expect saved_rows("study/daily.csv") == [
+      "date|sun_hours|garden|area_m2|squares|sunny|already_shaded|newly_shaded|percent_before|percent_after|percent_of_former|mean_hours_before|mean_hours_after|verdict",
+      "2027-03-20|2.00|Lawn|36.00|576|192|144|240|75.0|33.3|44.4|3.8|1.7|FLAGGED",
+    ]
+    expect saved_rows("study/hourly.csv")[1..]
+      == [10, 11, 12, 13, 14].map(hour => "2027-03-20|{hour}:00 GMT|Lawn|576|192|144|240|15.00")
+  })
+}
+
+test "summer times are in BST from the day that the clocks change" with scenarios {
+  with_tool(() => {
+    expect run_changed(`"2027-03-20"`, `"2027-03-27", "2027-03-28"`, "--out study").exit_code == 0
+    rows = saved_rows("study/hourly.csv")
+    expect rows[1].starts_with("2027-03-27|10:00 GMT|")
+    expect rows[6].starts_with("2027-03-28|11:00 BST|")
+  })
+}
+
+test "a folder that's in use is left alone" with scenarios {
+  with_tool(() => {
+    expect run_command("site --out study").exit_code == 0
+    expect run_changed("3.2", "9", "--out study") == CommandResult {
+      exit_code: 2,
+      stderr: "shadows: the --out folder isn't empty; name a new one\n",
+    }
+
+    expect saved("study/summary.txt") == lawn_summary
+    expect run_command("site --out site").exit_code == 2
+    expect saved("site") == lawn
+  })
+}
+
+test "a full disk is reported, and leaves no summary" with scenarios {
+  with_tool(() => {
+    main_host().edit_disk(disk => disk.free_bytes = 600)
+    result = run_command("site --out study")
+    expect result.exit_code == 3 and result.stdout == ""
+    expect result.stderr.starts_with("shadows: the output is incomplete: ")
+    expect read_file("study/summary.txt") is none
+  })
+}
+
+test "two runs into one folder never mix their files" with scenarios {
+  with_tool(() => {
+    write_file("taller", lawn.replace("3.2", "9"))
+    first = start_command("site --out study")
+    second = start_command("taller --out study")
+    codes = [first.wait_for_exit(1m), second.wait_for_exit(1m)]
+    expect codes.count(code => code == 0) == 1
+    newly_shaded = if codes[0] == 0 { "240" } else { "432" }
+    for name in ["hourly.csv", "daily.csv", "summary.txt"] {
+      expect saved("study/{name}").contains(newly_shaded)
+    }
   })
 }

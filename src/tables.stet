@@ -1,4 +1,5 @@
 // The findings as tables.
+import csv
 import unicode
 import ./site { Garden, Site }
 import ./study { Day, Finding }
@@ -66,4 +67,45 @@ pub fn summary(site: Site, days: [Day]) -> Text {
   }
 
   text
+}
+
+// Without this mark, Excel doesn't read a file as UTF-8.
+const byte_order_mark = "\u{feff}"
+
+pub fn daily_csv(site: Site, days: [Day]) -> Text {
+  var sheet = csv.Writer.for_people(',')
+  leading: List<Text> = ["date", "sun_hours"]
+  sheet.write_row(leading + Column.all.map(column => Text(column.name)))
+  for day in days {
+    for row in garden_rows(site, day) { sheet.write_row(["{day.date}", "{site.sun_hours}"] + row) }
+  }
+
+  byte_order_mark + sheet.take_text()
+}
+
+pub fn hourly_csv(site: Site, days: [Day]) -> Text {
+  var sheet = csv.Writer.for_people(',')
+  sheet.write_row([
+    "date", "time", "garden", "squares", "sunny", "already_shaded", "newly_shaded",
+    "newly_shaded_m2",
+  ])
+  for day in days {
+    for hour in day.hours {
+      for i, garden in site.gardens {
+        counts = hour.gardens[i]
+        sheet.write_row([
+          "{day.date}",
+          wording.clock("%H:%M %Z", hour.scene.moment),
+          garden.name,
+          "{garden.grid.size}",
+          "{counts.sunny}",
+          "{counts.already_shaded}",
+          "{counts.newly_shaded}",
+          wording.area(site, counts.newly_shaded),
+        ])
+      }
+    }
+  }
+
+  byte_order_mark + sheet.take_text()
 }

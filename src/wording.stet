@@ -1,5 +1,6 @@
 // The words and figures that the tables and the plans share.
 import time
+import tzdata
 import zone
 import ./site { Site }
 import ./threshold
@@ -8,6 +9,12 @@ type Tenths = Decimal(1)
 type Hundredths = Decimal(2)
 
 pub fn date(day: time.Date) -> Text { zone.format("%-d %B %Y", day.start_of_day()) }
+
+// Formats the time on the UK's clocks, by a strftime pattern.
+pub fn clock(pattern: Str, moment: Moment) -> Text {
+  london = tzdata.load("Europe/London") else panic("the tz database has London")
+  london.format(pattern, moment)
+}
 
 pub fn sun_hours(site: Site) -> Text {
   unit = if site.sun_hours == 1 { "hour" } else { "hours" }
