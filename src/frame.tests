@@ -1,0 +1,23 @@
+import ./geometry { metre }
+import ./shapes { at, rectangle }
+
+const example: Str = embed "../examples/acacia-road.json"
+
+fn scale_for(width: Int, height: Int) -> Int {
+  choose_scale(Bounds.around(rectangle(0, 0, width, height)))
+}
+
+test "the largest standard scale that fits is chosen" {
+  expect scale_for(6, 8) == 50
+  expect scale_for(24, 34) == 200
+  expect scale_for(25, 34) == 250
+  expect scale_for(24, 35) == 250
+  expect scale_for(2000, 10) == 20_000
+}
+
+test "at 1:200, a metre is 5 mm, and up the plan is up the page" {
+  frame = Frame.of(site.read(example))
+  expect frame == Frame { centre: at(10, 11), scale: 200 }
+  expect frame.length(metre) == 5.0
+  expect frame.shapes([rectangle(10, 11, 12, 12)]) == "M64 90L74 90L74 85L64 85Z"
+}
