@@ -38,10 +38,7 @@ pub fn Frame.of(site: Site) -> Frame {
   for building in site.extension { points.extend(building.footprint) }
   for fence in site.fences { points.extend(fence.line) }
   bounds = Bounds.around(points)
-  Frame {
-    centre: Point { x: (bounds.left + bounds.right) / 2, y: (bounds.bottom + bounds.top) / 2 },
-    scale: choose_scale(bounds),
-  }
+  Frame { centre: bounds.centre(), scale: choose_scale(bounds) }
 }
 
 // Converts a length on the ground to millimetres of paper.

@@ -30,6 +30,8 @@ pub fn Bounds.around(points: [Point]) -> Bounds {
 pub fn Bounds.width(self) -> Int { @right - @left }
 pub fn Bounds.height(self) -> Int { @top - @bottom }
 
+pub fn Bounds.centre(self) -> Point { Point { x: (@left + @right) / 2, y: (@bottom + @top) / 2 } }
+
 pub fn Bounds.overlaps(self, other: Bounds) -> Bool {
   @left <= other.right and other.left <= @right and @bottom <= other.top and other.bottom <= @top
 }

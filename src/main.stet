@@ -5,9 +5,11 @@
 import cli
 import io
 import system
+import ./plans
 import ./site { Site }
 import ./study { Day }
 import ./tables
+import ./wording
 
 // Compares the shadows on neighbouring gardens with and without an extension.
 data Options {
@@ -41,6 +43,13 @@ fn check_unused(folder: Path) {
 
 fn save_study(folder: Path, surveyed: Site, days: [Day]) {
   io.make_folders(folder)
+  for day in days {
+    for hour in day.hours {
+      time = wording.clock("%H%M", hour.scene.moment)
+      io.save_new("{folder}/{day.date}-{time}.svg", plans.hour_plan(surveyed, day, hour))
+    }
+  }
+
   io.save_new("{folder}/hourly.csv", tables.hourly_csv(surveyed, days))
   io.save_new("{folder}/daily.csv", tables.daily_csv(surveyed, days))
 

@@ -105,6 +105,19 @@ test "saves the tables" with scenarios {
   })
 }
 
+test "saves a plan for each hour of sun" with scenarios {
+  with_tool(() => {
+    expect run_command("site --out study").exit_code == 0
+    for hour in 0..24 {
+      plan = read_file("study/2027-03-20-{hour.zero_pad(2)}00.svg")
+      expect (plan is not none) == (10 <= hour <= 14)
+      if plan is some(svg) {
+        expect svg.contains("Shadows at {hour}:00 GMT, 20 March 2027")
+      }
+    }
+  })
+}
+
 test "summer times are in BST from the day that the clocks change" with scenarios {
   with_tool(() => {
     expect run_changed(`"2027-03-20"`, `"2027-03-27", "2027-03-28"`, "--out study").exit_code == 0
@@ -148,6 +161,10 @@ test "two runs into one folder never mix their files" with scenarios {
     newly_shaded = if codes[0] == 0 { "240" } else { "432" }
     for name in ["hourly.csv", "daily.csv", "summary.txt"] {
       expect saved("study/{name}").contains(newly_shaded)
+    }
+
+    for hour in 10..=14 {
+      expect saved("study/2027-03-20-{hour}00.svg").contains(">{newly_shaded}<")
     }
   })
 }

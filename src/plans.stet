@@ -1,0 +1,136 @@
+// Draws the existing and proposed plans, and the difference between them.
+import markup
+import ./frame { Frame, number }
+import ./geometry { Bounds, Point, Polygon }
+import ./grid { Grid }
+import ./shadow { Building }
+import ./sheet { Panel, Sheet, Swatch, ink }
+import ./site { Site }
+import ./study { Day, Hour }
+import ./wording
+
+const ground: Str = "#faf8f2"
+const lawn: Str = "#cfe6b0"
+const shade: Str = "#8e9bb0"
+const old_shade: Str = "#ccd2dc"
+const new_shade: Str = "#e0531a"
+const new_shade_elsewhere: Str = "#f7cdb4"
+const roof: Str = "#e4ddd0"
+const new_roof: Str = "#d5b8e6"
+const timber: Str = "#6b4420"
+
+fn fill(view: Frame, polygons: [Polygon], colour: Str) -> Html {
+  "<path d='{view.shapes(polygons)}' fill='{colour}'/>\n"
+}
+
+fn garden_outlines(site: Site) -> List<Polygon> {
+  site.gardens.map(garden => geometry.anticlockwise(garden.outline))
+}
+
+fn building(view: Frame, shown: Building, colour: Str) -> Html {
+  ridge = if shown.ridge is some(top) { view.line([top.from, top.to]) } else { "" }
+  """
+    <path d="{view.line(shown.footprint)}Z" fill="{colour}" stroke="{ink}" stroke-width="0.35"/>
+    <path d="{ridge}" stroke="#8a8378" stroke-width="0.3" stroke-linecap="round"/>
+    {building_name(view, shown, colour)}
+    """
+}
+
+// The name is left out if there's no room for it on the roof, where it can't hide a shadow.
+fn building_name(view: Frame, shown: Building, colour: Str) -> Html {
+  y = Bounds.around(shown.footprint).centre().y
+  var left = 0, right = 0, crossings = List<Int>()
+  geometry.each_span(shown.footprint, y, edit crossings, (from, to) => {
+    if to - from > right - left {
+      left = from
+      right = to
+    }
+  })
+
+  text_width = F64(shown.name.char_count()) * 1.8
+  if shown.name.is_empty() or text_width > view.length(right - left) { return "" }
+  centre = Point { x: (left + right) / 2, y }
+  """
+    <text x="{number(view.x(centre))}" y="{number(view.y(centre) + 1.1)}" text-anchor="middle" stroke="{colour}" stroke-width="1.2" stroke-linejoin="round" paint-order="stroke">{shown.name}</text>
+
+    """
+}
+
+// The middle of the middle row is inside the garden, whatever its shape.
+fn garden_number(view: Frame, squares: Grid, count: Int) -> Html {
+  run = squares.runs[squares.runs.size / 2]
+  centre = Point { x: run.first.x + (run.size - 1) * squares.side / 2, y: run.first.y }
+  """
+    <g transform="translate({number(view.x(centre))} {number(view.y(centre))})"><circle r="2.6" fill="#fff" stroke="{ink}" stroke-width="0.2"/><text y="1.1" text-anchor="middle" font-weight="bold">{count}</text></g>
+
+    """
+}
+
+// Draws the site around `shading`, which lies on the ground under everything that's built.
+fn plan(site: Site, view: Frame, shading: [Html], extension: [Building]) -> Html {
+  gardens = garden_outlines(site)
+  fences = site.fences.map(fence => view.line(fence.line)).join("")
+  standing = site.buildings.map(shown => building(view, shown, roof))
+  proposed = extension.map(shown => building(view, shown, new_roof))
+  numbers = List.filled_by(gardens.size, i => garden_number(view, site.gardens[i].grid, i + 1))
+  """
+    <rect width="{frame.panel_width}" height="{frame.panel_height}" fill="{ground}"/>
+    {fill(view, gardens, lawn)}{Html.join(shading)}<path d="{fences}" fill="none" stroke="{timber}" stroke-width="0.7"/>
+    {standing}{proposed}<path d="{view.shapes(gardens)}" fill="none" stroke="#1d7a2e" stroke-width="0.35" stroke-dasharray="1.6 1"/>
+    {numbers}
+    """
+}
+
+const built_key: List<Swatch> = [
+  Swatch { colour: roof, label: "Existing building" },
+  Swatch { colour: new_roof, label: "Extension" },
+  Swatch { colour: timber, label: "Fence" },
+]
+
+// The existing shadow is painted over the extension's, which leaves just the new shade showing.
+fn new_shade_layers(site: Site, view: Frame, scene: study.Scene) -> List<Html> {
+  on_gardens: Html = """
+    <clipPath id="gardens"><path d="{view.shapes(garden_outlines(site))}"/></clipPath>
+    <g clip-path="url(#gardens)">{fill(view, scene.extension, new_shade)}</g>
+
+    """
+  [
+    fill(view, scene.extension, new_shade_elsewhere),
+    on_gardens,
+    fill(view, scene.existing, old_shade),
+  ]
+}
+
+pub fn hour_plan(site: Site, day: Day, hour: Hour) -> Text {
+  view = Frame.of(site)
+  scene = hour.scene
+  existing = plan(site, view, [fill(view, scene.existing, shade)], [])
+  proposed = plan(site, view, [fill(view, scene.existing + scene.extension, shade)], site.extension)
+  difference = plan(site, view, new_shade_layers(site, view, scene), site.extension)
+  key: List<Swatch> = [
+    Swatch { colour: lawn, label: "Garden in sun" },
+    Swatch { colour: shade, label: "Shadow" },
+    Swatch { colour: old_shade, label: "Already shaded" },
+    Swatch { colour: new_shade, label: "Newly shaded garden" },
+    Swatch { colour: new_shade_elsewhere, label: "Other newly shaded ground" },
+  ]
+  Sheet {
+    heading: "Shadows at {wording.clock("%H:%M %Z", scene.moment)}, {wording.date(day.date)}",
+    detail: "Sun {scene.sun.altitude.to_fixed(1)}° above the horizon, on a bearing of {scene.sun.azimuth.to_fixed(1)}°",
+    panels: [
+      Panel { heading: "Existing", drawing: existing },
+      Panel { heading: "Proposed", drawing: proposed },
+      Panel { heading: "New shade", drawing: difference },
+    ],
+    key: key + built_key,
+    columns: ["All squares", "Still sunny", "Already shaded", "Newly shaded", "Newly shaded m²"],
+    rows: hour.gardens.map(counts => [
+      "{counts.total()}",
+      "{counts.sunny}",
+      "{counts.already_shaded}",
+      "{counts.newly_shaded}",
+      wording.area(site, counts.newly_shaded),
+    ]),
+    notes: ["The table counts sample squares at this moment. {wording.method(site)}"],
+  }.svg(site, view)
+}

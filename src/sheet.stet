@@ -1,0 +1,155 @@
+// Lays out an A3 sheet in SVG: three plans side by side, a key, a scale bar, a north arrow and a
+// table. One SVG unit is a millimetre of paper.
+import markup
+import ./frame { Frame, number, panel_height, panel_width }
+import ./geometry { metre }
+import ./site { Site }
+
+pub data Panel { heading: Text, drawing: Html }
+
+// A line of the key.
+pub data Swatch { colour: Text, label: Text }
+
+pub data Sheet {
+  heading: Text,
+  detail: Text,
+  panels: [Panel; 3],
+  key: List<Swatch>,
+  columns: List<Text>,     // The table's headings, after the gardens' names.
+  rows: List<List<Text>>,  // One for each garden.
+  notes: List<Text>,
+}
+
+pub const ink: Str = "#22262b"
+
+const width = 420
+const a3_height = 297
+const margin = 12
+const right = width - margin
+const panel_gap = 6
+const panel_top = 37
+const key_top = panel_top + panel_height + 5
+const table_top = key_top + 17
+const line_height = 5
+const name_width = 92
+const name_length = 42
+
+pub fn Sheet.svg(self, site: Site, view: Frame) -> Text {
+  notes_top = table_top + (@rows.size + 1) * line_height + 3
+
+  // With many gardens, the sheet is longer than A3. The plans keep their scale.
+  height = max(a3_height, notes_top + (@notes.size - 1) * line_height + margin)
+  panels = List.filled_by(3, i => panel(@panels[i], margin + i * (panel_width + panel_gap)))
+  notes: List<Html> = List.filled_by(@notes.size, i => {
+    "<text x='{margin}' y='{notes_top + i * line_height}' fill='#555c64'>{@notes[i]}</text>\n"
+  })
+
+  page: Html = """
+    <svg xmlns="http://www.w3.org/2000/svg" width="{width}mm" height="{height}mm" viewBox="0 0 {width} {height}" font-family="Helvetica, Arial, sans-serif" font-size="3.2" fill="{ink}">
+    <title>{site.title}: {@heading}</title>
+    <rect width="{width}" height="{height}" fill="#fff"/>
+    <text x="{margin}" y="16" font-size="4.2">{site.title}</text>
+    <text x="{margin}" y="25" font-size="7" font-weight="bold">{@heading}</text>
+    <text x="{right}" y="25" font-size="4.2" text-anchor="end">{@detail}</text>
+    {panels}{key(@key)}{scale_bar(view)}{north_arrow(site.north)}{@table(site)}{notes}</svg>
+
+    """
+  page.xml()
+}
+
+// The inner <svg> cuts off the shadows that run out of the panel.
+fn panel(shown: Panel, left: Int) -> Html {
+  """
+    <text x="{left}" y="{panel_top - 2}" font-size="4.2" font-weight="bold">{shown.heading}</text>
+    <svg x="{left}" y="{panel_top}" width="{panel_width}" height="{panel_height}">
+    {shown.drawing}</svg>
+    <rect x="{left}" y="{panel_top}" width="{panel_width}" height="{panel_height}" fill="none" stroke="{ink}" stroke-width="0.25"/>
+
+    """
+}
+
+fn key(swatches: [Swatch]) -> List<Html> {
+  List.filled_by(swatches.size, i => {
+    left = margin + i % 4 * 67
+    top = key_top + i / 4 * line_height
+    """
+      <rect x="{left}" y="{top}" width="6" height="3.4" fill="{swatches[i].colour}" stroke="{ink}" stroke-width="0.15"/>
+      <text x="{left + 8}" y="{top + 3}">{swatches[i].label}</text>
+
+      """
+  })
+}
+
+// The bar has five steps, each the longest round number of metres that's at most 12 mm on paper.
+fn metres_per_step(view: Frame) -> F64 {
+  var step = 0.1
+  for power in 0..7 {
+    for tenths in [2, 5, 10] {
+      metres = F64(tenths * 10.pow(power)) / 10.0
+      if metres * view.length(metre) <= 12.0 { step = metres }
+    }
+  }
+
+  step
+}
+
+fn scale_bar(view: Frame) -> Html {
+  left = margin + 2 * (panel_width + panel_gap)
+  metres = metres_per_step(view)
+  step = metres * view.length(metre)
+  steps: List<Html> = List.filled_by(5, i => {
+    fill = if i % 2 == 0 { ink } else { "#fff" }
+    "<rect x='{number(F64(left) + F64(i) * step)}' y='{key_top}' width='{number(step)}' height='2' fill='{fill}'/>"
+  })
+
+  """
+    <g stroke="{ink}" stroke-width="0.2">{steps}</g>
+    <text x="{left}" y="{key_top + 6}" text-anchor="middle">0</text>
+    <text x="{number(F64(left) + 5.0 * step)}" y="{key_top + 6}" text-anchor="middle">{number(5.0 * metres)} m</text>
+    <text x="{left + 66}" y="{key_top + 2}" font-weight="bold">Scale 1:{view.scale}</text>
+    <text x="{left + 66}" y="{key_top + 6}">printed at 100%</text>
+
+    """
+}
+
+fn north_arrow(bearing: F64) -> Html {
+  x = 8.0 * bearing.to_radians().sin()
+  y = 1.2 - 8.0 * bearing.to_radians().cos()
+  """
+    <g transform="translate({right - 10} {key_top + 5})">
+    <circle r="5" fill="none" stroke="{ink}" stroke-width="0.2"/>
+    <path d="M0 -5L2.2 4L0 2.2L-2.2 4Z" transform="rotate({number(bearing)})"/>
+    <text x="{number(x)}" y="{number(y)}" font-weight="bold" text-anchor="middle">N</text>
+    </g>
+
+    """
+}
+
+// A long name would run into the figures. The garden's number still identifies it.
+fn shortened(name: Str) -> Text {
+  if name.char_count() <= name_length { return name }
+  var short = ""
+  for character in name.char_list()[..name_length - 1] { short.push_char(character) }
+  short + "…"
+}
+
+fn Sheet.table(self, site: Site) -> Html {
+  rows = List.filled_by(@rows.size, i => {
+    row("({i + 1}) {shortened(site.gardens[i].name)}", @rows[i], table_top + (i + 1) * line_height)
+  })
+
+  """
+    <g font-weight="bold">{row("Garden", @columns, table_top)}</g>
+    <path d="M{margin} {table_top}.9H{right}" stroke="{ink}" stroke-width="0.2"/>
+    {rows}
+    """
+}
+
+fn row(name: Str, cells: [Text], y: Int) -> Html {
+  figures: List<Html> = List.filled_by(cells.size, i => {
+    x = margin + name_width + (i + 1) * (right - margin - name_width) / cells.size
+    "<text x='{x}' y='{y}' text-anchor='end'>{cells[i]}</text>"
+  })
+
+  "<text x='{margin}' y='{y}'>{name}</text>{figures}\n"
+}
