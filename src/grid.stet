@@ -60,3 +60,31 @@ pub fn Grid.covered_by(self, shadow: Shadow) -> List<Bool> {
 fn Run.squares_before(self, x: Int, side: Side) -> Int {
   (x - @first.x).ceil_div(side).clamp(0, @size)
 }
+
+// Returns rectangles that together cover just the chosen squares, which are given by number.
+pub fn Grid.patches(self, is_chosen: fn(Int) -> Bool) -> List<Polygon> {
+  var patches = List<Polygon>()
+  for run in @runs {
+    var from = 0
+    for to in 0..=run.size {
+      if to < run.size and is_chosen(run.start + to) { continue }
+      if from < to { patches.push(run.rectangle(from, to, @side)) }
+      from = to + 1
+    }
+  }
+
+  patches
+}
+
+fn Run.rectangle(self, from: Int, to: Int, side: Side) -> Polygon {
+  left = @first.x - side / 2 + from * side
+  right = left + (to - from) * side
+  bottom = @first.y - side / 2
+  top = bottom + side
+  [
+    Point { x: left, y: bottom },
+    Point { x: right, y: bottom },
+    Point { x: right, y: top },
+    Point { x: left, y: top },
+  ]
+}

@@ -20,6 +20,15 @@ test "a square is kept only if its centre is inside" {
   expect Grid.new(rectangle(0, 0, 1, 9), 4 * metre).size == 0
 }
 
+test "patches cover just the chosen squares" (chosen: [Bool; 11]) {
+  grid = Grid.new(
+    outline([(0, 0), (5, 0), (5, 3), (3, 3), (3, 1), (2, 1), (2, 2), (0, 2), (0, 1)]),
+    metre,
+  )
+  expect grid.size == 11
+  expect grid.covered_by(grid.patches(i => chosen[i])) == List.filled_by(11, i => chosen[i])
+}
+
 // The rest of this file checks shadows against a model that casts none. It follows a ray from each
 // square toward the sun, and asks whether that passes through a solid.
 

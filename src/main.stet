@@ -44,6 +44,7 @@ fn check_unused(folder: Path) {
 fn save_study(folder: Path, surveyed: Site, days: [Day]) {
   io.make_folders(folder)
   for day in days {
+    io.save_new("{folder}/{day.date}-day.svg", plans.day_plan(surveyed, day))
     for hour in day.hours {
       time = wording.clock("%H%M", hour.scene.moment)
       io.save_new("{folder}/{day.date}-{time}.svg", plans.hour_plan(surveyed, day, hour))

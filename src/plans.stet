@@ -1,5 +1,6 @@
 // Draws the existing and proposed plans, and the difference between them.
 import markup
+import ./exposure { Exposure }
 import ./frame { Frame, number }
 import ./geometry { Bounds, Point, Polygon }
 import ./grid { Grid }
@@ -7,10 +8,12 @@ import ./shadow { Building }
 import ./sheet { Panel, Sheet, Swatch, ink }
 import ./site { Site }
 import ./study { Day, Hour }
+import ./tables { Column }
 import ./wording
 
 const ground: Str = "#faf8f2"
 const lawn: Str = "#cfe6b0"
+const sunlit: Str = "#ffe17a"
 const shade: Str = "#8e9bb0"
 const old_shade: Str = "#ccd2dc"
 const new_shade: Str = "#e0531a"
@@ -38,7 +41,8 @@ fn building(view: Frame, shown: Building, colour: Str) -> Html {
 
 // The name is left out if there's no room for it on the roof, where it can't hide a shadow.
 fn building_name(view: Frame, shown: Building, colour: Str) -> Html {
-  y = Bounds.around(shown.footprint).centre().y
+  bounds = Bounds.around(shown.footprint)
+  y = bounds.centre().y
   var left = 0, right = 0, crossings = List<Int>()
   geometry.each_span(shown.footprint, y, edit crossings, (from, to) => {
     if to - from > right - left {
@@ -48,18 +52,19 @@ fn building_name(view: Frame, shown: Building, colour: Str) -> Html {
   })
 
   text_width = F64(shown.name.char_count()) * 1.8
-  if shown.name.is_empty() or text_width > view.length(right - left) { return "" }
+  has_room = text_width + 4.0 <= view.length(right - left) and view.length(bounds.height()) >= 6.0
+  if shown.name.is_empty() or not has_room { return "" }
   centre = Point { x: (left + right) / 2, y }
   """
-    <text x="{number(view.x(centre))}" y="{number(view.y(centre) + 1.1)}" text-anchor="middle" stroke="{colour}" stroke-width="1.2" stroke-linejoin="round" paint-order="stroke">{shown.name}</text>
+    <g transform="translate({number(view.x(centre))} {number(view.y(centre))})"><rect x="{number(-text_width / 2.0)}" y="-1.8" width="{number(text_width)}" height="3.6" fill="{colour}"/><text y="1.1" text-anchor="middle">{shown.name}</text></g>
 
     """
 }
 
 // The middle of the middle row is inside the garden, whatever its shape.
-fn garden_number(view: Frame, squares: Grid, count: Int) -> Html {
-  run = squares.runs[squares.runs.size / 2]
-  centre = Point { x: run.first.x + (run.size - 1) * squares.side / 2, y: run.first.y }
+fn garden_number(view: Frame, grid: Grid, count: Int) -> Html {
+  run = grid.runs[grid.runs.size / 2]
+  centre = Point { x: run.first.x + (run.size - 1) * grid.side / 2, y: run.first.y }
   """
     <g transform="translate({number(view.x(centre))} {number(view.y(centre))})"><circle r="2.6" fill="#fff" stroke="{ink}" stroke-width="0.2"/><text y="1.1" text-anchor="middle" font-weight="bold">{count}</text></g>
 
@@ -132,5 +137,56 @@ pub fn hour_plan(site: Site, day: Day, hour: Hour) -> Text {
       wording.area(site, counts.newly_shaded),
     ]),
     notes: ["The table counts sample squares at this moment. {wording.method(site)}"],
+  }.svg(site, view)
+}
+
+// Colours the sample squares that are of any of these kinds over the day.
+fn squares(site: Site, view: Frame, day: Day, kinds: [Exposure], colour: Str) -> Html {
+  var patches = List<Polygon>()
+  for i, garden in site.gardens {
+    patches.append(garden.grid.patches(square => kinds.has(day.gardens[i].squares[square])))
+  }
+
+  fill(view, patches, colour)
+}
+
+// Shows the very squares that the table counts.
+pub fn day_plan(site: Site, day: Day) -> Text {
+  view = Frame.of(site)
+  still_sunny = squares(site, view, day, [:sunny], sunlit)
+  existing: List<Html> = [
+    squares(site, view, day, [:sunny, :newly_shaded], sunlit),
+    squares(site, view, day, [:already_shaded], shade),
+  ]
+  proposed: List<Html> = [
+    still_sunny,
+    squares(site, view, day, [:already_shaded, :newly_shaded], shade),
+  ]
+  difference: List<Html> = [
+    still_sunny,
+    squares(site, view, day, [:already_shaded], old_shade),
+    squares(site, view, day, [:newly_shaded], new_shade),
+  ]
+  key: List<Swatch> = [
+    Swatch { colour: sunlit, label: "At least {wording.sun_hours(site)}" },
+    Swatch { colour: shade, label: "Less than {wording.sun_hours(site)}" },
+    Swatch { colour: old_shade, label: "Already had less" },
+    Swatch { colour: new_shade, label: "Less because of the extension" },
+  ]
+  columns = Column.all.filter(column => column is not :garden)
+  Sheet {
+    heading: "Gardens with {wording.sun_hours(site)}, {wording.date(day.date)}",
+    detail: "Over the whole day",
+    panels: [
+      Panel { heading: "Existing", drawing: plan(site, view, existing, []) },
+      Panel { heading: "Proposed", drawing: plan(site, view, proposed, site.extension) },
+      Panel { heading: "New shade", drawing: plan(site, view, difference, site.extension) },
+    ],
+    key: key + built_key,
+    columns: columns.map(column => Text("{column.group} {column.heading}".trim())),
+    rows: List.filled_by(site.gardens.size, i => {
+      columns.map(column => column.cell(site, site.gardens[i], day.gardens[i]))
+    }),
+    notes: [wording.rule(site), wording.method(site)],
   }.svg(site, view)
 }

@@ -7,13 +7,17 @@ fn hour_plans(shown: Site) -> List<Text> {
   day.hours.map(hour => hour_plan(shown, day, hour))
 }
 
+fn all_plans(shown: Site) -> List<Text> {
+  hour_plans(shown) + [day_plan(shown, study.examine(shown, shown.dates[0]))]
+}
+
 // The drawings in a sheet's three panels.
 fn panels(svg: Str) -> List<Str> {
   svg.split_text("<svg x=").list()[1..].map(part => part.cut_text("</svg>").0)
 }
 
 test "every panel of every plan draws a house in the same place, at the printed scale" {
-  for svg in hour_plans(surveyed()) {
+  for svg in all_plans(surveyed()) {
     expect svg.contains(`width="420mm" height="297mm" viewBox="0 0 420 297"`)
     expect svg.contains("Scale 1:200")
 
@@ -51,4 +55,35 @@ test "many gardens lengthen the sheet, and don't change the scale" {
   svg = hour_plans(Site { ..shown, gardens: List.filled(20, shown.gardens[0]) })[0]
   expect svg.contains(`width="420mm" height="359mm" viewBox="0 0 420 359"`)
     and svg.contains("Scale 1:200")
+}
+
+// Measures the rectangles of one colour, in sample squares. At 1:200, one is 0.5 mm across.
+fn squares_painted(panel: Str, colour: Str) -> F64 {
+  line = panel.lines().first_where(text => text.contains(colour)) else panic("no such colour")
+  var area = 0.0
+  for rectangle in line.split('M').list()[1..] {
+    corners = rectangle.cut('Z').0.replace("L", " ").words().filter_map(word => word.to_float())
+    area += (corners[2] - corners[0]) * (corners[1] - corners[5])
+  }
+
+  area / 0.25
+}
+
+test "the day's plan paints as many squares as its table counts" {
+  shown = surveyed()
+  day = study.examine(shown, shown.dates[0])
+  sunny = F64(day.gardens.sum(finding => finding.counts.sunny))
+  already = F64(day.gardens.sum(finding => finding.counts.already_shaded))
+  newly = F64(day.gardens.sum(finding => finding.counts.newly_shaded))
+  expect min(sunny, min(already, newly)) > 0.0
+
+  svg = day_plan(shown, day)
+  [existing, proposed, difference] = panels(svg) else panic("there are three panels")
+  expect [sunlit, shade].map(colour => squares_painted(existing, colour))
+    == [sunny + newly, already]
+  expect [sunlit, shade].map(colour => squares_painted(proposed, colour))
+    == [sunny, already + newly]
+  expect [sunlit, old_shade, new_shade].map(colour => squares_painted(difference, colour))
+    == [sunny, already, newly]
+  expect svg.contains(">FLAGGED<")
 }
