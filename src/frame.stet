@@ -12,6 +12,7 @@ pub data Frame { centre: Point, scale: Int }
 
 // The scales on a surveyor's rule.
 const standard_scales = [50, 100, 200, 250, 500, 1000, 1250, 2500, 5000]
+const readable_scale = 250
 
 fn fits(bounds: Bounds, scale: Int) -> Bool {
   bounds.width() <= (panel_width - 2 * border) * millimetre * scale
@@ -30,15 +31,23 @@ fn choose_scale(bounds: Bounds) -> Int {
   scale
 }
 
-// Shows everything that the officer entered, so that she can check it.
+// Shows all of the gardens and the extension. It shows everything else too, unless that would make
+// them too small to read.
 pub fn Frame.of(site: Site) -> Frame {
   var points = List<Point>()
   for garden in site.gardens { points.extend(garden.outline) }
-  for building in site.buildings { points.extend(building.footprint) }
   for building in site.extension { points.extend(building.footprint) }
+  subject = Bounds.around(points)
+
+  for building in site.buildings { points.extend(building.footprint) }
   for fence in site.fences { points.extend(fence.line) }
-  bounds = Bounds.around(points)
-  Frame { centre: bounds.centre(), scale: choose_scale(bounds) }
+  everything = Bounds.around(points)
+
+  scale = min(choose_scale(everything), max(choose_scale(subject), readable_scale))
+  Frame {
+    centre: if fits(everything, scale) { everything.centre() } else { subject.centre() },
+    scale,
+  }
 }
 
 // Converts a length on the ground to millimetres of paper.

@@ -1,4 +1,5 @@
 import ./geometry { metre }
+import ./shadow
 import ./shapes { at, rectangle }
 
 const example: Str = embed "../examples/acacia-road.json"
@@ -20,4 +21,11 @@ test "at 1:200, a metre is 5 mm, and up the plan is up the page" {
   expect frame == Frame { centre: at(10, 11), scale: 200 }
   expect frame.length(metre) == 5.0
   expect frame.shapes([rectangle(10, 11, 12, 12)]) == "M64 90L74 90L74 85L64 85Z"
+}
+
+test "a distant tower doesn't shrink the gardens to nothing" {
+  shown = site.read(example)
+  tower = shadow.Building { footprint: rectangle(300, 0, 320, 20), eaves: 60_000 }
+  expect Frame.of(Site { ..shown, buildings: shown.buildings + [tower] })
+    == Frame { centre: at(10, 15), scale: 250 }
 }

@@ -113,12 +113,12 @@ fn scale_bar(view: Frame) -> Html {
 }
 
 fn north_arrow(bearing: F64) -> Html {
-  x = 8.0 * bearing.to_radians().sin()
-  y = 1.2 - 8.0 * bearing.to_radians().cos()
+  x = 6.3 * bearing.to_radians().sin()
+  y = 1.1 - 6.3 * bearing.to_radians().cos()
   """
-    <g transform="translate({right - 10} {key_top + 5})">
-    <circle r="5" fill="none" stroke="{ink}" stroke-width="0.2"/>
-    <path d="M0 -5L2.2 4L0 2.2L-2.2 4Z" transform="rotate({number(bearing)})"/>
+    <g transform="translate({right - 10} {key_top + 6})">
+    <circle r="4" fill="none" stroke="{ink}" stroke-width="0.2"/>
+    <path d="M0 -4L1.8 3.2L0 1.8L-1.8 3.2Z" transform="rotate({number(bearing)})"/>
     <text x="{number(x)}" y="{number(y)}" font-weight="bold" text-anchor="middle">N</text>
     </g>
 
