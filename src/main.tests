@@ -61,7 +61,7 @@ test "the flag follows the officer's threshold" with scenarios {
 test "a garden that never had the hours has no former area to take a share of" with scenarios {
   with_tool(() => {
     row = run_changed(`"sun_hours": 2`, `"sun_hours": 5.01`).stdout.lines()[8]
-    expect row.words().list().join(" ") == "Lawn 36.00 576 0 576 0 0.0 0.0 - 3.8 1.7 no area lost"
+    expect row.words().list().join(" ") == "Lawn 36.00 576 0 576 0 0.0 0.0 n/a 3.8 1.7 no area lost"
   })
 }
 

@@ -27,9 +27,9 @@ pub fn area(site: Site, squares: Int) -> Text {
   (Hundredths.from_ratio(square_centimetres, 10_000, :half_up) else panic("an area fits")).text()
 }
 
-// A percentage without its sign, or a dash if there's nothing to take a share of.
+// A percentage without its sign, or n/a if there's nothing to take a share of.
 pub fn share(part: Size, whole: Size) -> Text {
-  if whole == 0 { "-" } else { threshold.share(part, whole).text() }
+  if whole == 0 { "n/a" } else { threshold.share(part, whole).text() }
 }
 
 pub fn mean_hours(minutes: Int, squares: Int) -> Text {
