@@ -18,3 +18,21 @@
 5. Shadows fall where the real sun would put them, at the time on the clock.
 6. All the plans of a site have the same scale and position, and the scale that's printed on them is true.
 7. A mistake in my site file is refused and named, and none of my files is ever overwritten.
+
+## Other rules
+- A square belongs to a garden if its centre is inside the outline, and is shaded if its centre is. A garden's
+  area in the tables is that of its squares, so it can differ slightly from the outline's.
+- Ground under a building is shaded. To leave a shed out of a garden, draw the outline around it.
+- Gardens may overlap, such as a patio inside a whole garden. Each is counted by itself.
+- The hours of sun needn't be in one stretch. Exactly the hours, or exactly the threshold, is enough.
+- The sun counts once its whole disc is above the horizon. Refraction is ignored.
+- Times are on the UK's clocks, in GMT or BST.
+- Percentages are rounded down to one decimal place, and a threshold may have one place. `sun_hours` and
+  `square` may have two. Other lengths are rounded to the millimetre.
+- A ridge may end up to 5 cm outside its walls, and a pitched building's corner may be 5 cm out of line.
+- Dates run from 1900 to 2100, heights up to 1,000 m, and coordinates to 1,000 km from the origin. The box
+  around one garden may span 10 million squares. An unknown field, or a repeated date or garden name, is refused.
+- Plans use the largest standard scale that fits. If showing every building and fence would take them below
+  1:250, they are scaled for the gardens and the extension alone. What's off the plan still casts its shadow.
+- With more than six or seven gardens, a sheet is longer than A3, and keeps its scale.
+- `summary.txt` is saved last, so a folder without it is incomplete.

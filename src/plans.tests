@@ -57,25 +57,54 @@ test "many gardens lengthen the sheet, and don't change the scale" {
     and svg.contains("Scale 1:200")
 }
 
-// Measures the rectangles of one colour, in sample squares. At 1:200, one is 0.5 mm across.
-fn squares_painted(panel: Str, colour: Str) -> F64 {
+// Reads the shapes of one colour off a panel of the example, and scales them back up to the ground.
+fn painted(panel: Str, colour: Str) -> List<Polygon> {
   line = panel.lines().first_where(text => text.contains(colour)) else panic("no such colour")
-  var area = 0.0
-  for rectangle in line.split('M').list()[1..] {
-    corners = rectangle.cut('Z').0.replace("L", " ").words().filter_map(word => word.to_float())
-    area += (corners[2] - corners[0]) * (corners[1] - corners[5])
-  }
+  line.split('M').list()[1..].map(shape => {
+    corners = shape.cut('Z').0.split('L').map(corner => {
+      [x, y] =
+        corner.words().filter_map(word => word.to_float()) else panic("a corner is two numbers")
+      Point { x: on_ground(x - 14.0), y: on_ground(145.0 - y) }
+    })
 
-  area / 0.25
+    Polygon.of(corners) else panic("a shape has three corners")
+  })
+}
+
+fn on_ground(millimetres: F64) -> Int {
+  (millimetres * 200_000.0).round().to_int() else panic("it's small")
+}
+
+// How many of the gardens' sample squares show this colour, once `cover` is painted on top.
+fn squares_painted(panel: Str, colour: Str, cover: Str? = none) -> Int {
+  surveyed().gardens.sum(garden => {
+    below = garden.grid.covered_by(painted(panel, colour))
+    above = garden.grid.covered_by(if cover is some(top) { painted(panel, top) } else { [] })
+    List.filled_by(below.size, i => below[i] and not above[i]).count(shows => shows)
+  })
+}
+
+test "each hour's plan shades as many squares as its table counts" {
+  shown = surveyed()
+  day = study.examine(shown, shown.dates[0])
+  for hour in day.hours {
+    already = hour.gardens.sum(counts => counts.already_shaded)
+    newly = hour.gardens.sum(counts => counts.newly_shaded)
+    svg = hour_plan(shown, day, hour)
+    [existing, proposed, difference] = panels(svg) else panic("there are three panels")
+    expect squares_painted(existing, shade) == already
+    expect squares_painted(proposed, shade) == already + newly
+    expect squares_painted(difference, new_shade, cover: old_shade) == newly
+  }
 }
 
 test "the day's plan paints as many squares as its table counts" {
   shown = surveyed()
   day = study.examine(shown, shown.dates[0])
-  sunny = F64(day.gardens.sum(finding => finding.counts.sunny))
-  already = F64(day.gardens.sum(finding => finding.counts.already_shaded))
-  newly = F64(day.gardens.sum(finding => finding.counts.newly_shaded))
-  expect min(sunny, min(already, newly)) > 0.0
+  sunny = day.gardens.sum(finding => finding.counts.sunny)
+  already = day.gardens.sum(finding => finding.counts.already_shaded)
+  newly = day.gardens.sum(finding => finding.counts.newly_shaded)
+  expect min(sunny, min(already, newly)) > 0
 
   svg = day_plan(shown, day)
   [existing, proposed, difference] = panels(svg) else panic("there are three panels")

@@ -104,7 +104,10 @@ fn assess(site: Site, garden: Garden, day: [Scene]) -> Finding {
 
 fn count_hour(site: Site, scene: Scene) -> Hour {
   claim result.gardens.size == site.gardens.size
-  claim every i, garden in site.gardens { result.gardens[i].total() == garden.grid.size }
+  claim every i, garden in site.gardens {
+    result.gardens[i] == exposure.count(compare(garden.grid, scene))
+      and result.gardens[i].total() == garden.grid.size
+  }
 
   Hour { scene, gardens: site.gardens.map(garden => exposure.count(compare(garden.grid, scene))) }
 }

@@ -20,17 +20,17 @@ pub table Verdict | label: Str {
 }
 
 // Rounds down, so that a share that's just under a threshold never prints as if it met it.
-pub fn share(part: Size, whole: Size) -> Percent {
-  require part <= whole, whole > 0
+pub fn share(part: Int, whole: Int) -> Percent {
+  require 0 <= part <= whole, whole > 0
 
   claim result.units * whole <= part * 1000 < (result.units + 1) * whole
 
-  Percent.units(part * 1000 / whole)
+  Percent.units(Int(i128(part) * 1000 / i128(whole)))
 }
 
 // A share that wasn't given can't be met.
-fn meets(part: Size, whole: Size, least: Percent?) -> Bool {
-  require part <= whole, whole > 0
+fn meets(part: Int, whole: Int, least: Percent?) -> Bool {
+  require 0 <= part <= whole, whole > 0
 
   least is some(percent) and share(part, whole) >= percent
 }
@@ -64,4 +64,17 @@ pub proof fn more_shade_stays_flagged(counts: Counts, worse: Counts, threshold: 
   require worse.sunny + worse.newly_shaded == counts.sunny + counts.newly_shaded
 
   claim if judge(counts, threshold) is :flagged { judge(worse, threshold) is :flagged }
+}
+
+// The rounded shares in the table always tell the same story as the flag beside them.
+pub proof fn shares_agree_with_flag(counts: Counts, threshold: Threshold) {
+  require counts.newly_shaded > 0
+
+  claim (judge(counts, threshold) is :flagged)
+    == ((if threshold.percent_of_garden is some(least) {
+      share(counts.sunny, counts.total()) < least
+    })
+      and (if threshold.percent_of_former is some(least) {
+        share(counts.sunny, counts.formerly_sunny()) < least
+      }))
 }

@@ -3,9 +3,14 @@
 set -eu
 example="$(dirname "$0")/../examples/acacia-road.json"
 
-"$PROGRAM" "$example" > table
+"$PROGRAM" "$example" --out study > table
+cmp table study/summary.txt
 grep -q '^12 Acacia Road .* FLAGGED$' table
 grep -q '^16 Acacia Road .* no area lost$' table
+
+# There are 10 hours of sun above 10 degrees in March and 14 in June, and a plan for each whole day.
+test "$(ls study/*.svg | wc -l)" -eq 26
+python3 -c 'import sys, xml.dom.minidom as xml; [xml.parse(name) for name in sys.argv[1:]]' study/*.svg
 
 code=0
 "$PROGRAM" missing 2> errors || code=$?
