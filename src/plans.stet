@@ -66,7 +66,7 @@ fn garden_number(view: Frame, grid: Grid, count: Int) -> Html {
   run = grid.runs[grid.runs.size / 2]
   centre = Point { x: run.first.x + (run.size - 1) * grid.side / 2, y: run.first.y }
   """
-    <g transform="translate({number(view.x(centre))} {number(view.y(centre))})"><circle r="2.6" fill="#fff" stroke="{ink}" stroke-width="0.2"/><text y="1.1" text-anchor="middle" font-weight="bold">{count}</text></g>
+    <g transform="translate({number(view.x(centre))} {number(view.y(centre))})"><circle r="2.6" fill="#fff" fill-opacity="0.6" stroke="{ink}" stroke-width="0.2"/><text y="1.1" text-anchor="middle" font-weight="bold">{count}</text></g>
 
     """
 }
