@@ -36,3 +36,4 @@
   1:250, they are scaled for the gardens and the extension alone. What's off the plan still casts its shadow.
 - With more than six or seven gardens, a sheet is longer than A3, and keeps its scale.
 - `summary.txt` is saved last, so a folder without it is incomplete.
+- If two runs race for one folder, one gets it. The other saves nothing there, and exits with 2 or 3.

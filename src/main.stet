@@ -43,6 +43,10 @@ fn check_unused(folder: Path) {
 
 fn save_study(folder: Path, surveyed: Site, days: [Day]) {
   io.make_folders(folder)
+
+  // Every study starts with the same name. So if another run has taken the folder since it was
+  // checked, this one stops here, before it has put any plans among that run's.
+  io.save_new("{folder}/hourly.csv", tables.hourly_csv(surveyed, days))
   for day in days {
     io.save_new("{folder}/{day.date}-day.svg", plans.day_plan(surveyed, day))
     for hour in day.hours {
@@ -51,7 +55,6 @@ fn save_study(folder: Path, surveyed: Site, days: [Day]) {
     }
   }
 
-  io.save_new("{folder}/hourly.csv", tables.hourly_csv(surveyed, days))
   io.save_new("{folder}/daily.csv", tables.daily_csv(surveyed, days))
 
   // This comes last, so a folder that has it is complete.

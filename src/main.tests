@@ -1,5 +1,6 @@
 // These tests run the real main on a simulated machine.
 import csv
+import sim
 import server/scenarios {
   main_host, CommandResult, read_file, run_command, start_command, write_file,
 }
@@ -166,5 +167,61 @@ test "two runs into one folder never mix their files" with scenarios {
     for hour in 10..=14 {
       expect saved("study/2027-03-20-{hour}00.svg").contains(">{newly_shaded}<")
     }
+  })
+}
+
+// The files in a folder, by name. A save that was cut short may leave a hidden one, which isn't
+// listed.
+fn files_in(folder: Str) -> Map<Text, Text> {
+  var found = Map<Text, Text>()
+  main_host().edit_disk(disk => {
+    for path, contents in disk.files {
+      name = path.strip_prefix("{folder}/") else continue
+      if not name.starts_with(".") { found[name] = contents.utf8_lossy() }
+    }
+  })
+
+  found
+}
+
+// The lawn at noon alone, which makes five files.
+fn noon_on(date: Str) -> Text {
+  lawn.replace("2027-03-20", date).replace(`"lowest_sun": 30`, `"lowest_sun": 38`)
+}
+
+test "two runs for different dates never share a folder, wherever one overtakes the other"
+    with scenarios {
+  with_tool(() => {
+    write_file("first", noon_on("2027-03-20"))
+    write_file("second", noon_on("2027-03-21"))
+    operation = each(1..=80)
+    (first, second) = sim.pause_at_file_operation(
+      operation,
+      1m,
+      () => run_command("first --out study"),
+      _ => run_command("second --out study"),
+    )
+
+    if operation == 80 { expect second is none }  // So no operation was left out.
+    expect (first.exit_code == 0) != (second?.exit_code == 0)
+
+    winner = if first.exit_code == 0 { "first" } else { "second" }
+    expect run_command("{winner} --out alone").exit_code == 0
+    expect files_in("alone").size == 5
+    expect files_in("study") == files_in("alone")
+  })
+}
+
+test "whatever fails, a folder that has a summary is complete" with scenarios {
+  with_tool(() => {
+    write_file("noon", noon_on("2027-03-20"))
+    expect run_command("noon --out whole").exit_code == 0
+    result = simulate(() => run_command("noon --out study"))
+
+    whole = files_in("whole")
+    study = files_in("study")
+    expect study.all((name, contents) => whole.get(name) == contents)
+    if result.exit_code == 0 or study.has("summary.txt") { expect study == whole }
+    expect saved("noon") == noon_on("2027-03-20")
   })
 }
