@@ -24,11 +24,40 @@ pub data Hour { scene: Scene, gardens: List<Counts> }
 
 pub data Day { date: time.Date, hours: List<Hour>, gardens: List<Finding> }
 
+// Whether the scene has the sun of its moment, and the shadows of the right things.
+spec fn is_scene_of(site: Site, scene: Scene) -> Bool {
+  identical(scene.sun, sun.position(site.place, scene.moment))
+    and scene.sun.altitude >= shadow.sunrise_altitude
+    and scene.existing == shadow.cast(site.buildings, site.fences, Reach.of(scene.sun, site.north))
+    and scene.extension == shadow.cast(site.extension, [], Reach.of(scene.sun, site.north))
+}
+
+spec fn is_sun_counted(site: Site, moment: Moment) -> Bool {
+  not (sun.position(site.place, moment).altitude < max(site.lowest_sun, shadow.sunrise_altitude))
+}
+
+// The moments that count, among the date's first `minutes`.
+spec fn sampled_before(site: Site, date: time.Date, step: Step, minutes: Int) -> [Moment] {
+  if not (0 < minutes <= 24 * 60) { return [] }
+  last = minutes - 1
+  moment = date.start_of_day() + 1m * last
+  earlier = sampled_before(site, date, step, last)
+  if last % step == 0 and is_sun_counted(site, moment) { earlier + [moment] } else { earlier }
+}
+
 // The scenes every `step` minutes, while the sun is high enough to count. In the UK, all of a
 // date's daylight falls within that date in UTC, and an hour in UTC is also an hour on the clock.
 fn scenes(site: Site, date: time.Date, step: Step) -> List<Scene> {
+  claim every scene in result { is_scene_of(site, scene) }
+
+  // No moment is missed, counted twice or taken from another date.
+  claim result.map(scene => scene.moment) == sampled_before(site, date, step, 24 * 60)
+
   var found = List<Scene>()
-  for minute in 0..24 * 60 by step {
+  for minute in 0..24 * 60 {
+    invariant found.map(scene => scene.moment) == sampled_before(site, date, step, minute)
+
+    if minute % step != 0 { continue }
     moment = date.start_of_day() + 1m * minute
     position = sun.position(site.place, moment)
     if position.altitude < max(site.lowest_sun, shadow.sunrise_altitude) { continue }
@@ -55,6 +84,22 @@ fn compare(grid: Grid, scene: Scene) -> List<Exposure> {
   exposure.subtract(grid.covered_by(scene.existing), grid.covered_by(scene.extension))
 }
 
+spec fn is_under(grid: Grid, cast: Shadow, square: Int) -> Bool {
+  grid.covered_by(cast).get(square) == true
+}
+
+// In how many of the scenes a square has the sun, without the extension and with it.
+spec fn sun_before(grid: Grid, day: [Scene], square: Int) -> Int {
+  day.count(scene => not is_under(grid, scene.existing, square))
+}
+
+spec fn sun_after(grid: Grid, day: [Scene], square: Int) -> Int {
+  day.count(
+    scene => not is_under(grid, scene.existing, square)
+      and not is_under(grid, scene.extension, square)
+  )
+}
+
 // Each scene stands for the `step` minutes around it.
 fn sunlight(grid: Grid, day: [Scene], step: Step) -> List<Sunlight> {
   claim result.size == grid.size
@@ -65,8 +110,19 @@ fn sunlight(grid: Grid, day: [Scene], step: Step) -> List<Sunlight> {
       and result[i].lost == step * day.count(scene => compare(grid, scene)[i] is :newly_shaded)
   }
 
+  claim every i in 0..grid.size {
+    result[i].kept == step * sun_after(grid, day, i)
+      and result[i].kept + result[i].lost == step * sun_before(grid, day, i)
+  }
+
   var squares = List.filled(grid.size, Sunlight {})
-  for scene in day {
+  for at, scene in day {
+    invariant squares.size == grid.size
+    invariant every i in 0..grid.size {
+      squares[i].kept == step * sun_after(grid, day[..at], i)
+        and squares[i].kept + squares[i].lost == step * sun_before(grid, day[..at], i)
+    }
+
     exposure.add_minutes(edit squares, compare(grid, scene), step)
   }
 
@@ -79,6 +135,20 @@ fn minutes_needed(hours: Hours) -> Int {
   (hours.units * 60).ceil_div(100)
 }
 
+// Whether this many samples of sun make up the officer's hours, which are held in hundredths.
+spec fn is_enough(site: Site, samples: Int) -> Bool {
+  samples * site.step_minutes * 100 >= site.sun_hours.units * 60
+}
+
+// Over a day, a square is already shaded just when it's short of the officer's hours without the
+// extension, and sunny just when it has them with the extension.
+spec fn is_sorted_fairly(site: Site, grid: Grid, day: [Scene], squares: [Exposure]) -> Bool {
+  squares.size == grid.size and every i, square in squares {
+    (square is :already_shaded) == not is_enough(site, sun_before(grid, day, i))
+      and (square is :sunny) == is_enough(site, sun_after(grid, day, i))
+  }
+}
+
 fn assess(site: Site, garden: Garden, day: [Scene]) -> Finding {
   claim result.counts.total() == garden.grid.size
   claim every i, square in result.squares {
@@ -86,6 +156,7 @@ fn assess(site: Site, garden: Garden, day: [Scene]) -> Finding {
       == sunlight(garden.grid, day, site.step_minutes)[i].exposure(minutes_needed(site.sun_hours))
   }
 
+  claim is_sorted_fairly(site, garden.grid, day, result.squares)
   claim result.counts == exposure.count(result.squares)
   claim result.verdict == threshold.judge(result.counts, site.threshold)
 
@@ -102,14 +173,34 @@ fn assess(site: Site, garden: Garden, day: [Scene]) -> Finding {
   }
 }
 
+// At a moment, all the ground in the existing shadow is already shaded. Only ground outside it can
+// be newly shaded.
+spec fn is_counted_fairly(grid: Grid, scene: Scene, counts: Counts) -> Bool {
+  opaque
+  squares = range_list(0, grid.size)
+  counts.already_shaded == squares.count(i => is_under(grid, scene.existing, i))
+    and counts.newly_shaded == squares.count(
+      i => is_under(grid, scene.extension, i) and not is_under(grid, scene.existing, i)
+    )
+    and counts.sunny + counts.already_shaded + counts.newly_shaded == grid.size
+}
+
+fn count_garden(grid: Grid, scene: Scene) -> Counts {
+  claim is_counted_fairly(grid, scene, result)
+
+  exposure.count(compare(grid, scene))
+}
+
 fn count_hour(site: Site, scene: Scene) -> Hour {
+  claim identical(result.scene, scene)
+  claim every i, garden in site.gardens { is_counted_fairly(garden.grid, scene, result.gardens[i]) }
   claim result.gardens.size == site.gardens.size
   claim every i, garden in site.gardens {
     result.gardens[i] == exposure.count(compare(garden.grid, scene))
       and result.gardens[i].total() == garden.grid.size
   }
 
-  Hour { scene, gardens: site.gardens.map(garden => exposure.count(compare(garden.grid, scene))) }
+  Hour { scene, gardens: site.gardens.map(garden => count_garden(garden.grid, scene)) }
 }
 
 pub fn examine(site: Site, date: time.Date) -> Day {
@@ -123,10 +214,46 @@ pub fn examine(site: Site, date: time.Date) -> Day {
     every i, garden in site.gardens { hour.gardens[i].total() == garden.grid.size }
   }
 
+  // Each hour of the date is there, and its shaded ground is never counted as newly shaded.
+  claim result.date == date
+  claim identical(result.hours.map(hour => hour.scene), scenes(site, date, 60))
+  claim every hour in result.hours {
+    hour.gardens.size == site.gardens.size and every i, garden in site.gardens {
+      is_counted_fairly(garden.grid, hour.scene, hour.gardens[i])
+    }
+  }
+
+  // Nor is ground that was already short of the officer's hours over the day.
+  claim every i, garden in site.gardens {
+    result.gardens[i].counts == exposure.count(result.gardens[i].squares)
+      and is_sorted_fairly(
+        site,
+        garden.grid,
+        scenes(site, date, site.step_minutes),
+        result.gardens[i].squares,
+      )
+  }
+
   day = scenes(site, date, site.step_minutes)
   Day {
     date,
     hours: scenes(site, date, 60).map(scene => count_hour(site, scene)),
     gardens: site.gardens.map(garden => assess(site, garden, day)),
   }
+}
+
+// The extension is never blamed for a square unless, at some moment, it took the sun from it.
+pub proof fn blame_needs_new_shadow(
+  site: Site,
+  grid: Grid,
+  day: [Scene],
+  squares: [Exposure],
+  square: Int,
+) {
+  require is_sorted_fairly(site, grid, day, squares), 0 <= square < squares.size
+  require every scene in day {
+    if is_under(grid, scene.extension, square) { is_under(grid, scene.existing, square) }
+  }
+
+  claim squares[square] is not :newly_shaded
 }
