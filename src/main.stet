@@ -21,6 +21,27 @@ Options is cli.Cli { site as "SITE", out as "-o --out FOLDER" }
 
 type Failure { exit_code: u8, message: Text }
 
+// No file is ever replaced or removed.
+claim never uses files except [files.read, io.make_folders, io.save_new]
+
+// Every table is made from the site that was read, and has each of its dates' own findings.
+claim before tables.summary(shown, days) {
+  last site.read returned given and identical(shown, given) and is_study_of(shown, days)
+}
+
+claim before tables.daily_csv(shown, days) {
+  last site.read returned given and identical(shown, given) and is_study_of(shown, days)
+}
+
+claim before tables.hourly_csv(shown, days) {
+  last site.read returned given and identical(shown, given) and is_study_of(shown, days)
+}
+
+spec fn is_study_of(surveyed: Site, days: [Day]) -> Bool {
+  days.size == surveyed.dates.size
+    and every i, day in days { identical(day, study.examine(surveyed, surveyed.dates[i])) }
+}
+
 fn read_site(path: Path) -> Site {
   source = io.read(path) catch e { fail Failure { exit_code: 2, message: "{e}" } }
   site.read(source) catch mistake {
@@ -42,6 +63,9 @@ fn check_unused(folder: Path) {
 }
 
 fn save_study(folder: Path, surveyed: Site, days: [Day]) {
+  // No file is left out in silence.
+  claim if succeeds { io.save_new never failed }
+
   io.make_folders(folder)
 
   // Every study starts with the same name. So if another run has taken the folder since it was
@@ -62,9 +86,6 @@ fn save_study(folder: Path, surveyed: Site, days: [Day]) {
 }
 
 fn run(options: Options) {
-  // No file is ever replaced or removed.
-  claim never uses files except [files.read, io.make_folders, io.save_new]
-
   surveyed = read_site(options.site.path())
   if options.out is some(folder) { check_unused(folder.path()) }
   days = surveyed.dates.map(date => study.examine(surveyed, date))

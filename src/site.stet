@@ -62,6 +62,15 @@ pub data Site {
 const max_squares = 10_000_000
 
 pub fn read(source: [u8]) -> Site {
+  // The threshold, the hours and the dates are the officer's own. None is made up or dropped.
+  claim if succeeds {
+    any json.decode_strict<SiteFile> returned file {
+      result.threshold == file.threshold
+        and result.sun_hours == file.sun_hours
+        and result.dates == file.dates
+    }
+  }
+
   file = json.decode_strict<SiteFile>(source, accepts_non_finite: false) catch e {
     fail Mistake { place: e.path, reason: "{e.reason}" }
   }
