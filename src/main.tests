@@ -4,6 +4,7 @@ import sim
 import server/scenarios {
   main_host, CommandResult, read_file, run_command, start_command, write_file,
 }
+import ./svg
 
 // At the equinox, the fence shades the nearest 6 of the lawn's 24 rows, and the extension 16.
 const lawn = """
@@ -125,6 +126,123 @@ test "summer times are in BST from the day that the clocks change" with scenario
     rows = saved_rows("study/hourly.csv")
     expect rows[1].starts_with("2027-03-27|10:00 GMT|")
     expect rows[6].starts_with("2027-03-28|11:00 BST|")
+  })
+}
+
+test "a plan's name, its heading and its rows in hourly.csv all have the time on the clock"
+    with scenarios {
+  with_tool(() => {
+    // At Greenwich, the sun is highest within a few minutes of noon GMT on all of these dates.
+    // It's then 38.5° up, plus or minus the earth's tilt, which was a little more in 1900.
+    (date, written, noon, zone, altitude) = each(
+      ("2027-06-21", "21 June 2027", 13, "BST", "61.9"),
+      ("2027-12-21", "21 December 2027", 12, "GMT", "15.1"),
+      ("1900-06-21", "21 June 1900", 12, "GMT", "62.0"),
+      ("1944-06-21", "21 June 1944", 14, "BDST", "61.9"),
+      ("1969-12-21", "21 December 1969", 13, "BST", "15.1"),
+      ("2100-06-21", "21 June 2100", 13, "BST", "61.9"),
+    )
+    lowest = if date.contains("-06-") { "59" } else { "13.5" }
+    write_file("changed", lawn.replace("2027-03-20", date).replace(": 30", ": {lowest}"))
+    expect run_command("changed --out study").exit_code == 0
+
+    hours = [noon - 1, noon, noon + 1]
+    expect files_in("study").keys().filter(name => name.ends_with("00.svg")).sorted()
+      == hours.map(hour => "{date}-{hour}00.svg")
+    expect csv.rows(saved("study/hourly.csv"), ',')[1..].map(row => row[1])
+      == hours.map(hour => "{hour}:00 {zone}")
+    for hour in hours {
+      expect saved("study/{date}-{hour}00.svg").contains(">Shadows at {hour}:00 {zone}, {written}<")
+    }
+
+    expect saved("study/{date}-{noon}00.svg").contains(">Sun {altitude}° above the horizon")
+  })
+}
+
+// The lawn, a garden that's too far away to be harmed, and a bed that overlaps the lawn.
+const gardens: List<(Text, Text)> = [
+  ("Lawn", "[[0, 0], [6, 0], [6, 6], [0, 6]]"),
+  ("Orchard", "[[0, 9], [4, 9], [4, 12], [0, 12]]"),
+  ("Bed", "[[5, 0], [8, 0], [8, 3], [5, 3]]"),
+]
+
+// Studies some of those gardens on some dates, and saves it all in a folder.
+fn study_into(folder: Str, chosen: [(Text, Text)], dates: [Text]) {
+  entries = chosen.map(((name, outline)) => "\{ \"name\": \"{name}\", \"outline\": {outline} }")
+  surroundings = lawn.cut_text(`"gardens"`).0.replace("2027-03-20", dates.join(`", "`))
+  write_file("changed", "{surroundings} \"gardens\": [{entries.join(", ")}] }")
+  result = run_command("changed --out {folder}")
+  expect result == CommandResult { stdout: saved("{folder}/summary.txt") }
+}
+
+// The lines of a summary from its first date on, without their padding.
+fn summary_rows(folder: Str) -> List<Text> {
+  saved("{folder}/summary.txt").lines()[5..].map(line => line.words().list().join(" "))
+}
+
+test "each garden has the same figures on each date as it does in a study of its own"
+    with scenarios {
+  with_tool(() => {
+    dates: List<Text> = ["2027-06-21", "2027-03-20"]  // They needn't be in order.
+    study_into("all", gardens, dates)
+    var summary = List<Text>(), daily = List<Text>(), hourly = List<Text>()
+    for date in dates {
+      for i, garden in gardens {
+        alone = "{garden.0}-{date}"
+        study_into(alone, [garden], [date])
+        if i == 0 { summary.extend(summary_rows(alone)[..3]) }
+        summary.push(summary_rows(alone)[3])
+        daily.extend(saved_rows("{alone}/daily.csv")[1..])
+        hourly.extend(saved_rows("{alone}/hourly.csv")[1..])
+        for name, sheet in files_in(alone) {
+          if not name.ends_with(".svg") { continue }
+          row = svg.table_rows(saved("all/{name}"))[i + 1]
+          expect row[0] == "({i + 1}) {garden.0}" and row[1..] == svg.table_rows(sheet)[1][1..]
+        }
+      }
+    }
+
+    expect summary_rows("all").filter(row => row != "") == summary
+    expect saved_rows("all/daily.csv")[1..] == daily
+    expect saved_rows("all/hourly.csv")[1..].sorted() == hourly.sorted()
+
+    // The verdicts differ, so a mix-up would show.
+    expect daily.map(row => Text(row.cut_last('|').1 else ""))
+      == ["not flagged", "no area lost", "not flagged", "FLAGGED", "no area lost", "FLAGGED"]
+  })
+}
+
+test "each figure on a sheet is under its own heading" with scenarios {
+  with_tool(() => {
+    expect run_command("site --out study").exit_code == 0
+    expect svg.table_rows(saved("study/2027-03-20-1100.svg")).map(row => row.join("|")) == [
+      "Garden|All squares|Still sunny|Already shaded|Newly shaded|Newly shaded m²",
+      "(1) Lawn|576|192|144|240|15.00",
+    ]
+    expect svg.table_rows(saved("study/2027-03-20-day.svg")).map(row => row.join("|")) == [
+      "Garden|Area m²|All squares|Still sunny|Already shaded|Newly shaded|% sunny before|% sunny after|% of former|Mean h before|Mean h after|Result",
+      "(1) Lawn|36.00|576|192|144|240|75.0|33.3|44.4|3.8|1.7|FLAGGED",
+    ]
+    expect saved_rows("study/hourly.csv")[0]
+      == "date|time|garden|squares|sunny|already_shaded|newly_shaded|newly_shaded_m2"
+  })
+}
+
+test "each sheet has the figures that the CSV files have for its date and hour" with scenarios {
+  with_tool(() => {
+    study_into("study", gardens, ["2027-03-20", "2027-06-21"])
+    hourly = csv.rows(saved("study/hourly.csv"), ',')[1..]
+    daily = csv.rows(saved("study/daily.csv"), ',')[1..]
+    expect hourly.size == 3 * (5 + 9) and daily.size == 3 * 2
+    for i, row in hourly {
+      sheet = saved("study/{row[0]}-{row[1][..2]}00.svg")
+      expect svg.table_rows(sheet)[i % 3 + 1] == ["({i % 3 + 1}) {row[2]}"] + row[3..]
+    }
+
+    for i, row in daily {
+      sheet = saved("study/{row[0]}-day.svg")
+      expect svg.table_rows(sheet)[i % 3 + 1] == ["({i % 3 + 1}) {row[2]}"] + row[3..]
+    }
   })
 }
 
