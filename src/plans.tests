@@ -1,3 +1,5 @@
+import ./svg { panels }
+
 const example: Str = embed "../examples/acacia-road.json"
 
 fn surveyed(source: Str = example) -> Site { Site { ..site.read(source), step_minutes: 60 } }
@@ -11,21 +13,16 @@ fn all_plans(shown: Site) -> List<Text> {
   hour_plans(shown) + [day_plan(shown, study.examine(shown, shown.dates[0]))]
 }
 
-// The drawings in a sheet's three panels.
-fn panels(svg: Str) -> List<Str> {
-  svg.split_text("<svg x=").list()[1..].map(part => part.cut_text("</svg>").0)
-}
-
 test "every panel of every plan draws a house in the same place, at the printed scale" {
-  for svg in all_plans(surveyed()) {
-    expect svg.contains(`width="420mm" height="297mm" viewBox="0 0 420 297"`)
-    expect svg.contains("Scale 1:200")
+  for page in all_plans(surveyed()) {
+    expect page.contains(`width="420mm" height="297mm" viewBox="0 0 420 297"`)
+    expect page.contains("Scale 1:200")
 
     // No. 12 is 6 m by 8 m, so it's 30 mm by 40 mm.
-    expect panels(svg).count(panel => panel.contains("M14 145L44 145L44 105L14 105Z")) == 3
+    expect panels(page).count(panel => panel.contains("M14 145L44 145L44 105L14 105Z")) == 3
 
     // The scale bar starts at 280 mm.
-    expect svg.contains(`x="330" y="228" text-anchor="middle">10 m<`)
+    expect page.contains(`x="330" y="228" text-anchor="middle">10 m<`)
   }
 }
 
@@ -39,22 +36,22 @@ test "the existing plan has no trace of the extension" {
 }
 
 test "existing shade is painted over new shade" {
-  svg = hour_plans(surveyed())[5]
-  (below, some(above)) = panels(svg)[2].cut_text(old_shade) else panic("it has existing shade")
+  page = hour_plans(surveyed())[5]
+  (below, some(above)) = panels(page)[2].cut_text(old_shade) else panic("it has existing shade")
   expect below.contains(new_shade) and below.contains(new_shade_elsewhere)
   expect not above.contains(new_shade) and not above.contains(new_shade_elsewhere)
 }
 
 test "names can't break the drawing" {
-  svg = hour_plans(surveyed(example.replace("Acacia", "<b>&")))[0]
-  expect svg.contains("12 &lt;b&gt;&amp; Road") and not svg.contains("<b>")
+  page = hour_plans(surveyed(example.replace("Acacia", "<b>&")))[0]
+  expect page.contains("12 &lt;b&gt;&amp; Road") and not page.contains("<b>")
 }
 
 test "many gardens lengthen the sheet, and don't change the scale" {
   shown = surveyed()
-  svg = hour_plans(Site { ..shown, gardens: List.filled(20, shown.gardens[0]) })[0]
-  expect svg.contains(`width="420mm" height="359mm" viewBox="0 0 420 359"`)
-    and svg.contains("Scale 1:200")
+  page = hour_plans(Site { ..shown, gardens: List.filled(20, shown.gardens[0]) })[0]
+  expect page.contains(`width="420mm" height="359mm" viewBox="0 0 420 359"`)
+    and page.contains("Scale 1:200")
 }
 
 // Reads the shapes of one colour off a panel of the example, and scales them back up to the ground.
@@ -90,8 +87,8 @@ test "each hour's plan shades as many squares as its table counts" {
   for hour in day.hours {
     already = hour.gardens.sum(counts => counts.already_shaded)
     newly = hour.gardens.sum(counts => counts.newly_shaded)
-    svg = hour_plan(shown, day, hour)
-    [existing, proposed, difference] = panels(svg) else panic("there are three panels")
+    page = hour_plan(shown, day, hour)
+    [existing, proposed, difference] = panels(page) else panic("there are three panels")
     expect squares_painted(existing, shade) == already
     expect squares_painted(proposed, shade) == already + newly
     expect squares_painted(difference, new_shade, cover: old_shade) == newly
@@ -106,13 +103,13 @@ test "the day's plan paints as many squares as its table counts" {
   newly = day.gardens.sum(finding => finding.counts.newly_shaded)
   expect min(sunny, min(already, newly)) > 0
 
-  svg = day_plan(shown, day)
-  [existing, proposed, difference] = panels(svg) else panic("there are three panels")
+  page = day_plan(shown, day)
+  [existing, proposed, difference] = panels(page) else panic("there are three panels")
   expect [sunlit, shade].map(colour => squares_painted(existing, colour))
     == [sunny + newly, already]
   expect [sunlit, shade].map(colour => squares_painted(proposed, colour))
     == [sunny, already + newly]
   expect [sunlit, old_shade, new_shade].map(colour => squares_painted(difference, colour))
     == [sunny, already, newly]
-  expect svg.contains(">FLAGGED<")
+  expect page.contains(">FLAGGED<")
 }

@@ -27,3 +27,41 @@ pub fn table_rows(svg: Str) -> List<List<Text>> {
     .filter(line => line.contains("text-anchor='end'"))
     .map(line => tags(line).filter(tag => tag.name == "text").map(tag => tag.text))
 }
+
+// The drawings in a sheet's three panels.
+pub fn panels(svg: Str) -> List<Str> {
+  svg.split_text("<svg x=").list()[1..].map(part => part.cut_text("</svg>").0)
+}
+
+// A point on the paper, in millimetres. y runs down.
+pub data Spot { x: F64, y: F64 }
+
+// The corners of each of a path's shapes.
+pub fn Tag.shapes(self) -> List<List<Spot>> {
+  @attribute("d").split('M').list()[1..].map(shape => {
+    shape.trim_suffix("Z").split('L').map(corner => {
+      [x, y] = corner.words().filter_map(word => word.to_float()) else panic("it's two numbers")
+      Spot { x, y }
+    })
+  })
+}
+
+// The first path that's filled with this colour.
+pub fn path(svg: Str, colour: Str) -> Tag {
+  tags(svg).first_where(tag => tag.name == "path" and tag.attribute("fill") == colour)
+    else panic("no path is {colour}")
+}
+
+// The colour of the swatch that the key puts beside this label.
+pub fn key_colour(svg: Str, label: Str) -> Text {
+  all = tags(svg)
+  at = all.find_where(
+    tag => tag.text == label and tag.attribute("font-size") == "" and tag.attributes.has("x")
+  ) else panic("the key has no {label}")
+  all[at - 1].attribute("fill")
+}
+
+// The n of the label "Scale 1:n".
+pub fn printed_scale(svg: Str) -> F64 {
+  (svg.cut_text(">Scale 1:").1 else "").cut('<').0.to_float() else panic("the sheet has no scale")
+}

@@ -1,0 +1,138 @@
+// Measures finished sheets, as the officer would with a ruler and a protractor.
+import ./plans
+import ./study
+import ./svg { Spot }
+
+// A garden that's `metres` wide, and a post that stands in it. On 15 April, the sun is due south at
+// noon GMT.
+fn sheets(metres: Int, north: Int = 0, name: Str = "Lawn") -> List<Text> {
+  depth = min(metres, 100)
+  shown = site.read("""
+    \{
+      "latitude": 51.5, "longitude": 0, "dates": ["2027-04-15"], "north": {north},
+      "sun_hours": 1, "lowest_sun": 47.5, "step_minutes": 60, "square": {depth},
+      "extension": [\{ "footprint": [[1, 1], [1.01, 1], [1, 1.01]], "eaves": 10 }],
+      "gardens": [\{ "name": "{name}", "outline": [[0, 0], [{metres}, 0], [{metres}, {depth}], [0, {depth}]] }]
+    }
+    """)
+  day = study.examine(shown, shown.dates[0])
+  [noon] = day.hours else panic("the sun is that high only at noon")
+  [plans.hour_plan(shown, day, noon), plans.day_plan(shown, day)]
+}
+
+fn is_near(a: F64, b: F64, margin: F64) -> Bool { (a - b).abs() <= margin }
+
+test "the printed scale and the scale bar both give a garden's true width" {
+  (metres, scale) = each(
+    (6, 50),
+    (12, 100),
+    (24, 200),
+    (30, 250),
+    (61, 500),
+    (122, 1000),
+    (150, 1250),
+    (300, 2500),
+    (600, 5000),
+    (1200, 10_000),
+    (4000, 40_000),
+    (1_000_000, 10_240_000),
+  )
+  for page in sheets(metres) {
+    expect svg.printed_scale(page) == F64(scale)
+
+    // One unit of the drawing is a millimetre of paper, in each panel too.
+    expect page.contains(`width="420mm" height="297mm" viewBox="0 0 420 297"`)
+    expect page.count("viewBox") == 1 and not page.contains("scale(")
+
+    // Lengths on paper are written to a thousandth of a millimetre.
+    for panel in svg.panels(page) {
+      [corners] = svg.path(panel, "#cfe6b0").shapes() else panic("there's one garden")
+      expect is_near(corners[1].x - corners[0].x, F64(metres * 1000) / F64(scale), 0.0011)
+      expect is_near(corners[0].y - corners[3].y, F64(min(metres, 100) * 1000) / F64(scale), 0.0011)
+    }
+
+    tags = svg.tags(page)
+    steps = tags.filter(tag => tag.name == "rect" and tag.attribute("height") == "2")
+    start = tags.last_where(tag => tag.text == "0" and tag.attribute("text-anchor") == "middle")
+      else panic("the bar starts at 0")
+    end = tags.first_where(tag => tag.text.ends_with(" m")) else panic("the bar has a length")
+    labelled = end.text.trim_suffix(" m").to_float() else panic("that's a number")
+    length = labelled * 1000.0 / F64(scale)
+    expect 20.0 <= length <= 60.0
+    expect is_near(end.number("x") - start.number("x"), length, 0.0011)
+    expect steps.size == 5
+    for i, step in steps {
+      expect is_near(step.number("x") - start.number("x"), F64(i) * length / 5.0, 0.0011)
+      expect is_near(step.number("width"), length / 5.0, 0.0011)
+    }
+  }
+}
+
+// Degrees clockwise from the top of the paper.
+fn bearing(spot: Spot) -> F64 { spot.x.atan2(-spot.y).to_degrees() }
+
+fn is_same_bearing(a: F64, b: F64, margin: F64) -> Bool {
+  is_near(((a - b) / 360.0).round() * 360.0, a - b, margin)
+}
+
+fn farthest(corners: [Spot], from: Spot) -> Spot {
+  corners
+      .map(corner => Spot { x: corner.x - from.x, y: corner.y - from.y })
+      .max_by(spot => spot.x.hypot(spot.y))
+    else panic("a shape has corners")
+}
+
+test "the north arrow and its letter point the way that the noon shadow falls" {
+  north = each(0, 20, 90, 135, 180, 290, -45, 360)
+  pages = sheets(6, north)
+  for page in pages {
+    tags = svg.tags(page)
+    arrow = tags.first_where(tag => tag.attribute("transform").starts_with("rotate("))
+      else panic("there's an arrow")
+    turn = arrow.attribute("transform").trim_prefix("rotate(").trim_suffix(")").to_float()
+      else panic("that's an angle")
+
+    // SVG turns a shape clockwise.
+    tip = farthest(arrow.shapes()[0], Spot { x: 0.0, y: 0.0 })
+    expect is_same_bearing(bearing(tip) + turn, F64(north), 0.001)
+
+    // The middle of a letter is 1.1 mm above its baseline.
+    letter = tags.first_where(tag => tag.text == "N") else panic("the arrow has a letter")
+    expect is_same_bearing(
+      bearing(Spot { x: letter.number("x"), y: letter.number("y") - 1.1 }),
+      F64(north),
+      0.1,
+    )
+  }
+
+  // At noon the sun is 48.3° up, so a 10 m post's shadow is 8.9 m long, or 178 mm at 1:50.
+  proposed = svg.panels(pages[0])[1]
+  post = svg.path(proposed, svg.key_colour(pages[0], "Extension")).shapes()[0][0]
+  cast = svg.path(proposed, svg.key_colour(pages[0], "Shadow")).shapes().flat_map(shape => shape)
+  end = farthest(cast, post)
+  expect is_same_bearing(bearing(end), F64(north), 0.2)
+  expect is_near(end.x.hypot(end.y), 178.3, 0.5)
+}
+
+test "the panels stand side by side, each under its heading" {
+  for page in sheets(6) {
+    tags = svg.tags(page)
+    var panels = List<Text>()
+    for i, tag in tags {
+      if i == 0 or tag.name != "svg" { continue }
+      heading = tags[i - 2]
+      expect heading.number("x") == tag.number("x")
+      panels.push(
+        "{heading.text} {["x", "y", "width", "height"].map(name => tag.attribute(name)).join(" ")}"
+      )
+    }
+
+    expect panels
+      == ["Existing 12 37 128 180", "Proposed 146 37 128 180", "New shade 280 37 128 180"]
+  }
+}
+
+test "a long name is cut between characters, and a shorter one is left whole" {
+  expect svg.table_rows(sheets(6, name: "é".repeat(42))[0])[1][0] == "(1) {"é".repeat(42)}"
+  expect svg.table_rows(sheets(6, name: "é".repeat(43))[0])[1][0] == "(1) {"é".repeat(41)}…"
+}
