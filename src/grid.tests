@@ -1,21 +1,15 @@
 import ./geometry { metre }
 import ./shadow { Building, Fence, Reach, Ridge }
-import ./shapes { at, outline, rectangle }
-
-fn Grid.centres(self) -> List<Point> {
-  @runs.flat_map(run => {
-    List.filled_by(run.size, i => Point { x: run.first.x + i * @side, y: run.first.y })
-  })
-}
+import ./shapes { at, centres, outline, rectangle }
 
 test "the squares fill the outline" {
   expect Grid.new(rectangle(-3, -7, 5, 3), metre / 10).size == 8000
-  expect Grid.new(outline([(0, 0), (6, 0), (6, 2), (2, 2), (2, 4), (0, 4)]), 2 * metre).centres()
+  expect centres(Grid.new(outline([(0, 0), (6, 0), (6, 2), (2, 2), (2, 4), (0, 4)]), 2 * metre))
     == [at(1, 1), at(3, 1), at(5, 1), at(1, 3)]
 }
 
 test "a square is kept only if its centre is inside" {
-  expect Grid.new(outline([(0, 0), (5, 0), (0, 5)]), 2 * metre).centres()
+  expect centres(Grid.new(outline([(0, 0), (5, 0), (0, 5)]), 2 * metre))
     == [at(1, 1), at(3, 1), at(1, 3)]
   expect Grid.new(rectangle(0, 0, 1, 9), 4 * metre).size == 0
 }
@@ -128,7 +122,7 @@ fn Block.is_hit(self, turn: Turn, from: Point, reach: Reach, margin: F64) -> Boo
 fn expect_shadow_of(blocks: [Block], turn: Turn, reach: Reach, cast: Shadow) {
   grid = Grid.new(outline([(-9, -8), (9, -9), (8, 9), (0, 2), (-9, 9)]), 930_002)
   covered = grid.covered_by(cast)
-  for i, centre in grid.centres() {
+  for i, centre in centres(grid) {
     if covered[i] {
       expect blocks.any(block => block.is_hit(turn, centre, reach, 1e-9))
     } else {

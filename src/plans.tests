@@ -1,4 +1,5 @@
-import ./svg { panels }
+import ./shapes
+import ./svg { Spot, panels }
 
 const example: Str = embed "../examples/acacia-road.json"
 
@@ -112,4 +113,133 @@ test "the day's plan paints as many squares as its table counts" {
   expect [sunlit, old_shade, new_shade].map(colour => squares_painted(difference, colour))
     == [sunny, already, newly]
   expect page.contains(">FLAGGED<")
+}
+
+// Overlapping shapes leave a hole in SVG if they run opposite ways round. So some of these outlines
+// are clockwise, the patio is inside the lawn, and the extension's shadow overlaps the house's.
+const awkward = """
+  \{
+    "latitude": 54, "longitude": -2, "north": 20, "dates": ["2027-04-10"], "sun_hours": 6,
+    "lowest_sun": 15, "square": 0.5, "step_minutes": 60,
+    "buildings": [
+      \{ "footprint": [[0, -4], [0, 0], [5, 0], [5, -4]], "eaves": 3.1, "ridge": 5.3 },
+      \{ "footprint": [[9, 5], [9, 7], [11, 7], [11, 5]], "eaves": 2.3 }
+    ],
+    "extension": [
+      \{ "footprint": [[5, -3], [5, 0], [10, 0], [10, -1], [7, -1], [7, -3]], "eaves": 4.7 },
+      \{ "footprint": [[-2, 1], [0, 1], [0, 3], [-2, 3]], "eaves": 2.9 }
+    ],
+    "fences": [\{ "line": [[8, 0], [8, 8], [0, 8]], "height": 1.7 }],
+    "gardens": [
+      \{ "name": "Lawn", "outline": [[0, 0], [8, 0], [8, 8], [0, 8]] },
+      \{ "name": "Patio", "outline": [[3, 0], [3, 4], [7, 4], [7, 0]] },
+      \{ "name": "Yard", "outline": [[8, 0], [8, 9], [12, 9], [12, 8], [9, 8], [9, 4], [12, 4], [12, 0]] }
+    ]
+  }
+  """
+
+fn spots(shown: Site, points: [Point]) -> List<Spot> {
+  view = Frame.of(shown)
+  points.map(point => Spot { x: view.x(point), y: view.y(point) })
+}
+
+// Expects each panel to show these points in the colours that the key gives their labels.
+fn expect_seen(page: Str, at: [Spot], labels: [[Str; 3]]) {
+  var key = Map<Text, Text>()
+  for i, panel in panels(page) {
+    expect svg.colours_at(panel, at) == labels.map(
+      three => Text(key.get_or_insert_by(three[i], () => svg.key_colour(page, three[i])))
+    )
+  }
+}
+
+test "at each hour, a viewer shows every square in the key's colour for what it's counted as" {
+  shown = site.read(awkward)
+  day = study.examine(shown, shown.dates[0])
+  var kinds = Set<Exposure>()
+  for hour in day.hours {
+    page = hour_plan(shown, day, hour)
+    for i, garden in shown.gardens {
+      counted = exposure.subtract(
+        garden.grid.covered_by(hour.scene.existing),
+        garden.grid.covered_by(hour.scene.extension),
+      )
+      expect exposure.count(counted) == hour.gardens[i]
+      kinds.extend(counted)
+      expect_seen(page, spots(shown, shapes.centres(garden.grid)), counted.map(hour_labels))
+    }
+  }
+
+  expect kinds.size == 3
+}
+
+table hour_labels(kind: Exposure) -> [Str; 3] {
+  :sunny          => ["Garden in sun", "Garden in sun", "Garden in sun"]
+  :already_shaded => ["Shadow", "Shadow", "Already shaded"]
+  :newly_shaded   => ["Garden in sun", "Shadow", "Newly shaded garden"]
+}
+
+table day_labels(kind: Exposure) -> [Str; 3] {
+  :sunny          => ["At least 6 hours of sun", "At least 6 hours of sun", "At least 6 hours of sun"]
+  :already_shaded => ["Less than 6 hours of sun", "Less than 6 hours of sun", "Already had less"]
+  :newly_shaded   => ["At least 6 hours of sun", "Less than 6 hours of sun", "Less because of the extension"]
+}
+
+test "over the day, a viewer shows every square in the key's colour for what it's counted as" {
+  shown = site.read(awkward)
+  day = study.examine(shown, shown.dates[0])
+  page = day_plan(shown, day)
+  expect Set.of(day.gardens[0].squares).size == 3
+  for i, garden in shown.gardens {
+    expect_seen(
+      page,
+      spots(shown, shapes.centres(garden.grid)),
+      day.gardens[i].squares.map(day_labels),
+    )
+  }
+}
+
+test "what's built is drawn where it stands, and the extension only once it's proposed" {
+  shown = site.read(awkward)
+  roofs = spots(shown, [shapes.at(2, -1), shapes.at(10, 6), shapes.at(6, -2), shapes.at(-1, 2)])
+  for page in all_plans(shown) {
+    standing = svg.key_colour(page, "Existing building")
+    proposed = svg.key_colour(page, "Extension")
+    for i, panel in panels(page) {
+      seen = svg.colours_at(panel, roofs)
+      expect seen[..2] == [standing, standing]
+      expect seen[2..].all(colour => (colour == proposed) == (i > 0) and colour != standing)
+
+      fence = svg.tags(panel)
+          .first_where(tag => tag.attribute("stroke") == svg.key_colour(page, "Fence"))
+        else panic("no fence is drawn")
+      expect fence.shapes() == [spots(shown, [shapes.at(8, 0), shapes.at(8, 8), shapes.at(0, 8)])]
+    }
+  }
+}
+
+test "new shade that's on nobody's garden has its own colour" {
+  // At noon, only the small extension shades the ground a metre north of it.
+  shown = site.read(awkward)
+  page =
+    hour_plans(shown).first_where(plan => plan.contains("13:00 BST")) else panic("the sun is up")
+  expect svg.colours_at(panels(page)[2], spots(shown, [shapes.at(-1, 4)]))
+    == [svg.key_colour(page, "Other newly shaded ground")]
+}
+
+test "each garden's number on the plan is inside that garden" {
+  shown = site.read(awkward)
+  for panel in all_plans(shown).flat_map(page => panels(page).map(panel => Text(panel))) {
+    tags = svg.tags(panel)
+    for i, garden in shown.gardens {
+      at = tags.find_where(tag => tag.text == "{i + 1}") else panic("a garden has no number")
+      [x, y] = tags[at - 2].attribute("transform")
+          .trim_prefix("translate(")
+          .trim_suffix(")")
+          .words()
+          .filter_map(word => word.to_float())
+        else panic("it has a position")
+      expect svg.is_filled([spots(shown, garden.outline)], Spot { x, y })
+    }
+  }
 }

@@ -1,5 +1,6 @@
 // Shapes for tests, in metres.
 import ./geometry { Point, Polygon, metre }
+import ./grid { Grid }
 
 pub fn at(x: Int, y: Int) -> Point { Point { x: x * metre, y: y * metre } }
 
@@ -9,4 +10,11 @@ pub fn outline(corners: [(Int, Int)]) -> Polygon {
 
 pub fn rectangle(left: Int, bottom: Int, right: Int, top: Int) -> Polygon {
   outline([(left, bottom), (right, bottom), (right, top), (left, top)])
+}
+
+// The centres of a grid's squares, in the order of their numbers.
+pub fn centres(grid: Grid) -> List<Point> {
+  grid.runs.flat_map(run => {
+    List.filled_by(run.size, i => Point { x: run.first.x + i * grid.side, y: run.first.y })
+  })
 }

@@ -65,3 +65,44 @@ pub fn key_colour(svg: Str, label: Str) -> Text {
 pub fn printed_scale(svg: Str) -> F64 {
   (svg.cut_text(">Scale 1:").1 else "").cut('<').0.to_float() else panic("the sheet has no scale")
 }
+
+// SVG fills a spot unless the shapes wind around it as often one way as the other.
+pub fn is_filled(shapes: [List<Spot>], spot: Spot) -> Bool {
+  var turns = 0
+  for shape in shapes {
+    for i, a in shape {
+      b = shape[(i + 1) % shape.size]
+      if (a.y <= spot.y) == (b.y <= spot.y) { continue }
+      if a.x + (spot.y - a.y) / (b.y - a.y) * (b.x - a.x) > spot.x {
+        turns += if b.y > a.y { 1 } else { -1 }
+      }
+    }
+  }
+
+  turns != 0
+}
+
+// The colour that a viewer shows at each of these spots of a panel. Lines and labels are left out.
+pub fn colours_at(panel: Str, spots: [Spot]) -> List<Text> {
+  expect not panel.contains("-rule")
+  var colours = List.filled(spots.size, Text(""))
+  var clips = Map<Text, List<List<Spot>>>(), clip: List<List<Spot>>? = none
+  all = tags(panel)
+  for at, tag in all {
+    match tag.name {
+      "clipPath" => clips["url(#{tag.attribute("id")})"] = all[at + 1].shapes()
+      "g" => clip = clips.get(tag.attribute("clip-path"))
+      "/g" => clip = none
+      "path" if tag.attribute("fill").starts_with("#") => {
+        shapes = tag.shapes()
+        for i, spot in spots {
+          if clip is some(window) and not is_filled(window, spot) { continue }
+          if is_filled(shapes, spot) { colours[i] = tag.attribute("fill") }
+        }
+      }
+      else => {}
+    }
+  }
+
+  colours
+}
