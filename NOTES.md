@@ -33,7 +33,8 @@
 - Dates run from 1900 to 2100, heights up to 1,000 m, and coordinates to 1,000 km from the origin. The box
   around one garden may span 10 million squares. An unknown field, or a repeated date or garden name, is refused.
 - Plans use the largest standard scale that fits. If showing every building and fence would take them below
-  1:250, they are scaled for the gardens and the extension alone. What's off the plan still casts its shadow.
+  1:250, they are centred on the gardens and the extension, at 1:250 or whatever smaller scale those need.
+  What's off the plan still casts its shadow.
 - With more than six or seven gardens, a sheet is longer than A3, and keeps its scale.
 - `summary.txt` is saved last, so a folder without it is incomplete.
 - If two runs race for one folder, one gets it. The other saves nothing there, and exits with 2 or 3.

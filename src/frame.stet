@@ -21,6 +21,12 @@ fn fits(bounds: Bounds, scale: Int) -> Bool {
 
 fn choose_scale(bounds: Bounds) -> Int {
   claim fits(bounds, result)
+  claim result >= 50
+
+  // No larger standard scale would do.
+  claim every scale in standard_scales {
+    if scale < result { not fits(bounds, scale) }
+  }
 
   for scale in standard_scales {
     if fits(bounds, scale) { return scale }
@@ -31,18 +37,32 @@ fn choose_scale(bounds: Bounds) -> Int {
   scale
 }
 
+// Whether these points all land on a panel, whose middle shows the frame's centre.
+spec fn shows(view: Frame, points: [Point]) -> Bool {
+  every point in points {
+    2 * (point.x - view.centre.x).abs() < panel_width * 1000 * view.scale
+      and 2 * (point.y - view.centre.y).abs() < panel_height * 1000 * view.scale
+  }
+}
+
 // Shows all of the gardens and the extension. It shows everything else too, unless that would make
 // them too small to read.
 pub fn Frame.of(site: Site) -> Frame {
-  var points = List<Point>()
-  for garden in site.gardens { points.extend(garden.outline) }
-  for building in site.extension { points.extend(building.footprint) }
-  subject = Bounds.around(points)
+  claim every garden in site.gardens { shows(result, garden.outline) }
+  claim every building in site.extension { shows(result, building.footprint) }
 
-  for building in site.buildings { points.extend(building.footprint) }
-  for fence in site.fences { points.extend(fence.line) }
-  everything = Bounds.around(points)
+  needed = site.gardens.flat_map(garden => garden.outline)
+    + site.extension.flat_map(building => building.footprint)
+  others = site.buildings.flat_map(building => building.footprint)
+    + site.fences.flat_map(fence => fence.line)
+  Frame.around(needed, others)
+}
 
+fn Frame.around(needed: [Point], others: [Point]) -> Frame {
+  claim shows(result, needed)
+
+  subject = Bounds.around(needed)
+  everything = Bounds.around(needed + others)
   scale = min(choose_scale(everything), max(choose_scale(subject), readable_scale))
   Frame {
     centre: if fits(everything, scale) { everything.centre() } else { subject.centre() },

@@ -29,3 +29,12 @@ test "a distant tower doesn't shrink the gardens to nothing" {
   expect Frame.of(Site { ..shown, buildings: shown.buildings + [tower] })
     == Frame { centre: at(10, 15), scale: 250 }
 }
+
+test "buildings and fences are all shown, if that's possible at 1:250" {
+  shown = site.read(example)
+  shed = shadow.Building { footprint: rectangle(28, 0, 30, 2), eaves: 2000 }
+  fence = shadow.Fence { line: [at(0, 0), at(30, 0)], height: 2000 }
+  wider = Frame { centre: at(15, 11), scale: 250 }
+  expect Frame.of(Site { ..shown, buildings: shown.buildings + [shed] }) == wider
+  expect Frame.of(Site { ..shown, fences: shown.fences + [fence] }) == wider
+}

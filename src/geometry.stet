@@ -12,8 +12,14 @@ pub type Polygon = List<Point> where it.size >= 3
 
 pub data Bounds { left: Int, bottom: Int, right: Int, top: Int }
 
+pub spec fn Bounds.holds(self, points: [Point]) -> Bool {
+  every point in points { @left <= point.x <= @right and @bottom <= point.y <= @top }
+}
+
 pub fn Bounds.around(points: [Point]) -> Bounds {
   require not points.is_empty()
+
+  claim result.holds(points)
 
   first = points[0]
   var bounds = Bounds { left: first.x, bottom: first.y, right: first.x, top: first.y }
