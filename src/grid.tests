@@ -23,6 +23,48 @@ test "patches cover just the chosen squares" (chosen: [Bool; 11]) {
   expect grid.covered_by(grid.patches(i => chosen[i])) == List.filled_by(11, i => chosen[i])
 }
 
+type Small = Int where -5 <= it <= 5
+type Corners = List<(Small, Small)> where 3 <= it.size <= 7
+
+fn polygon_of(corners: Corners) -> Polygon { outline(corners.map(((x, y)) => (Int(x), Int(y)))) }
+
+// Counts the edges to the right of the point, so one that's on a left or bottom edge is inside.
+fn is_inside(polygon: Polygon, point: Point) -> Bool {
+  var inside = false
+  for i, a in polygon {
+    b = polygon[(i + 1) % polygon.size]
+    (low, high) = if a.y < b.y { (a, b) } else { (b, a) }
+    is_to_right = (high.x - low.x) * (point.y - low.y) > (point.x - low.x) * (high.y - low.y)
+    if low.y <= point.y < high.y and is_to_right { inside = not inside }
+  }
+
+  inside
+}
+
+// With whole metres, many centres are exactly on an edge or a corner.
+test "squares and their shade match a test of each centre by itself" (
+  garden: Corners,
+  shades: [Corners; 2],
+) {
+  side = each(metre, 2 * metre)
+  lawn = polygon_of(garden)
+  left = lawn.map(corner => corner.x).min() else panic("it has corners")
+  bottom = lawn.map(corner => corner.y).min() else panic("it has corners")
+  var inside = List<Point>()
+  for row in 0..10 {
+    for column in 0..10 {
+      centre = Point { x: left + column * side + side / 2, y: bottom + row * side + side / 2 }
+      if is_inside(lawn, centre) { inside.push(centre) }
+    }
+  }
+
+  grid = Grid.new(lawn, side)
+  expect centres(grid) == inside and grid.size == inside.size
+
+  cast = shades.map(corners => polygon_of(corners))
+  expect grid.covered_by(cast) == inside.map(centre => cast.any(shade => is_inside(shade, centre)))
+}
+
 // The rest of this file checks shadows against a model that casts none. It follows a ray from each
 // square toward the sun, and asks whether that passes through a solid.
 

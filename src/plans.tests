@@ -243,3 +243,21 @@ test "each garden's number on the plan is inside that garden" {
     }
   }
 }
+
+// Moves every point in a site file. Points are the only lists that start with a digit or a minus.
+fn moved(source: Str, east: Int, north: Int) -> Text {
+  source.split('[')
+    .map(part => {
+      (inside, rest) = part.cut(']')
+      [x, y] = inside.split(',').filter_map(word => word.trim().to_int()) else return Text(part)
+      "{x + east}, {y + north}]{rest else ""}"
+    })
+    .join("[")
+}
+
+test "the origin makes no difference to any sheet, even on the National Grid" {
+  (east, north) = each((471_003, 173_001), (-999_987, -999_991))
+  far = site.read(moved(awkward, east, north))
+  expect far.gardens[0].outline[0] == shapes.at(east, north)
+  expect all_plans(far) == all_plans(site.read(awkward))
+}

@@ -107,3 +107,11 @@ test "the comparison matches two separate studies, before and after building" (
   expect compared.minutes_kept == after.minutes_kept
   expect compared.minutes_lost == before.minutes_kept - after.minutes_kept
 }
+
+test "a part of a minute has to be made up with a whole one" {
+  // Open ground has 16 h 20 min, which is between 16.33 hours and 16.34.
+  expect examine(Site { ..open_site(), sun_hours: 16.33 }, in_2027(6, 21)).gardens[0].counts
+    == Counts { sunny: 576 }
+  expect examine(Site { ..open_site(), sun_hours: 16.34 }, in_2027(6, 21)).gardens[0].counts
+    == Counts { already_shaded: 576 }
+}
