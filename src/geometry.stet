@@ -81,12 +81,32 @@ fn half_hull(sorted: [Point]) -> List<Point> {
 // outside.
 pub fn depth_inside(convex: Polygon, point: Point) -> F64 {
   var depth = F64.infinity()
-  for (a, b) in edges(convex) {
-    depth = min(depth, F64(turn(a, b, point)) / F64(b.x - a.x).hypot(F64(b.y - a.y)))
-  }
+  for (a, b) in edges(convex) { depth = min(depth, F64(turn(a, b, point)) / distance(a, b)) }
 
   depth
 }
+
+// How far the point is from an anticlockwise convex polygon, or 0 if it's inside. Beyond a sharp
+// corner, this is much more than the distance from the line of either side.
+pub fn distance_outside(convex: Polygon, point: Point) -> F64 {
+  if depth_inside(convex, point) >= 0.0 { return 0.0 }
+  var nearest = F64.infinity()
+  for (a, b) in edges(convex) { nearest = min(nearest, distance_from_segment(point, a, b)) }
+  nearest
+}
+
+fn distance_from_segment(point: Point, a: Point, b: Point) -> F64 {
+  if is_behind(point, a, b) { return distance(point, a) }
+  if is_behind(point, b, a) { return distance(point, b) }
+  F64(turn(a, b, point)).abs() / distance(a, b)
+}
+
+// Whether the point is behind someone who stands at a and faces b.
+fn is_behind(point: Point, a: Point, b: Point) -> Bool {
+  i128(b.x - a.x) * i128(point.x - a.x) + i128(b.y - a.y) * i128(point.y - a.y) < 0
+}
+
+fn distance(a: Point, b: Point) -> F64 { F64(b.x - a.x).hypot(F64(b.y - a.y)) }
 
 fn is_on_segment(point: Point, a: Point, b: Point) -> Bool {
   turn(a, b, point) == 0 and Bounds.around([a, b]).overlaps(Bounds.around([point]))

@@ -27,6 +27,13 @@ test "depth is measured from the nearest side" {
   expect depth_inside(rectangle(0, 0, 9, 9), at(5, 10)) == -1e6
 }
 
+test "distance outside is measured from the nearest side or corner" (x: Small, y: Small) {
+  beside = F64(max(0, max(-2 - x, x - 1)))
+  above = F64(max(0, max(-1 - y, y - 2)))
+  expect (distance_outside(rectangle(-2, -1, 1, 2), at(x, y)) - 1e6 * beside.hypot(above)).abs()
+    < 0.001
+}
+
 test "a clockwise polygon is turned round" {
   expect anticlockwise(outline([(0, 1), (1, 1), (1, 0), (0, 0)])) == rectangle(0, 0, 1, 1)
 }

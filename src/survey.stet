@@ -102,7 +102,7 @@ fn ridge(entry: BuildingEntry, footprint: Polygon, place: Str) -> Ridge? {
   }
 
   (from, to) = ridge_line(entry, footprint, place)
-  if min(geometry.depth_inside(hull, from), geometry.depth_inside(hull, to)) < -tolerance {
+  if [from, to].any(end => geometry.distance_outside(hull, end) > tolerance) {
     fail Mistake { place: "{place}.ridge_line", reason: "goes outside the footprint" }
   }
 

@@ -39,6 +39,23 @@ test "a ridge may miss its wall by 5 cm" {
     == "house.ridge_line goes outside the footprint"
 }
 
+test "a ridge may pass a sharp corner by no more than that" {
+  wedge = `"footprint": [[0, 0], [10, 0], [10, 0.5]], "eaves": 3, "ridge": 5`
+  expect refusal(wedge + `, "ridge_line": [[-0.03, -0.04], [10, 0.25]]`) == "accepted"
+
+  // Both of these points are within 5 cm of the lines of the two walls that meet at the corner.
+  end = each("[-1.5, -0.04]", "[-0.051, 0]")
+  line = each("[{end}, [10, 0.25]]", "[[10, 0.25], {end}]")
+  expect refusal(wedge + `, "ridge_line": ` + line) == "house.ridge_line goes outside the footprint"
+}
+
+test "a pitched building's corner may be 5 cm out of line" {
+  roof = `[6, 0], [6, 8], [0, 8]], "eaves": 5, "ridge": 8, "ridge_line": [[0, 4], [6, 4]]`
+  expect refusal(`"footprint": [[0, 0], [3, 0.05], ` + roof) == "accepted"
+  expect refusal(`"footprint": [[0, 0], [3, 0.051], ` + roof)
+    .starts_with("house.footprint has an inward corner")
+}
+
 test "repeated corners are dropped, and lengths go to the nearest millimetre" {
   corners: List<Corner> = [
     (0.0, 0.0),
