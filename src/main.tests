@@ -82,6 +82,13 @@ test "mistakes are named" with scenarios {
   })
 }
 
+test "a site with a mistake saves nothing" with scenarios {
+  with_tool(() => {
+    expect run_changed("1.2", "-1", "--out study").exit_code == 1
+    expect files_in("study").is_empty()
+  })
+}
+
 test "a reader that goes away ends the tool with 141" with scenarios {
   with_tool(() => {
     process = start_command("site")
@@ -257,6 +264,10 @@ test "a folder that's in use is left alone" with scenarios {
     expect saved("study/summary.txt") == lawn_summary
     expect run_command("site --out site").exit_code == 2
     expect saved("site") == lawn
+
+    write_file("papers/letter.txt", "Dear officer")
+    expect run_command("site --out papers").exit_code == 2
+    expect files_in("papers") == Map.of_pairs([("letter.txt", "Dear officer")])
   })
 }
 

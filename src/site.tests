@@ -1,4 +1,5 @@
 import tasks
+import ./shapes { at, rectangle }
 
 const example: Str = embed "../examples/acacia-road.json"
 
@@ -15,6 +16,112 @@ test "the example is read" {
   expect site.threshold == Threshold { percent_of_garden: 50, percent_of_former: 80 }
   expect (site.buildings.size, site.extension.size, site.fences.size) == (4, 1, 3)
   expect site.gardens[0].grid.size == 6 * 7 * 100
+}
+
+// Only the fields that are needed.
+const least = """
+  \{
+    "latitude": 52, "longitude": -2, "dates": ["2027-03-21"], "sun_hours": 2.5,
+    "extension": [\{ "footprint": [[0, -3], [4, -3], [4, 0], [0, 0]], "eaves": 3 }],
+    "gardens": [\{ "name": "Lawn", "outline": [[0, 0], [2, 0], [2, 1], [0, 1]] }]
+  }
+  """
+
+test "what's left out has the default that the README gives" {
+  site = read(least)
+  expect (site.north, site.lowest_sun, site.step_minutes) == (0.0, 0.0, 1)
+  expect site.square == 0.1 and site.gardens[0].grid.size == 200
+  expect site.threshold is none and site.buildings.is_empty() and site.fences.is_empty()
+}
+
+test "every field reaches the site" {
+  rest = """
+    "title": "Mine", "north": -12.5, "lowest_sun": 7.5, "square": 0.25, "step_minutes": 12,
+    "fences": [\{ "line": [[1, 2], [3, 4]], "height": 1.8 }],
+    "buildings": [\{ "name": "Shed", "footprint": [[5, 6], [7, 6], [7, 9], [5, 9]], "eaves": 2.2 }],
+    """
+  site = read(least.replace(`"gardens"`, rest + `"gardens"`))
+  expect (site.title, site.north, site.lowest_sun, site.step_minutes) == ("Mine", -12.5, 7.5, 12)
+  expect site.sun_hours == 2.5 and site.square == 0.25 and site.gardens[0].grid.size == 32
+  expect site.fences == [Fence { line: [at(1, 2), at(3, 4)], height: 1800 }]
+  expect site.buildings
+    == [Building { name: "Shed", footprint: rectangle(5, 6, 7, 9), eaves: 2200 }]
+  expect site.extension == [Building { footprint: rectangle(0, -3, 4, 0), eaves: 3000 }]
+}
+
+test "a site needs an extension and a garden" {
+  expect read(
+    least.replace(`{ "footprint": [[0, -3], [4, -3], [4, 0], [0, 0]], "eaves": 3 }`, "")
+  ) fails Mistake { place: "extension", reason: "needs a building" }
+  expect read(
+    least.replace(`{ "name": "Lawn", "outline": [[0, 0], [2, 0], [2, 1], [0, 1]] }`, "")
+  ) fails Mistake { place: "gardens", reason: "needs a garden" }
+}
+
+// In the example, `before` becomes `after`, with each value in place of the #.
+fn expect_limit(place: Str, before: Str, after: Str, accepted: [Str], refused: [Str]) {
+  for value in accepted {
+    expect refusal(before, after.replace("#", value)) == "accepted"
+  }
+
+  for value in refused {
+    expect refusal(before, after.replace("#", value)).starts_with("{place} ")
+  }
+}
+
+test "each limit is accepted, and what's just past it is refused by name" {
+  north = `"north": 290`
+  expect_limit("latitude", "51.45", "#", ["49", "61"], ["48.99", "61.01"])
+  expect_limit("longitude", "-0.97", "#", ["-9", "2"], ["-9.01", "2.01"])
+  expect_limit("north", north, `"north": #`, ["-360", "360"], ["-360.1", "360.1"])
+  expect_limit("square", north, `"square": #`, ["0.01"], ["0", "0.125", "100.01"])
+  expect_limit("step_minutes", north, `"step_minutes": #`, ["1", "60"], ["0", "-1", "1.5", "120"])
+  expect_limit("lowest_sun", `sun": 10`, `sun": #`, ["0", "90"], ["-0.1", "90.1"])
+  expect_limit("sun_hours", `hours": 2`, `hours": #`, ["0.01", "24"], ["0", "2.001", "24.01"])
+  expect_limit(
+    "threshold.percent_of_former",
+    ": 80",
+    ": #",
+    ["0", "100"],
+    ["-0.1", "79.95", "100.1"],
+  )
+  expect_limit(
+    "dates[1]",
+    "2027-06-21",
+    "#",
+    ["1900-01-01", "2100-12-31"],
+    ["1899-12-31", "2101-01-01"],
+  )
+  expect_limit("buildings[3].eaves", "2.2 ", "# ", ["0.001", "1000"], ["0", "1000.001"])
+  expect_limit(
+    "fences[2].line[1][0]",
+    "[12.75, 22]], \"h",
+    "[#, 22]], \"h",
+    ["-1e6", "1e6"],
+    ["-1000000.1", "1000000.1"],
+  )
+
+  // The box is 2,500 squares by 4,000, and then a row more.
+  expect_limit(
+    "gardens[0].outline",
+    "[6, 8], [6, 15], [0, 15]]",
+    "[250, 8], [0, #]]",
+    ["408"],
+    ["408.001"],
+  )
+}
+
+test "a field that's given twice is refused" {
+  expect refusal(`"north": 290`, `"sun_hours": 3`) == "sun_hours appears twice"
+}
+
+test "a mistake is traced to the entry that has it" {
+  expect refusal("[[12.75, 8], [12.75, 22]]", "[[12.75, 8]]")
+    == "fences[2].line needs at least two points"
+  expect refusal("[20, 22], [17, 22]]", "[17, 22], [20, 22]]")
+    .starts_with("buildings[3].footprint crosses")
+  expect refusal("[[12.75, 8], [20, 8],", "[[20, 8], [12.75, 8],")
+    .starts_with("gardens[1].outline crosses")
 }
 
 test "no threshold is made up" {
