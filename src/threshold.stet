@@ -51,6 +51,10 @@ pub fn judge(counts: Counts, threshold: Threshold?) -> Verdict {
   // Nobody is blamed without a threshold, or for shade that was already there.
   claim if threshold is none or counts.newly_shaded == 0 { result is not :flagged }
 
+  // The reason that's given for not flagging a garden is true.
+  claim (result is :no_threshold) == (threshold is none)
+  claim (result is :no_area_lost) == (threshold is not none and counts.newly_shaded == 0)
+
   given = threshold else return :no_threshold
   if counts.newly_shaded == 0 { return :no_area_lost }
   if meets(counts.sunny, counts.total(), given.percent_of_garden) { return :not_flagged }

@@ -1,0 +1,58 @@
+import ./geometry
+import ./exposure { Counts }
+import ./grid { Grid }
+import ./shapes { rectangle }
+import ./threshold { Percent, Threshold }
+
+const example: Str = embed "../examples/acacia-road.json"
+
+type Squares = Int where 0 <= it <= 400
+type Nudge = Int where -1 <= it <= 1
+
+// The cells of a garden's row, by their names in daily.csv.
+fn row(counts: Counts, given: Threshold) -> Map<Text, Text> {
+  outline = rectangle(0, 0, counts.total(), 1)
+  garden = Garden { name: "Strip", outline, grid: Grid.new(outline, geometry.metre) }
+  shown = Site { ..site.read(example), square: 1, threshold: given, gardens: [garden] }
+  verdict = threshold.judge(counts, given)
+  finding = Finding { squares: [], counts, verdict, minutes_kept: 0, minutes_lost: 0 }
+  day = Day { date: shown.dates[0], hours: [], gardens: [finding] }
+  [names, cells] = csv.rows(daily_csv(shown, [day]), ',') else panic("there's one garden")
+  Map.of_pairs(List.filled_by(names.size, i => (names[i], cells[i])))
+}
+
+fn tenths(printed: Str) -> Int {
+  printed.replace(".", "").to_int() else panic("that's a percentage")
+}
+
+// A threshold on the share's own tenth of a percent, or on the one next to it.
+fn near(part: Int, whole: Int, nudge: Nudge) -> Percent {
+  Percent.units((part * 1000 / whole + nudge).clamp(0, 1000))
+}
+
+test "a printed percentage is under the threshold just when the row says FLAGGED" (
+  sunny: Squares,
+  already_shaded: Squares,
+  lost: Squares,
+  nudge: Nudge,
+) {
+  counts = Counts { sunny, already_shaded, newly_shaded: lost + 1 }
+  of_garden = near(sunny, sunny + already_shaded + lost + 1, nudge)
+  cells = row(counts, Threshold { percent_of_garden: of_garden })
+  is_under = tenths(cells["percent_after"]) < of_garden.units
+  expect cells["verdict"] == if is_under { "FLAGGED" } else { "not flagged" }
+
+  of_former = near(sunny, sunny + lost + 1, nudge)
+  other_cells = row(counts, Threshold { percent_of_former: of_former })
+  is_under_former = tenths(other_cells["percent_of_former"]) < of_former.units
+  expect other_cells["verdict"] == if is_under_former { "FLAGGED" } else { "not flagged" }
+}
+
+test "a name stays in its own cell, and a spreadsheet won't run it" {
+  shown = site.read(example.replace("12 Acacia Road", `=1+1, \"x\"`))
+  days = [study.examine(Site { ..shown, step_minutes: 60 }, shown.dates[0])]
+  for file in [daily_csv(shown, days), hourly_csv(shown, days)] {
+    expect file.starts_with("\u{feff}")
+    expect csv.rows(file, ',')[1][2] == `'=1+1, "x"`
+  }
+}
