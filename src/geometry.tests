@@ -59,3 +59,8 @@ test "two polygons meet exactly along a slanting edge" {
   right = spans(outline([(0, 0), (3, 0), (3, 7)]), y)
   expect left[0].1 == right[0].0
 }
+
+test "a span has just the whole micrometres that are inside" {
+  // At this height, the sides are 3/7 of a micrometre in from each end of the base.
+  expect spans(outline([(0, 0), (6, 0), (3, 7)]), 1) == [(1, 6 * metre)]
+}

@@ -261,3 +261,39 @@ test "the origin makes no difference to any sheet, even on the National Grid" {
   expect far.gardens[0].outline[0] == shapes.at(east, north)
   expect all_plans(far) == all_plans(site.read(awkward))
 }
+
+fn words(page: Str) -> List<Text> {
+  svg.tags(page).filter(tag => tag.name == "text").map(tag => tag.text)
+}
+
+test "a sheet names its site and its own date, and says how its figures were reached" {
+  shown = surveyed()
+  june = study.examine(shown, shown.dates[1])
+  title = "Rear extension at 14 Acacia Road, Reading"
+  method =
+    "Level ground, sampled in 0.1 m squares every 60 minutes. Sun below 10° isn&#39;t counted."
+
+  whole_day = words(day_plan(shown, june))
+  expect whole_day[..2] == [title, "Gardens with 2 hours of sun, 21 June 2027"]
+  expect whole_day.last_items(2) == [wording.rule(shown), method]
+
+  morning = words(hour_plan(shown, june, june.hours[3]))
+  expect morning[..3] == [
+    title,
+    "Shadows at 10:00 BST, 21 June 2027",
+    "Sun 44.9° above the horizon, on a bearing of 110.4°",
+  ]
+  expect morning.last() == "The table counts sample squares at this moment. {method}"
+}
+
+test "every panel shows a house's name and ridge, and the gardens' outlines" {
+  for page in all_plans(surveyed()) {
+    for panel in panels(page) {
+      expect words(panel).has("No. 12")
+      lines =
+        svg.tags(panel).filter(tag => tag.attributes.has("stroke")).map(tag => tag.attribute("d"))
+      expect lines.has("M14 125L44 125")
+      expect lines.any(line => line.starts_with("M14 105L44 105L44 70L14 70ZM77.75 105L114 105"))
+    }
+  }
+}

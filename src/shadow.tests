@@ -40,3 +40,10 @@ test "a flat roof shades its own ground, and what's behind each wall" {
   expect cast([Building { footprint, eaves: 1000 }], [], due_north)
     == [footprint, rectangle(0, 0, 4, 1), rectangle(2, 2, 4, 3), rectangle(0, 6, 2, 7)]
 }
+
+test "a shadow's polygons are anticlockwise, even if the footprint isn't" {
+  footprint = outline([(0, 0), (0, 6), (2, 6), (2, 2), (4, 2), (4, 0)])
+  for polygon in cast([Building { footprint, eaves: 1000 }], [], due_north) {
+    expect geometry.anticlockwise(polygon) == polygon
+  }
+}

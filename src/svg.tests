@@ -21,11 +21,25 @@ pub fn Tag.attribute(self, name: Str) -> Text { @attributes.get(name) else "" }
 
 pub fn Tag.number(self, name: Str) -> F64 { @attribute(name).to_float() else panic("no {name}") }
 
-// The cells of the table, from its headings down. Each row is on a line of its own.
+// The cells of the table, from its headings down. Each row is on a line of its own. On the paper,
+// it has to be below the one before, with each cell under its heading.
 pub fn table_rows(svg: Str) -> List<List<Text>> {
-  svg.lines()
+  rows = svg.lines()
     .filter(line => line.contains("text-anchor='end'"))
-    .map(line => tags(line).filter(tag => tag.name == "text").map(tag => tag.text))
+    .map(line => tags(line).filter(tag => tag.name == "text"))
+  for i, row in rows {
+    lefts = row.map(cell => cell.number("x"))
+    expect lefts == rows[0].map(heading => heading.number("x"))
+    for j in 1..row.size {
+      expect lefts[j] >= lefts[j - 1] + 20.0 and row[j].number("y") == row[0].number("y")
+    }
+
+    if i > 0 {
+      expect row[0].number("y") >= rows[i - 1][0].number("y") + 4.0
+    }
+  }
+
+  rows.map(row => row.map(cell => cell.text))
 }
 
 // The drawings in a sheet's three panels.
