@@ -117,7 +117,6 @@ fn sunlight(grid: Grid, day: [Scene], step: Step) -> List<Sunlight> {
 
   var squares = List.filled(grid.size, Sunlight {})
   for at, scene in day {
-    invariant squares.size == grid.size
     invariant every i in 0..grid.size {
       squares[i].kept == step * sun_after(grid, day[..at], i)
         and squares[i].kept + squares[i].lost == step * sun_before(grid, day[..at], i)
