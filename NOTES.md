@@ -26,7 +26,7 @@
 - Gardens may overlap, such as a patio inside a whole garden. Each is counted by itself.
 - The hours of sun needn't be in one stretch. Exactly the hours, or exactly the threshold, is enough.
 - The sun counts once its whole disc is above the horizon. Refraction is ignored.
-- Times are on the UK's clocks, in GMT or BST.
+- Times are on the UK's clocks, in GMT or BST (or BDST, in the double summer time of the 1940s).
 - Percentages are rounded down to one decimal place, and a threshold may have one place. `sun_hours` and
   `square` may have two. Other lengths are rounded to the millimetre.
 - A ridge may end up to 5 cm outside its walls, and a pitched building's corner may be 5 cm out of line.

@@ -57,16 +57,38 @@ Enter each wing of an L-shaped house with a pitched roof as a separate building.
 The ground is taken to be level, the sky clear, and buildings and fences solid from the ground up.
 
 ## What's proved and what's tested
-Proved, given which squares each shadow covers:
-- At any moment, a square in the existing shadow is counted as already shaded, and never as newly shaded.
-  Over a day, a square is newly shaded just when it had your hours of sun and the extension leaves it short.
+The proofs cover every run that finishes. They don't show that it can't crash.
+
+Proved of each date's findings, given where the sun is and which squares each shadow covers:
+- The existing shadow is cast by your buildings and fences alone. Every hour and every step of the date is
+  sampled once, if the sun is high enough then, and no other moment is.
+- At each hour, a garden's already shaded count is all its squares in the existing shadow. Its newly shaded
+  count is just those in the extension's shadow and outside the existing one.
+- Over a day, a square is newly shaded just when it had your hours of sun and the extension leaves it short.
+  So a square that the extension never takes the sun from is never newly shaded.
 - Each garden's three counts add up to its number of squares, for each hour and each day.
 - A garden is flagged exactly when you gave a threshold, the extension takes some sunny area, and what's left
   is below that threshold. Rounding a percentage never puts it on the wrong side.
 
-The compiler checks that the only ways the program changes files are to make folders and save new files.
+Also proved:
+- The threshold, hours and dates are those that were decoded from the site file. The summary and both CSV
+  files are made from that site, and from each date's own findings. Putting the figures in their rows and
+  columns is only tested.
+- The scale and position that are chosen leave room on a panel for every garden and the whole extension.
+  Drawing at that scale, and printing it on the sheet, are only tested.
+- If a file can't be saved, saving the study fails. Reporting that with exit code 3 is only tested.
 
-Only tested: the sun's position (against published figures), the shapes of shadows and the squares that
-they cover (against traced rays), choosing the moments to sample, reading the site file, clock times,
-putting the figures in the tables, and the plans' scale and shading (read back and compared with the
-counts).
+The compiler checks that the only ways the program changes files are to make folders and save new files. It's
+checked at run time that it reads only the site file and the `--out` folder, and writes only in that folder.
+
+Only tested:
+- **The sun's position,** against published figures and a second method from 1900 to 2100. Both were written
+  from memory, and the results haven't been compared with another shadow tool.
+- **Shadows and squares,** against traced rays and a test of each square's centre by itself.
+- **The tables,** against a wall whose shadow is known. Each garden and date must also get the same figures
+  in a large study as in one of its own, in every file. Areas and mean hours are only tested.
+- **The plans,** by reading them back: each square's colour against the key, the printed scale and the scale
+  bar against a garden's width, and the north arrow against a noon shadow.
+- **Clock times,** in file names, headings and `hourly.csv`.
+- **Reading the site file,** with its defaults, its limits and its messages.
+- **Saving,** under simulated crashes, power cuts, disk faults and a second run into the same folder.
