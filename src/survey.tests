@@ -56,6 +56,13 @@ test "a pitched building's corner may be 5 cm out of line" {
     .starts_with("house.footprint has an inward corner")
 }
 
+test "a pitched building can't enclose a yard, even one that reaches its far wall" {
+  // Two wings, joined by a 4 cm screen along the bottom of the yard.
+  wings = `"footprint": [[0, 0], [12, 0], [12, 6], [9, 6], [9, 0.04], [3, 0.04], [3, 6], [0, 6]]`
+  expect refusal(wings + `, "eaves": 2, "ridge": 3, "ridge_line": [[1.5, 0], [1.5, 6]]`)
+    .starts_with("house.footprint has an inward corner")
+}
+
 test "repeated corners are dropped, and lengths go to the nearest millimetre" {
   corners: List<Corner> = [
     (0.0, 0.0),
