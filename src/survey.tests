@@ -63,6 +63,32 @@ test "a pitched building can't enclose a yard, even one that reaches its far wal
     .starts_with("house.footprint has an inward corner")
 }
 
+// Distances across a house that's 6 m square, in centimetres. Most are close to a wall.
+const marks = [0, 3, 5, 6, 200, 400, 594, 595, 597, 600]
+
+type Mark = Int where 0 <= it < 10
+type Dent = List<(Mark, Mark)> where 1 <= it.size <= 3
+
+// A pitched roof's shadow fills in any dent, so a deep one would count open ground as shaded.
+test "a dented wall is accepted under a ridge just when it's all within 5 cm of straight" (
+  dent: Dent,
+  first: u8,
+  is_clockwise: Bool,
+) {
+  wall: List<Corner> = dent.map(((x, y)) => (F64(marks[x]) / 100.0, F64(marks[y]) / 100.0))
+  var corners = wall + [(6.0, 0.0), (6.0, 6.0), (0.0, 6.0), (0.0, 0.0)]
+  if is_clockwise { corners.reverse() }
+  start = Int(first) % corners.size
+  flat = BuildingEntry { footprint: corners[start..] + corners[..start], eaves: 3.0 }
+
+  // An outline that touches itself is refused whatever its roof.
+  _ = building(flat, "house") catch Mistake(_) { return }
+
+  pitched = BuildingEntry { ..flat, ridge: 5.0, ridge_line: ((0.0, 3.0), (6.0, 3.0)) }
+  is_accepted = (building(pitched, "house").ridge is not none) catch Mistake(_) { false }
+  expect is_accepted == wall.all(((_, y)) => y <= 0.05)
+}
+
 test "repeated corners are dropped, and lengths go to the nearest millimetre" {
   corners: List<Corner> = [
     (0.0, 0.0),
