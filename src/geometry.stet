@@ -77,9 +77,25 @@ fn half_hull(sorted: [Point]) -> List<Point> {
   chain
 }
 
+// How far a simple outline strays from its convex hull. Each corner is measured from the side of
+// the hull that bridges its dent, since the bottom of a deep one may be close to some other side.
+pub fn deepest_dent(outline: Polygon, hull: Polygon) -> F64 {
+  corners = anticlockwise(outline)
+  var at = corners.find(hull[0]) else panic("a hull is made of the outline's corners")
+  var deepest = 0.0
+  for (a, b) in edges(hull) {
+    while corners[at] != b {
+      deepest = max(deepest, distance_from_segment(corners[at], a, b))
+      at = (at + 1) % corners.size
+    }
+  }
+
+  deepest
+}
+
 // How far the point is inside an anticlockwise convex polygon's nearest side, or negative if it's
 // outside.
-pub fn depth_inside(convex: Polygon, point: Point) -> F64 {
+fn depth_inside(convex: Polygon, point: Point) -> F64 {
   var depth = F64.infinity()
   for (a, b) in edges(convex) { depth = min(depth, F64(turn(a, b, point)) / distance(a, b)) }
 

@@ -34,6 +34,13 @@ test "distance outside is measured from the nearest side or corner" (x: Small, y
     < 0.001
 }
 
+test "a dent is measured from its own mouth" {
+  u = outline([(0, 0), (9, 0), (9, 9), (7, 9), (7, 1), (2, 1), (2, 9), (0, 9)])
+  expect deepest_dent(u, rectangle(0, 0, 9, 9)) == 8e6
+  expect deepest_dent(outline([(0, 9), (9, 9), (9, 0), (4, 0), (0, 0)]), rectangle(0, 0, 9, 9))
+    == 0.0
+}
+
 test "a clockwise polygon is turned round" {
   expect anticlockwise(outline([(0, 1), (1, 1), (1, 0), (0, 0)])) == rectangle(0, 0, 1, 1)
 }

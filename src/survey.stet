@@ -94,7 +94,7 @@ fn ridge(entry: BuildingEntry, footprint: Polygon, place: Str) -> Ridge? {
   if top == entry.eaves { return none }
 
   hull = geometry.convex_hull(footprint) else panic("a simple outline encloses some ground")
-  if footprint.any(corner => geometry.depth_inside(hull, corner) > tolerance) {
+  if geometry.deepest_dent(footprint, hull) > tolerance {
     fail Mistake {
       place: "{place}.footprint",
       reason: "has an inward corner, so one ridge can't roof it; enter each wing as a building",
