@@ -297,3 +297,13 @@ test "every panel shows a house's name and ridge, and the gardens' outlines" {
     }
   }
 }
+
+test "a name isn't written across the inner wall of an L" {
+  shown = surveyed(
+    example.replace(
+      `"Extension", "footprint": [[6.2, 8], [6.2, 13.5], [11, 13.5], [11, 8]], "eaves": 5.2, "ridge": 7.2`,
+      `"Garden room", "footprint": [[6, 9], [12, 9], [12, 11.05], [7.5, 11.05], [7.5, 13], [6, 13]], "eaves": 3`,
+    )
+  )
+  expect not words(hour_plans(shown)[5]).has("Garden room")
+}
