@@ -233,13 +233,7 @@ test "each garden's number on the plan is inside that garden" {
     tags = svg.tags(panel)
     for i, garden in shown.gardens {
       at = tags.find_where(tag => tag.text == "{i + 1}") else panic("a garden has no number")
-      [x, y] = tags[at - 2].attribute("transform")
-          .trim_prefix("translate(")
-          .trim_suffix(")")
-          .words()
-          .filter_map(word => word.to_float())
-        else panic("it has a position")
-      expect svg.is_filled([spots(shown, garden.outline)], Spot { x, y })
+      expect svg.is_filled([spots(shown, garden.outline)], tags[at - 2].offset())
     }
   }
 }
@@ -306,4 +300,49 @@ test "a name isn't written across the inner wall of an L" {
     )
   )
   expect not words(hour_plans(shown)[5]).has("Garden room")
+}
+
+// A lawn that's 20 m square, which is drawn at 1:200. The sun is high enough only at noon.
+const open_lawn = """
+  \{
+    "latitude": 51.5, "longitude": 0, "dates": ["2027-03-20"], "sun_hours": 1,
+    "lowest_sun": 38, "square": 0.25, "step_minutes": 60,
+    "extension": [\{ "footprint": [[0, 0], [2, 0], [2, 2], [0, 2]], "eaves": 3 }],
+    "gardens": [\{ "name": "Lawn", "outline": [[0, 0], [20, 0], [20, 20], [0, 20]] }]
+  }
+  """
+
+type Depth = Int where 0 <= it <= 5
+type Letters = Int where 1 <= it <= 24
+
+// The "New shade" panel at noon, with this extension on the lawn.
+fn panel_with(footprint: Polygon, name: Str) -> Text {
+  extension = Building { name, footprint, eaves: 3000 }
+  panels(hour_plans(Site { ..site.read(open_lawn), extension: [extension] })[0])[2]
+}
+
+test "naming a building of any shape changes the colour of no ground" (
+  near: [Depth; 4],
+  deep: [Depth; 4],
+  letters: Letters,
+) {
+  // Its front and back walls are 12 m long, and each may bend in or out at two corners.
+  front = List.filled_by(4, i => (4 * i, Int(near[i])))
+  back = List.filled_by(4, i => (4 * i, near[i] + 1 + deep[i]))
+  footprint = shapes.outline(front + back.reversed())
+  shown = site.read(open_lawn)
+  around = spots(shown, shapes.centres(Grid.new(shapes.rectangle(0, 0, 12, 11), 230_000)))
+  named = svg.colours_at(panel_with(footprint, "n".repeat(letters)), around)
+  unnamed = svg.colours_at(panel_with(footprint, ""), around)
+  for i, colour in named { expect colour == unnamed[i] }
+}
+
+test "a name is shown on a roof of any shape that has room for it" {
+  footprint = shapes.outline(
+    each<List<(Int, Int)>>(
+      [(4, 0), (10, 6), (6, 10), (0, 4)],
+      [(0, 0), (0, 6), (2, 6), (2, 4), (8, 4), (8, 0)],
+    )
+  )
+  expect words(panel_with(footprint, "Garden room")).has("Garden room")
 }

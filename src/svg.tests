@@ -60,6 +60,15 @@ pub fn Tag.shapes(self) -> List<List<Spot>> {
   })
 }
 
+// Where a group's `translate` moves what's in it.
+pub fn Tag.offset(self) -> Spot {
+  transform = @attribute("transform")
+  numbers = transform.strip_prefix("translate(") else return Spot { x: 0.0, y: 0.0 }
+  [x, y] = numbers.trim_suffix(")").words().filter_map(word => word.to_float())
+    else panic("it's two numbers")
+  Spot { x, y }
+}
+
 // The first path that's filled with this colour.
 pub fn path(svg: Str, colour: Str) -> Tag {
   tags(svg).first_where(tag => tag.name == "path" and tag.attribute("fill") == colour)
@@ -96,7 +105,8 @@ pub fn is_filled(shapes: [List<Spot>], spot: Spot) -> Bool {
   turns != 0
 }
 
-// The colour that a viewer shows at each of these spots of a panel. Lines and labels are left out.
+// The colour that a viewer shows at each of these spots of a panel. Lines, letters and the
+// see-through discs behind the gardens' numbers are left out.
 pub fn colours_at(panel: Str, spots: [Spot]) -> List<Text> {
   expect not panel.contains("-rule")
   var colours = List.filled(spots.size, Text(""))
@@ -107,6 +117,16 @@ pub fn colours_at(panel: Str, spots: [Spot]) -> List<Text> {
       "clipPath" => clips["url(#{tag.attribute("id")})"] = all[at + 1].shapes()
       "g" => clip = clips.get(tag.attribute("clip-path"))
       "/g" => clip = none
+      "rect" if tag.attributes.has("x") => {
+        offset = all[at - 1].offset()
+        left = offset.x + tag.number("x")
+        top = offset.y + tag.number("y")
+        right = left + tag.number("width")
+        bottom = top + tag.number("height")
+        for i, spot in spots {
+          if left < spot.x < right and top < spot.y < bottom { colours[i] = tag.attribute("fill") }
+        }
+      }
       "path" if tag.attribute("fill").starts_with("#") => {
         shapes = tag.shapes()
         for i, spot in spots {
