@@ -73,6 +73,22 @@ fn Frame.around(needed: [Point], others: [Point]) -> Frame {
 // Converts a length on the ground to millimetres of paper.
 pub fn Frame.length(self, micrometres: Int) -> F64 { F64(micrometres) / F64(@scale * millimetre) }
 
+// The ground that a label hides. Its size is in millimetres of paper.
+pub fn Frame.under(self, centre: Point, width: F64, height: F64) -> Bounds {
+  across = @ground_length(width / 2.0)
+  up = @ground_length(height / 2.0)
+  Bounds {
+    left: centre.x - across,
+    bottom: centre.y - up,
+    right: centre.x + across,
+    top: centre.y + up,
+  }
+}
+
+fn Frame.ground_length(self, millimetres: F64) -> Int {
+  (millimetres * F64(@scale * millimetre)).round().to_int() else panic("it's the size of a label")
+}
+
 // From the panel's top left corner. On paper, y runs down.
 pub fn Frame.x(self, point: Point) -> F64 { F64(panel_width) / 2.0 + @length(point.x - @centre.x) }
 pub fn Frame.y(self, point: Point) -> F64 { F64(panel_height) / 2.0 - @length(point.y - @centre.y) }

@@ -166,3 +166,32 @@ pub fn each_span(polygon: Polygon, y: Int, edit crossings: List<Int>, visit: fn(
   crossings.sort()
   for pair in crossings.chunks(2) { visit(pair[0], pair[1]) }
 }
+
+fn is_inside(polygon: Polygon, point: Point) -> Bool {
+  var inside = false, crossings = List<Int>()
+  each_span(polygon, point.y, edit crossings, (from, to) => {
+    if from <= point.x < to { inside = true }
+  })
+
+  inside
+}
+
+// Whether one of the polygon's edges passes through the box. Touching it doesn't count.
+fn cuts(polygon: Polygon, box: Bounds) -> Bool {
+  bottom_left = Point { x: box.left, y: box.bottom }
+  bottom_right = Point { x: box.right, y: box.bottom }
+  top_left = Point { x: box.left, y: box.top }
+  top_right = Point { x: box.right, y: box.top }
+  edges(polygon).any(((a, b)) => {
+    min(a.x, b.x) < box.right
+      and box.left < max(a.x, b.x)
+      and min(a.y, b.y) < box.top
+      and box.bottom < max(a.y, b.y)
+      and (straddles(a, b, bottom_left, top_right) or straddles(a, b, top_left, bottom_right))
+  })
+}
+
+// Whether all of the box is inside the polygon.
+pub fn encloses(polygon: Polygon, box: Bounds) -> Bool {
+  is_inside(polygon, box.centre()) and not cuts(polygon, box)
+}

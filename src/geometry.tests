@@ -71,3 +71,12 @@ test "a span has just the whole micrometres that are inside" {
   // At this height, the sides are 3/7 of a micrometre in from each end of the base.
   expect spans(outline([(0, 0), (6, 0), (3, 7)]), 1) == [(1, 6 * metre)]
 }
+
+test "a box is enclosed if it touches the outline, but not if it crosses it" {
+  ell = outline([(0, 0), (8, 0), (8, 4), (4, 4), (0, 8)])
+  expect encloses(ell, Bounds.around(rectangle(0, 0, 8, 4)))
+  expect encloses(ell, Bounds.around(rectangle(1, 1, 3, 5)))
+  expect not encloses(ell, Bounds.around(rectangle(1, 1, 3, 6)))
+  expect not encloses(ell, Bounds.around(rectangle(5, 5, 7, 7)))
+  expect not encloses(ell, Bounds.around(rectangle(-1, -1, 9, 9)))
+}

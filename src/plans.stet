@@ -41,8 +41,7 @@ fn building(view: Frame, shown: Building, colour: Str) -> Html {
 
 // The name is left out if there's no room for it on the roof, where it can't hide a shadow.
 fn building_name(view: Frame, shown: Building, colour: Str) -> Html {
-  bounds = Bounds.around(shown.footprint)
-  y = bounds.centre().y
+  y = Bounds.around(shown.footprint).centre().y
   var left = 0, right = 0, crossings = List<Int>()
   geometry.each_span(shown.footprint, y, edit crossings, (from, to) => {
     if to - from > right - left {
@@ -51,10 +50,10 @@ fn building_name(view: Frame, shown: Building, colour: Str) -> Html {
     }
   })
 
-  text_width = F64(shown.name.char_count()) * 1.8
-  has_room = text_width + 4.0 <= view.length(right - left) and view.length(bounds.height()) >= 6.0
-  if shown.name.is_empty() or not has_room { return "" }
   centre = Point { x: (left + right) / 2, y }
+  text_width = F64(shown.name.char_count()) * 1.8
+  has_room = geometry.encloses(shown.footprint, view.under(centre, text_width + 4.0, 6.0))
+  if shown.name.is_empty() or not has_room { return "" }
   """
     <g transform="translate({number(view.x(centre))} {number(view.y(centre))})"><rect x="{number(-text_width / 2.0)}" y="-1.8" width="{number(text_width)}" height="3.6" fill="{colour}"/><text y="1.1" text-anchor="middle">{shown.name}</text></g>
 
