@@ -346,3 +346,23 @@ test "a name is shown on a roof of any shape that has room for it" {
   )
   expect words(panel_with(footprint, "Garden room")).has("Garden room")
 }
+
+// Where each garden's number is written, on a lawn that's been divided into these gardens.
+fn numbers_of(outlines: [Polygon]) -> List<Spot> {
+  gardens =
+    outlines.map(outline => site.Garden { name: "Plot", outline, grid: Grid.new(outline, 250_000) })
+  shown = Site { ..site.read(open_lawn), gardens }
+  tags = svg.tags(panels(hour_plans(shown)[0])[0])
+  List.filled_by(gardens.size, i => {
+    at = tags.find_where(tag => tag.text == "{i + 1}") else panic("a garden has no number")
+    tags[at - 2].offset()
+  })
+}
+
+// A number's disc is 5.2 mm across.
+fn are_apart(a: Spot, b: Spot) -> Bool { (a.x - b.x).hypot(a.y - b.y) >= 5.2 }
+
+test "a patio in the middle of a garden doesn't hide the garden's number" {
+  numbers = numbers_of([shapes.rectangle(0, 0, 20, 20), shapes.rectangle(8, 8, 12, 12)])
+  expect are_apart(numbers[0], numbers[1])
+}
