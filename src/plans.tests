@@ -347,13 +347,16 @@ test "a name is shown on a roof of any shape that has room for it" {
   expect words(panel_with(footprint, "Garden room")).has("Garden room")
 }
 
-// Where each garden's number is written, on a lawn that's been divided into these gardens.
-fn numbers_of(outlines: [Polygon]) -> List<Spot> {
+fn divided_into(outlines: [Polygon]) -> Site {
   gardens =
     outlines.map(outline => site.Garden { name: "Plot", outline, grid: Grid.new(outline, 250_000) })
-  shown = Site { ..site.read(open_lawn), gardens }
+  Site { ..site.read(open_lawn), gardens }
+}
+
+// Where each garden's number is written.
+fn numbers_on(shown: Site) -> List<Spot> {
   tags = svg.tags(panels(hour_plans(shown)[0])[0])
-  List.filled_by(gardens.size, i => {
+  List.filled_by(shown.gardens.size, i => {
     at = tags.find_where(tag => tag.text == "{i + 1}") else panic("a garden has no number")
     tags[at - 2].offset()
   })
@@ -363,6 +366,39 @@ fn numbers_of(outlines: [Polygon]) -> List<Spot> {
 fn are_apart(a: Spot, b: Spot) -> Bool { (a.x - b.x).hypot(a.y - b.y) >= 5.2 }
 
 test "a patio in the middle of a garden doesn't hide the garden's number" {
-  numbers = numbers_of([shapes.rectangle(0, 0, 20, 20), shapes.rectangle(8, 8, 12, 12)])
+  numbers =
+    numbers_on(divided_into([shapes.rectangle(0, 0, 20, 20), shapes.rectangle(8, 8, 12, 12)]))
   expect are_apart(numbers[0], numbers[1])
+}
+
+fn expect_legible(shown: Site, numbers: [Spot]) {
+  for i, number in numbers {
+    expect svg.is_filled([spots(shown, shown.gardens[i].outline)], number)
+    expect numbers[..i].all(other => are_apart(number, other))
+  }
+}
+
+type Offset = Int where 5 <= it <= 11
+type Span = Int where 3 <= it <= 6
+type Plots = List<(Offset, Offset, Span, Span)> where 1 <= it.size <= 3
+
+test "a garden's number is clear of the plots inside it, and no number hides another" (
+  plots: Plots,
+  place: u8,
+) {
+  inner = plots.map(((x, y, width, depth)) => shapes.rectangle(x, y, x + width, y + depth))
+  whole = Int(place) % (inner.size + 1)
+  var outlines = copy inner
+  outlines.insert(whole, shapes.rectangle(0, 0, 20, 20))
+  shown = divided_into(outlines)
+  numbers = numbers_on(shown)
+  expect_legible(shown, numbers)
+  expect not svg.is_filled(inner.map(outline => spots(shown, outline)), numbers[whole])
+}
+
+test "a terrace's numbers don't hide each other, though its gardens are narrower than they are" {
+  width = each(3, 4, 5)
+  shown = divided_into(List.filled_by(24, i => shapes.rectangle(i * width, 0, (i + 1) * width, 30)))
+  expect Frame.of(shown).scale == 1000
+  expect_legible(shown, numbers_on(shown))
 }
