@@ -195,3 +195,8 @@ fn cuts(polygon: Polygon, box: Bounds) -> Bool {
 pub fn encloses(polygon: Polygon, box: Bounds) -> Bool {
   is_inside(polygon, box.centre()) and not cuts(polygon, box)
 }
+
+// Whether any of the box is inside the polygon.
+pub fn meets(polygon: Polygon, box: Bounds) -> Bool {
+  Bounds.around(polygon).overlaps(box) and (is_inside(polygon, box.centre()) or cuts(polygon, box))
+}

@@ -80,3 +80,11 @@ test "a box is enclosed if it touches the outline, but not if it crosses it" {
   expect not encloses(ell, Bounds.around(rectangle(5, 5, 7, 7)))
   expect not encloses(ell, Bounds.around(rectangle(-1, -1, 9, 9)))
 }
+
+test "a box meets a polygon if they share any ground" {
+  ell = outline([(0, 0), (8, 0), (8, 4), (4, 4), (0, 8)])
+  expect meets(ell, Bounds.around(rectangle(1, 1, 2, 2)))
+  expect meets(ell, Bounds.around(rectangle(5, 3, 7, 9)))
+  expect meets(ell, Bounds.around(rectangle(-1, -1, 19, 19)))
+  expect not meets(ell, Bounds.around(rectangle(4, 4, 7, 7)))
+}

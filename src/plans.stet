@@ -3,7 +3,7 @@ import markup
 import ./exposure { Exposure }
 import ./frame { Frame, number }
 import ./geometry { Bounds, Point, Polygon }
-import ./grid { Grid }
+import ./numbering
 import ./shadow { Building }
 import ./sheet { Panel, Sheet, Swatch, ink }
 import ./site { Site }
@@ -60,12 +60,9 @@ fn building_name(view: Frame, shown: Building, colour: Str) -> Html {
     """
 }
 
-// The middle of the middle row is inside the garden, whatever its shape.
-fn garden_number(view: Frame, grid: Grid, count: Int) -> Html {
-  run = grid.runs[grid.runs.size / 2]
-  centre = Point { x: run.first.x + (run.size - 1) * grid.side / 2, y: run.first.y }
+fn garden_number(view: Frame, centre: Point, count: Int) -> Html {
   """
-    <g transform="translate({number(view.x(centre))} {number(view.y(centre))})"><circle r="2.6" fill="#fff" fill-opacity="0.6" stroke="{ink}" stroke-width="0.2"/><text y="1.1" text-anchor="middle" font-weight="bold">{count}</text></g>
+    <g transform="translate({number(view.x(centre))} {number(view.y(centre))})"><circle r="{number(numbering.radius)}" fill="#fff" fill-opacity="0.6" stroke="{ink}" stroke-width="0.2"/><text y="1.1" text-anchor="middle" font-weight="bold">{count}</text></g>
 
     """
 }
@@ -76,7 +73,8 @@ fn plan(site: Site, view: Frame, shading: [Html], extension: [Building]) -> Html
   fences = site.fences.map(fence => view.line(fence.line)).join("")
   standing = site.buildings.map(shown => building(view, shown, roof))
   proposed = extension.map(shown => building(view, shown, new_roof))
-  numbers = List.filled_by(gardens.size, i => garden_number(view, site.gardens[i].grid, i + 1))
+  places = numbering.places(site.gardens, view)
+  numbers = List.filled_by(places.size, i => garden_number(view, places[i], i + 1))
   """
     <rect width="{frame.panel_width}" height="{frame.panel_height}" fill="{ground}"/>
     {fill(view, gardens, lawn)}{Html.join(shading)}<path d="{fences}" fill="none" stroke="{timber}" stroke-width="0.7"/>

@@ -1,3 +1,4 @@
+import ./grid { Grid }
 import ./shapes
 import ./svg { Spot, panels }
 
@@ -401,4 +402,10 @@ test "a terrace's numbers don't hide each other, though its gardens are narrower
   shown = divided_into(List.filled_by(24, i => shapes.rectangle(i * width, 0, (i + 1) * width, 30)))
   expect Frame.of(shown).scale == 1000
   expect_legible(shown, numbers_on(shown))
+}
+
+test "gardens that are too small to keep their numbers apart still have them" {
+  bed = shapes.rectangle(1, 1, 2, 2)
+  shown = divided_into([shapes.rectangle(0, 0, 100, 100), bed, bed])
+  for number in numbers_on(shown)[1..] { expect svg.is_filled([spots(shown, bed)], number) }
 }
