@@ -257,6 +257,11 @@ test "the origin makes no difference to any sheet, even on the National Grid" {
   expect all_plans(far) == all_plans(site.read(awkward))
 }
 
+test "a site in Lerwick can be given in National Grid coordinates" {
+  far = site.read(moved(awkward, 447_500, 1_141_300))
+  expect far.gardens[0].outline[0] == shapes.at(447_500, 1_141_300)
+}
+
 fn words(page: Str) -> List<Text> {
   svg.tags(page).filter(tag => tag.name == "text").map(tag => tag.text)
 }
