@@ -262,6 +262,16 @@ test "a site in Lerwick can be given in National Grid coordinates" {
   expect far.gardens[0].outline[0] == shapes.at(447_500, 1_141_300)
 }
 
+// The Grid is 700 km from west to east, and 1,300 km from south to north.
+test "a site has the same plan in every 100 km square of the National Grid" {
+  home = hour_plans(site.read(open_lawn))
+  east = each(0..7) * 100_000
+  north = each(0..13) * 100_000
+  for inset in [0, 99_980] {
+    expect hour_plans(site.read(moved(open_lawn, east + inset, north + inset))) == home
+  }
+}
+
 fn words(page: Str) -> List<Text> {
   svg.tags(page).filter(tag => tag.name == "text").map(tag => tag.text)
 }
