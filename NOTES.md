@@ -30,7 +30,7 @@
 - Percentages are rounded down to one decimal place, and a threshold may have one place. `sun_hours` and
   `square` may have two. Other lengths are rounded to the millimetre.
 - A ridge may end up to 5 cm outside its walls, and a pitched building's corner may be 5 cm out of line.
-- Dates run from 1900 to 2100, heights up to 1,000 m, and coordinates to 1,000 km from the origin. The box
+- Dates run from 1900 to 2100, heights up to 1,000 m, and coordinates to 1,300 km from the origin. The box
   around one garden may span 10 million squares. An unknown field, or a repeated date or garden name, is refused.
 - Plans use the largest standard scale that fits. If showing every building and fence would take them below
   1:250, they are centred on the gardens and the extension, at 1:250 or whatever smaller scale those need.

@@ -97,8 +97,8 @@ test "each limit is accepted, and what's just past it is refused by name" {
     "fences[2].line[1][0]",
     "[12.75, 22]], \"h",
     "[#, 22]], \"h",
-    ["-1e6", "1e6"],
-    ["-1000000.1", "1000000.1"],
+    ["-1.3e6", "1.3e6"],
+    ["-1300000.1", "1300000.1"],
   )
 
   // The box is 2,500 squares by 4,000, and then a row more.

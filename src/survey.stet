@@ -4,8 +4,8 @@ import json { Json }
 import ./geometry { Point, Polygon, millimetre }
 import ./shadow { Building, Fence, Height, Ridge }
 
-// This is wide enough for National Grid eastings and northings.
-type Coordinate = F64 where -1e6 <= it <= 1e6, "must be from -1,000,000 to 1,000,000 metres"
+// The National Grid's northings end at 1,300 km, beyond Shetland.
+type Coordinate = F64 where -1.3e6 <= it <= 1.3e6, "must be from -1,300,000 to 1,300,000 metres"
 type Metres = F64 where 0.0 < it <= 1000.0, "must be above 0 and at most 1,000 metres"
 
 pub type Corner = (Coordinate, Coordinate)
