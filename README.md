@@ -26,7 +26,11 @@ folder that's in use, and 3 if it couldn't write everything. A flagged garden st
 
 ## The site file
 It's JSON, so start from a copy of [the example](examples/acacia-road.json). Lengths are in metres. A
-point is `[x, y]`, with x to the right and y up the plan, from any origin. National Grid coordinates work.
+point is `[x, y]`, with x to the right and y up the plan, from any origin.
+
+National Grid coordinates work, but the Grid's north is up to about 3° from true north in England, which is
+over 10 minutes of the sun's travel. So with them, set `north` to -0.8 × (`longitude` + 2). That's -2.6 in
+Norwich, and 2.8 in Penzance.
 
 | Field | Meaning |
 |-|-|
@@ -42,7 +46,7 @@ The rest may be left out.
 |-|-|-|
 | `buildings` | The existing buildings | none |
 | `fences` | Each has a `line` of points and a `height` | none |
-| `threshold` | `percent_of_garden`, `percent_of_former` or both. A garden is flagged if it loses sunny area and ends up below all that you give | nothing is flagged |
+| `threshold` | `percent_of_garden`, `percent_of_former` or both, from 0 to 100. For "0.8 times its former value", write 80. A garden is flagged if it loses sunny area and ends up below all that you give | nothing is flagged |
 | `north` | The direction of true north, in degrees clockwise from the top of the plan | 0 |
 | `lowest_sun` | Sun below this many degrees isn't counted or drawn | 0 |
 | `square` | The side of a sample square | 0.1 |
@@ -50,11 +54,14 @@ The rest may be left out.
 | `title` | A heading for the table and the plans | |
 
 A building has a `footprint` of points, an `eaves` height, and an optional `name`. Its roof is flat
-unless you give a `ridge` height. With four corners, the ridge runs from gable to gable, parallel to the
-first wall that you list. For a hip, a lean-to or another shape, give the ridge's two ends as `ridge_line`.
+unless you give a `ridge` height. With four corners, the first wall that you list is under the eaves, and the
+ridge runs from the middle of one gable to the middle of the other. For a hip, a lean-to, a ridge that's off
+centre or another shape, give the ridge's two ends as `ridge_line`.
 Enter each wing of an L-shaped house with a pitched roof as a separate building.
 
-The ground is taken to be level, the sky clear, and buildings and fences solid from the ground up.
+The ground is taken to be level, the sky clear, and buildings and fences solid from the ground up. All of
+`buildings` and `fences` stand both before and after, so a proposal can't knock anything down. If the extension
+is already built, leave it out of `buildings`, or its shade will count as already there.
 
 ## What's proved and what's tested
 The proofs cover every run that finishes. They don't show that it can't crash.
@@ -88,7 +95,8 @@ Only tested:
 - **The tables,** against a wall whose shadow is known. Each garden and date must also get the same figures
   in a large study as in one of its own, in every file. Areas and mean hours are only tested.
 - **The plans,** by reading them back: each square's colour against the key, the printed scale and the scale
-  bar against a garden's width, and the north arrow against a noon shadow.
+  bar against a garden's width, and the north arrow against a noon shadow. A building's name must hide no
+  ground, and one garden's number mustn't hide another's.
 - **Clock times,** in file names, headings and `hourly.csv`.
 - **Reading the site file,** with its defaults, its limits and its messages.
 - **Saving,** under simulated crashes, power cuts, disk faults and a second run into the same folder.

@@ -24,6 +24,11 @@ test "a ridge runs alongside the first wall, unless its line is given" {
     == Ridge { from: at(3, 2), to: at(3, 6), height: 8000 }
 }
 
+test "between splayed walls, a ridge joins the middles of the gables" {
+  splayed = `"footprint": [[0, 0], [0, 6], [4, 6], [6, 0]], "eaves": 3, "ridge": 5`
+  expect built(splayed).ridge == Ridge { from: at(3, 0), to: at(2, 6), height: 5000 }
+}
+
 test "a roof that couldn't be built is refused" {
   expect refusal(box + `, "ridge": 3`) == "house.ridge is below the eaves"
   expect refusal(box + `, "ridge_line": [[0, 4], [6, 4]]`)
