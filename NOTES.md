@@ -3,12 +3,22 @@
 ## Open questions about the spec
 - **Are hours of sun counted from the hourly shadows alone?** One look an hour is too coarse for a test
   such as "two hours of sun". So the plans are hourly, but sun is counted minute by minute.
-  `"step_minutes": 60` counts from the hourly shadows instead.
+  `"step_minutes": 60` counts from the hourly shadows instead. It matters: in the example, 6.9% of No. 12's
+  garden stays sunny in March by the minute, and 18.9% by the hour.
 - **What form does the threshold take?** The officer may give a share of the garden, a share of its former
   sunny area, or both. With both, a garden has to fall below both. There is no default.
+- **Should a `percent_of_former` under 1 be refused?** It's accepted. An officer who writes 0.8 for "0.8 times"
+  gets 0.8%, which the table's heading says, and almost nothing is flagged.
 - **Is a garden flagged if it's below the threshold, but the extension takes nothing from it?** No: the
-  complaint is about the extension. The table says "no area lost".
+  complaint is about the extension. The table says "no area lost". It says that too if the extension takes sun
+  only from ground that was already short of the hours. With `"sun_hours": 5`, No. 12's mean in March falls from
+  2.3 hours to 0.7, and it isn't flagged. The alternative is a threshold on the hours lost.
 - **Can a proposal knock something down?** No. The spec has no "newly sunny" ground, so an extension only adds.
+  That overstates the harm of a proposal that replaces something. If a garage beside a small garden gives way to
+  its mirror image next door, the sunny share can read 96% before and 77% after, where it's really 96% both
+  times. The alternative is a list of what's demolished, and a fourth kind of square.
+- **Should `north` be needed, or worked out for National Grid coordinates?** It's 0 unless it's given, and the
+  program can't tell which origin was used. On the Grid, leaving it out turns every shadow by up to about 3°.
 
 ## Rules that must always hold
 1. Ground that was already shaded is never counted as newly shaded.
@@ -35,6 +45,9 @@
 - Plans use the largest standard scale that fits. If showing every building and fence would take them below
   1:250, they are centred on the gardens and the extension, at 1:250 or whatever smaller scale those need.
   What's off the plan still casts its shadow.
+- A building's name is left off the plans unless it fits across the middle of its roof. A garden's number is
+  moved clear of other numbers and of smaller gardens, if there's room.
+- A title takes one line of a sheet, so one of over about 200 characters runs off the edge. The summary has it all.
 - With more than six or seven gardens, a sheet is longer than A3, and keeps its scale.
 - `summary.txt` is saved last, so a folder without it is incomplete.
 - If two runs race for one folder, one gets it. The other saves nothing there, and exits with 2 or 3.
