@@ -14,9 +14,10 @@
   only from ground that was already short of the hours. With `"sun_hours": 5`, No. 12's mean in March falls from
   2.3 hours to 0.7, and it isn't flagged. The alternative is a threshold on the hours lost.
 - **Can a proposal knock something down?** No. The spec has no "newly sunny" ground, so an extension only adds.
-  That overstates the harm of a proposal that replaces something. If a garage beside a small garden gives way to
-  its mirror image next door, the sunny share can read 96% before and 77% after, where it's really 96% both
-  times. The alternative is a list of what's demolished, and a fourth kind of square.
+  That overstates the harm of a proposal that replaces something. Say that a garage along half of a garden's south
+  side is replaced by an extension of the same size along the other half. The sunny share can read 96% before and
+  77% after, where it's really 96% both times. The alternative is a list of what's demolished, and a fourth kind
+  of square.
 - **Should `north` be needed, or worked out for National Grid coordinates?** It's 0 unless it's given, and the
   program can't tell which origin was used. On the Grid, leaving it out turns every shadow by up to about 3°.
 
