@@ -354,3 +354,74 @@ test "whatever fails, a folder that has a summary is complete" with scenarios {
     expect saved("noon") == noon_on("2027-03-20")
   })
 }
+
+// The site of the next few tests. Its garden keeps a sixth of its sunny area.
+const darkened = """
+  \{
+    "latitude": 51.45, "longitude": -0.97, "dates": ["2027-03-21"], "sun_hours": 2,
+    "lowest_sun": 10, "square": 0.5, "step_minutes": 10,
+    "extension": [\{ "footprint": [[-9, -4], [15, -4], [15, 0], [-9, 0]], "eaves": 4 }],
+    "gardens": [\{ "name": "No. 12", "outline": [[0, 0], [6, 0], [6, 6], [0, 6]] }],
+    "threshold": \{ "percent_of_garden": 50, "percent_of_former": 80 }
+  }
+  """
+
+fn run_darkened(shares: Str, options: Str = "") -> CommandResult {
+  write_file(
+    "darkened",
+    darkened.replace(`"percent_of_garden": 50, "percent_of_former": 80`, shares),
+  )
+  run_command("darkened {options}")
+}
+
+fn darkened_summary(title: Str, rule: Str, verdict: Str) -> Text {
+  """
+    {title}
+    A square is sunny if it gets at least 2 hours of sun in the day.
+    A garden is flagged if the extension shrinks its sunny area to {rule}.
+    Level ground, sampled in 0.5 m squares every 10 minutes. Sun below 10° isn't counted.
+
+    21 March 2027
+             Area      All  Still  Already   Newly  % sunny  % sunny    % of  Mean h  Mean h
+    Garden     m²  squares  sunny   shaded  shaded   before    after  former  before   after  Result
+    No. 12  36.00      144     24        0     120    100.0     16.6    16.6     9.8     2.0  {verdict}
+
+    """
+}
+
+test "a threshold that's written as a fraction is refused, and nothing is made" with scenarios {
+  with_tool(() => {
+    (shares, field) = each(
+      (`"percent_of_garden": 50, "percent_of_former": 0.8`, "percent_of_former"),
+      (`"percent_of_garden": 0.5, "percent_of_former": 80`, "percent_of_garden"),
+      (`"percent_of_former": 1`, "percent_of_former"),
+    )
+    expect run_darkened(shares, each("", "--out study")) == CommandResult {
+      exit_code: 1,
+      stderr: "shadows: threshold.{field} must be a percentage (0, or 1.1 to 100), such as 80 for 0.8 times\n",
+    }
+
+    // There isn't even an empty folder.
+    expect run_command("study").stderr == "shadows: \"study\": no such file or folder\n"
+  })
+}
+
+test "a fraction with two decimal places is refused too" with scenarios {
+  with_tool(() => {
+    result = run_darkened(`"percent_of_former": 0.85`)
+    expect result.exit_code == 1 and result.stdout == ""
+    expect result.stderr.starts_with("shadows: threshold.percent_of_former ")
+  })
+}
+
+test "thresholds of 0 and 1.1 are percentages" with scenarios {
+  with_tool(() => {
+    (shares, rule) = each(
+      (`"percent_of_former": 1.1`, "under 1.1% of its former size"),
+      (`"percent_of_garden": 0`, "under 0.0% of the garden"),
+    )
+    expect run_darkened(shares) == CommandResult {
+      stdout: darkened_summary("Extension shadow comparison", rule, "not flagged"),
+    }
+  })
+}
