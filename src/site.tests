@@ -132,6 +132,31 @@ test "no threshold is made up" {
   expect refusal(`"sun_hours": 2,`, "") == "sun_hours is needed"
 }
 
+// What the site is judged against, if its threshold has just this field.
+fn threshold_of(field: Str, value: Str) -> Threshold? {
+  given = `"threshold": { "` + field + `": ` + value + ` }, "gardens"`
+  read(least.replace(`"gardens"`, given)).threshold
+}
+
+test "every share is either taken as the percentage that was written, or refused as a fraction" {
+  field = each("percent_of_garden", "percent_of_former")
+  for tenths in 0..=1000 {
+    // These are all ways to write one number.
+    plain = "{tenths / 10}.{tenths % 10}"
+    for value in [plain, "{plain}0", "{tenths}e-1", "\"{plain}\""] {
+      taken = threshold_of(field, value) catch mistake {
+        expect 1 <= tenths <= 10
+        expect mistake.place == "threshold.{field}" and mistake.reason.contains("percentage")
+        continue
+      }
+
+      expect tenths == 0 or tenths > 10
+      shares = [taken?.percent_of_garden?.units, taken?.percent_of_former?.units]
+      expect shares == if field == "percent_of_garden" { [tenths, none] } else { [none, tenths] }
+    }
+  }
+}
+
 test "a misspelled name isn't skipped" {
   expect refusal(`"threshold"`, `"treshold"`).starts_with("treshold ")
   expect refusal(`"ridge": 7.2`, `"rige": 7.2`).starts_with("extension[0].rige ")

@@ -82,3 +82,11 @@ pub proof fn shares_agree_with_flag(counts: Counts, threshold: Threshold) {
         share(counts.sunny, counts.formerly_sunny()) < least
       }))
 }
+
+// No threshold but 0 lets an extension off for leaving a hundredth of the sunny area, or less.
+pub proof fn near_total_loss_is_flagged(counts: Counts, threshold: Threshold) {
+  require counts.newly_shaded > 0, counts.sunny * 100 <= counts.sunny + counts.newly_shaded
+  require threshold.percent_of_garden != 0, threshold.percent_of_former != 0
+
+  claim judge(counts, threshold) is :flagged
+}
