@@ -7,8 +7,6 @@
   garden stays sunny in March by the minute, and 18.9% by the hour.
 - **What form does the threshold take?** The officer may give a share of the garden, a share of its former
   sunny area, or both. With both, a garden has to fall below both. There is no default.
-- **Should a `percent_of_former` under 1 be refused?** It's accepted. An officer who writes 0.8 for "0.8 times"
-  gets 0.8%, which the table's heading says, and almost nothing is flagged.
 - **Is a garden flagged if it's below the threshold, but the extension takes nothing from it?** No: the
   complaint is about the extension. The table says "no area lost". It says that too if the extension takes sun
   only from ground that was already short of the hours. With `"sun_hours": 5`, No. 12's mean in March falls from
@@ -25,6 +23,7 @@
 1. Ground that was already shaded is never counted as newly shaded.
 2. Each of a garden's sample squares is sunny, already shaded or newly shaded, and the counts add up exactly.
 3. A garden is flagged only against the threshold that I supplied, and never if the extension takes nothing from it.
+   A fraction is never taken for a percentage: a threshold above 0 and at most 1 is refused.
 4. A percentage in the table never disagrees with the flag beside it.
 5. Shadows fall where the real sun would put them, at the time on the clock.
 6. All the plans of a site have the same scale and position, and the scale that's printed on them is true.

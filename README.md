@@ -46,7 +46,7 @@ The rest may be left out.
 |-|-|-|
 | `buildings` | The existing buildings | none |
 | `fences` | Each has a `line` of points and a `height` | none |
-| `threshold` | `percent_of_garden`, `percent_of_former` or both, from 0 to 100. For "0.8 times its former value", write 80. A garden is flagged if it loses sunny area and ends up below all that you give | nothing is flagged |
+| `threshold` | `percent_of_garden`, `percent_of_former` or both. Each is a percentage: 0, or from 1.1 to 100. For "0.8 times its former value", write 80. A value above 0 and at most 1 is refused, since it looks like a fraction. A garden is flagged if it loses sunny area and ends up below all that you give | nothing is flagged |
 | `north` | The direction of true north, in degrees clockwise from the top of the plan | 0 |
 | `lowest_sun` | Sun below this many degrees isn't counted or drawn | 0 |
 | `square` | The side of a sample square | 0.1 |
@@ -76,6 +76,8 @@ Proved of each date's findings, given where the sun is and which squares each sh
 - Each garden's three counts add up to its number of squares, for each hour and each day.
 - A garden is flagged exactly when you gave a threshold, the extension takes some sunny area, and what's left
   is below that threshold. Rounding a percentage never puts it on the wrong side.
+- If the extension leaves a garden a hundredth of its sunny area or less, any threshold flags it, unless one of
+  the threshold's percentages is 0.
 
 Also proved:
 - The threshold, hours and dates are those that were decoded from the site file. The summary and both CSV

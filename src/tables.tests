@@ -2,7 +2,7 @@ import ./geometry
 import ./exposure { Counts }
 import ./grid { Grid }
 import ./shapes { rectangle }
-import ./threshold { Percent, Threshold }
+import ./threshold { LeastShare, Percent, Threshold }
 
 const example: Str = embed "../examples/acacia-road.json"
 
@@ -25,9 +25,11 @@ fn tenths(printed: Str) -> Int {
   printed.replace(".", "").to_int() else panic("that's a percentage")
 }
 
-// A threshold on the share's own tenth of a percent, or on the one next to it.
-fn near(part: Int, whole: Int, nudge: Nudge) -> Percent {
-  Percent.units((part * 1000 / whole + nudge).clamp(0, 1000))
+// A threshold on the share's own tenth of a percent, or on the one next to it. None can be from
+// 0.1 to 1, so there it's the nearest that's allowed, on the side that the nudge points to.
+fn near(part: Int, whole: Int, nudge: Nudge) -> LeastShare {
+  wanted = Percent.units((part * 1000 / whole + nudge).clamp(0, 1000))
+  LeastShare.of(wanted) else if nudge < 0 { 0 } else { 1.1 }
 }
 
 test "a printed percentage is under the threshold just when the row says FLAGGED" (

@@ -4,9 +4,13 @@ import ./exposure { Counts }
 
 pub type Percent = Decimal(1) where 0 <= it <= 100
 
+// Nobody means a threshold of 1% or less. It's likelier to be a fraction, but that isn't guessed.
+pub type LeastShare = Percent
+  where it == 0 or it > 1, "must be a percentage (0, or 1.1 to 100), such as 80 for 0.8 times"
+
 // The sunny area that a garden should keep, as a share of the whole garden or of the area that was
 // sunny before. If both are given, it's enough to meet either.
-pub data Threshold { percent_of_garden: Percent? = none, percent_of_former: Percent? = none }
+pub data Threshold { percent_of_garden: LeastShare? = none, percent_of_former: LeastShare? = none }
   where percent_of_garden is not none or percent_of_former is not none,
     "needs percent_of_garden, percent_of_former or both"
 
