@@ -425,3 +425,25 @@ test "thresholds of 0 and 1.1 are percentages" with scenarios {
     }
   })
 }
+
+test "a long title is whole on every sheet, and on one line in the table" with scenarios {
+  with_tool(() => {
+    title =
+      "APPEAL APP/E0345/D/27/3312345: 14 ACACIA ROAD, READING. ERECTION OF A PART TWO-STOREY, "
+        + "PART SINGLE-STOREY REAR EXTENSION WITH A PITCHED ROOF & TWO ROOFLIGHTS, ALTERATIONS TO "
+        + "THE SIDE ELEVATION AND ASSOCIATED LANDSCAPING (AMENDED PLANS RECEIVED 4 JANUARY 2027)"
+    write_file("titled", darkened.replace(`"threshold"`, "\"title\": \"{title}\", \"threshold\""))
+    rule = "under 50.0% of the garden and under 80.0% of its former size"
+    summary = darkened_summary(title, rule, "FLAGGED")
+    expect run_command("titled --out study") == CommandResult { stdout: summary }
+    expect saved("study/summary.txt") == summary
+
+    sheets = files_in("study").keys().filter(name => name.ends_with(".svg"))
+    expect sheets.size == 10 + 1
+    for name in sheets {
+      lines = svg.title_lines(saved("study/{name}"))
+      expect lines.map(line => line.text).join(" ") == title.replace("&", "&amp;")
+      for line in lines { expect line.right_edge() <= 420.0 - 12.0 }
+    }
+  })
+}

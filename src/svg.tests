@@ -140,3 +140,27 @@ pub fn colours_at(panel: Str, spots: [Spot]) -> List<Text> {
 
   colours
 }
+
+// The lines of a sheet's title, which are all that's written before its heading.
+pub fn title_lines(svg: Str) -> List<Tag> {
+  texts = tags(svg).filter(tag => tag.name == "text")
+  heading = texts.find_where(tag => tag.attribute("font-size") == "7") else panic("no heading")
+  copy texts[..heading]
+}
+
+// The widths of A to Z in Helvetica and Arial, in thousandths of the font's size.
+const capital_widths = [
+  667, 667, 722, 722, 667, 611, 778, 722, 278, 500, 667, 556, 833, 722, 778, 667, 778, 722, 667,
+  611, 722, 667, 944, 667, 667, 611,
+]
+
+// Where a line of capitals ends on the paper. A digit or a sign is taken to be as wide as an A.
+pub fn Tag.right_edge(self) -> F64 {
+  thousandths = @text.replace("&amp;", "&").bytes.sum(letter => match letter {
+    'A'..='Z' => capital_widths[letter - 'A']
+    ' ' => 278
+    else => 667
+  })
+
+  @number("x") + F64(thousandths) * @number("font-size") / 1000.0
+}
