@@ -5,9 +5,9 @@ import ./svg { Spot }
 
 // A garden that's `metres` wide, and a post that stands in it. On 15 April, the sun is due south at
 // noon GMT.
-fn sheets(metres: Int, north: Int = 0, name: Str = "Lawn") -> List<Text> {
+fn lawn(metres: Int, north: Int = 0, name: Str = "Lawn") -> Site {
   depth = min(metres, 100)
-  shown = site.read("""
+  site.read("""
     \{
       "latitude": 51.5, "longitude": 0, "dates": ["2027-04-15"], "north": {north},
       "sun_hours": 1, "lowest_sun": 47.5, "step_minutes": 60, "square": {depth},
@@ -15,6 +15,13 @@ fn sheets(metres: Int, north: Int = 0, name: Str = "Lawn") -> List<Text> {
       "gardens": [\{ "name": "{name}", "outline": [[0, 0], [{metres}, 0], [{metres}, {depth}], [0, {depth}]] }]
     }
     """)
+}
+
+fn sheets(metres: Int, north: Int = 0, name: Str = "Lawn") -> List<Text> {
+  sheets_of(lawn(metres, north, name))
+}
+
+fn sheets_of(shown: Site) -> List<Text> {
   day = study.examine(shown, shown.dates[0])
   [noon] = day.hours else panic("the sun is that high only at noon")
   [plans.hour_plan(shown, day, noon), plans.day_plan(shown, day)]
@@ -135,4 +142,71 @@ test "the panels stand side by side, each under its heading" {
 test "a long name is cut between characters, and a shorter one is left whole" {
   expect svg.table_rows(sheets(6, name: "é".repeat(42))[0])[1][0] == "(1) {"é".repeat(42)}"
   expect svg.table_rows(sheets(6, name: "é".repeat(43))[0])[1][0] == "(1) {"é".repeat(41)}…"
+}
+
+fn titled(title: Str, gardens: Int = 1) -> List<Text> {
+  shown = lawn(6)
+  sheets_of(Site { ..shown, title, gardens: List.filled(gardens, shown.gardens[0]) })
+}
+
+type Letters = Int where 1 <= it <= 14
+type ManyLetters = Int where 15 <= it <= 250
+type Word = ordinary(Letters) | long(ManyLetters) | extra_space
+type Gardens = Int where 1 <= it <= 9
+
+// The words run on through the alphabet, so a letter that's lost or out of place shows.
+fn in_capitals(words: [Word]) -> Text {
+  var title = "", written = 0
+  for word in words {
+    letters = match word {
+      :ordinary(n) => Int(n)
+      :long(n) => Int(n)
+      :extra_space => 0
+    }
+
+    title.add("ABCDEFGHIJKLMNOPQRSTUVWXYZ".repeat(11)[written % 26..][..letters] + " ")
+    written += letters
+  }
+
+  title
+}
+
+test "any title is shown whole, inside the margins" (words: List<Word>) {
+  title = in_capitals(words)
+  for page in titled(title) {
+    lines = svg.title_lines(page)
+    for i, line in lines {
+      expect line.number("font-size") == 4.2
+      expect line.number("x") == 12.0 and line.right_edge() <= 420.0 - 12.0
+
+      // A line of Helvetica is 1.15 times as deep as its size.
+      if i == 0 { expect line.number("y") == 16.0 }
+      if i > 0 {
+        expect line.number("y") - lines[i - 1].number("y") >= 1.15 * 4.2
+      }
+    }
+
+    shown = lines.flat_map(line => line.text.words().map(word => Text(word)))
+    expect shown.join("") == title.replace(" ", "")
+    for word in title.words() { expect shown.has(word) or word.size > 100 }
+  }
+}
+
+test "the rest of a sheet only moves down to clear its title, and is on A3 if it fits" (
+  words: List<Word>,
+  gardens: Gardens,
+) {
+  short = titled("Short", gardens)
+  pages = titled(in_capitals(words), gardens)
+  last_line = svg.title_lines(pages[0]).last() else panic("there's a title")
+  for i, page in pages {
+    expect svg.title_lines(page).last() == last_line
+    expect svg.below_title(page, last_line.number("y") - 16.0) == svg.below_title(short[i])
+
+    tags = svg.tags(page)
+    last_note = tags.last_where(tag => tag.name == "text") else panic("there's a note")
+    height = max(297.0, last_note.number("y") + 12.0)
+    expect page.contains("width=\"420mm\" height=\"{height}mm\" viewBox=\"0 0 420 {height}\"")
+    expect page.contains("<rect width=\"420\" height=\"{height}\"")
+  }
 }

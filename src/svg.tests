@@ -164,3 +164,28 @@ pub fn Tag.right_edge(self) -> F64 {
 
   @number("x") + F64(thousandths) * @number("font-size") / 1000.0
 }
+
+// Every tag from a sheet's heading on, as it would be if all of that were moved up the paper.
+pub fn below_title(svg: Str, raised_by: F64 = 0.0) -> List<Tag> {
+  all = tags(svg)
+  heading = all.find_where(tag => tag.attribute("font-size") == "7") else panic("no heading")
+  var found = copy all[heading..]
+  var group_end = ""  // What's in a panel or a moved group goes with it.
+  for edit tag in found {
+    if group_end != "" {
+      if tag.name == group_end { group_end = "" }
+    } else if tag.attributes.has("y") {
+      tag.attributes["y"] = (tag.number("y") - raised_by).to_fixed(3)
+      if tag.name == "svg" { group_end = "/svg" }
+    } else if tag.name == "g" and tag.attributes.has("transform") {
+      tag.attributes["transform"] = "translate({tag.offset().x} {tag.offset().y - raised_by})"
+      group_end = "/g"
+    } else if tag.name == "path" {
+      [left, y, right] = tag.attribute("d").split_in(ascii_set("M H")).filter_map(n => n.to_float())
+        else panic("it's a level line")
+      tag.attributes["d"] = "M{left} {(y - raised_by).to_fixed(3)}H{right}"
+    }
+  }
+
+  found
+}
