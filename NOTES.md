@@ -28,6 +28,7 @@
 5. Shadows fall where the real sun would put them, at the time on the clock.
 6. All the plans of a site have the same scale and position, and the scale that's printed on them is true.
 7. A mistake in my site file is refused and named, and none of my files is ever overwritten.
+8. No word of my title is missing from a sheet.
 
 ## Other rules
 - A square belongs to a garden if its centre is inside the outline, and is shaded if its centre is. A garden's
@@ -47,7 +48,11 @@
   What's off the plan still casts its shadow.
 - A building's name is left off the plans unless it fits across the middle of its roof. A garden's number is
   moved clear of other numbers and of smaller gardens, if there's room.
-- A title takes one line of a sheet, so one of over about 200 characters runs off the edge. The summary has it all.
-- With more than six or seven gardens, a sheet is longer than A3, and keeps its scale.
+- In a title, a letter and its accents count as one character. In one of over 100, a run of spaces counts as one,
+  and a no-break space is part of a word. The printed table and the summary have it on one line, as it was typed.
+- A title's line has room for ordinary English in capitals. One that's full of characters as wide as a W, or wider,
+  such as Chinese, can still cross the margin or the edge.
+- Each extra line of a title moves the rest of the sheet down 5 mm, and takes the room of one garden's row. With more
+  than six or seven such lines and gardens in all, a sheet is longer than A3, and keeps its scale.
 - `summary.txt` is saved last, so a folder without it is incomplete.
 - If two runs race for one folder, one gets it. The other saves nothing there, and exits with 2 or 3.

@@ -51,7 +51,7 @@ The rest may be left out.
 | `lowest_sun` | Sun below this many degrees isn't counted or drawn | 0 |
 | `square` | The side of a sample square | 0.1 |
 | `step_minutes` | How often the sun is sampled. It must divide 60 | 1 |
-| `title` | A heading for the table and the plans | |
+| `title` | A heading for the table and the plans. On the plans, a line holds up to 100 characters, counting spaces. A longer title is broken at spaces, and inside a word only if that word has over 100 | |
 
 A building has a `footprint` of points, an `eaves` height, and an optional `name`. Its roof is flat
 unless you give a `ridge` height. With four corners, the first wall that you list is under the eaves, and the
@@ -99,6 +99,8 @@ Only tested:
 - **The plans,** by reading them back: each square's colour against the key, the printed scale and the scale
   bar against a garden's width, and the north arrow against a noon shadow. A building's name must hide no
   ground, and one garden's number mustn't hide another's.
+- **A long title,** which must be whole and inside the margins by Helvetica's widths for capitals, with the rest
+  of the sheet moved down to clear it.
 - **Clock times,** in file names, headings and `hourly.csv`.
 - **Reading the site file,** with its defaults, its limits and its messages.
 - **Saving,** under simulated crashes, power cuts, disk faults and a second run into the same folder.

@@ -1,6 +1,8 @@
 // Lays out an A3 sheet in SVG: three plans side by side, a key, a scale bar, a north arrow and a
 // table. One SVG unit is a millimetre of paper.
 import markup
+import unicode
+import unicode/wrapping
 import ./frame { Frame, number, panel_height, panel_width }
 import ./geometry { metre }
 import ./site { Site }
@@ -27,19 +29,33 @@ const a3_height = 297
 const margin = 12
 const right = width - margin
 const panel_gap = 6
-const panel_top = 37
-const key_top = panel_top + panel_height + 5
-const table_top = key_top + 17
+const title_top = 16
 const line_height = 5
 const name_width = 92
 const name_length = 42
 
+// A line has room for this many characters that are about as wide as a W, the widest letter.
+const title_length = 100
+
 pub fn Sheet.svg(self, site: Site, view: Frame) -> Text {
+  title = title_lines(site.title)
+  heading_top = title_top + (title.size - 1) * line_height + 9
+  panel_top = heading_top + 12
+  key_top = panel_top + panel_height + 5
+  table_top = key_top + 17
   notes_top = table_top + (@rows.size + 1) * line_height + 3
 
-  // With many gardens, the sheet is longer than A3. The plans keep their scale.
+  // With many gardens or a long title, the sheet is longer than A3. The plans keep their scale.
   height = max(a3_height, notes_top + (@notes.size - 1) * line_height + margin)
-  panels = List.filled_by(3, i => panel(@panels[i], margin + i * (panel_width + panel_gap)))
+  titles: List<Html> = List.filled_by(title.size, i => {
+    """
+      <text x="{margin}" y="{title_top + i * line_height}" font-size="4.2">{title[i]}</text>
+
+      """
+  })
+
+  panels =
+    List.filled_by(3, i => panel(@panels[i], margin + i * (panel_width + panel_gap), panel_top))
   notes: List<Html> = List.filled_by(@notes.size, i => {
     "<text x='{margin}' y='{notes_top + i * line_height}' fill='#555c64'>{@notes[i]}</text>\n"
   })
@@ -48,17 +64,29 @@ pub fn Sheet.svg(self, site: Site, view: Frame) -> Text {
     <svg xmlns="http://www.w3.org/2000/svg" width="{width}mm" height="{height}mm" viewBox="0 0 {width} {height}" font-family="Helvetica, Arial, sans-serif" font-size="3.2" fill="{ink}">
     <title>{site.title}: {@heading}</title>
     <rect width="{width}" height="{height}" fill="#fff"/>
-    <text x="{margin}" y="16" font-size="4.2">{site.title}</text>
-    <text x="{margin}" y="25" font-size="7" font-weight="bold">{@heading}</text>
-    <text x="{right}" y="25" font-size="4.2" text-anchor="end">{@detail}</text>
-    {panels}{key(@key)}{scale_bar(view)}{north_arrow(site.north)}{@table(site)}{notes}</svg>
+    {titles}<text x="{margin}" y="{heading_top}" font-size="7" font-weight="bold">{@heading}</text>
+    <text x="{right}" y="{heading_top}" font-size="4.2" text-anchor="end">{@detail}</text>
+    {panels}{key(@key, key_top)}{scale_bar(view, key_top)}{north_arrow(site.north, key_top)}{@table(site, table_top)}{notes}</svg>
 
     """
   page.xml()
 }
 
+// A title that fits on one line is left just as it was typed.
+fn title_lines(title: Str) -> List<Text> {
+  if unicode.grapheme_count(title) <= title_length { return [title] }
+  pieces = title.words().list().flat_map(word => pieces_of(word))
+  wrapping.at_spaces(pieces.join(" "), F64(title_length), word => F64(unicode.grapheme_count(word)))
+}
+
+// Cuts a word that's too long for a line. Each piece but the last fills one, so no two share a
+// line.
+fn pieces_of(word: Str) -> List<Text> {
+  unicode.graphemes(word).list().chunks(title_length).map(letters => letters.join(""))
+}
+
 // The inner <svg> cuts off the shadows that run out of the panel.
-fn panel(shown: Panel, left: Int) -> Html {
+fn panel(shown: Panel, left: Int, panel_top: Int) -> Html {
   """
     <text x="{left}" y="{panel_top - 2}" font-size="4.2" font-weight="bold">{shown.heading}</text>
     <svg x="{left}" y="{panel_top}" width="{panel_width}" height="{panel_height}">
@@ -68,7 +96,7 @@ fn panel(shown: Panel, left: Int) -> Html {
     """
 }
 
-fn key(swatches: [Swatch]) -> List<Html> {
+fn key(swatches: [Swatch], key_top: Int) -> List<Html> {
   List.filled_by(swatches.size, i => {
     left = margin + i % 4 * 67
     top = key_top + i / 4 * line_height
@@ -93,7 +121,7 @@ fn metres_per_step(view: Frame) -> F64 {
   step
 }
 
-fn scale_bar(view: Frame) -> Html {
+fn scale_bar(view: Frame, key_top: Int) -> Html {
   left = margin + 2 * (panel_width + panel_gap)
   metres = metres_per_step(view)
   step = metres * view.length(metre)
@@ -112,7 +140,7 @@ fn scale_bar(view: Frame) -> Html {
     """
 }
 
-fn north_arrow(bearing: F64) -> Html {
+fn north_arrow(bearing: F64, key_top: Int) -> Html {
   x = 6.3 * bearing.to_radians().sin()
   y = 1.1 - 6.3 * bearing.to_radians().cos()
   """
@@ -133,7 +161,7 @@ fn shortened(name: Str) -> Text {
   short + "…"
 }
 
-fn Sheet.table(self, site: Site) -> Html {
+fn Sheet.table(self, site: Site, table_top: Int) -> Html {
   rows = List.filled_by(@rows.size, i => {
     row("({i + 1}) {shortened(site.gardens[i].name)}", @rows[i], table_top + (i + 1) * line_height)
   })

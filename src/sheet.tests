@@ -210,3 +210,37 @@ test "the rest of a sheet only moves down to clear its title, and is on A3 if it
     expect page.contains("<rect width=\"420\" height=\"{height}\"")
   }
 }
+
+fn lines_of(title: Str) -> List<Text> { svg.title_lines(titled(title)[0]).map(line => line.text) }
+
+test "a title of up to 100 characters is left as it was typed" {
+  title = each<Text>("", " ", " Two  spaces ", "é".repeat(100), "word ".repeat(20))
+  expect lines_of(title) == [title]
+}
+
+test "a line of a longer title takes as many words as fit in 100 characters" {
+  (a, b) = ("a".repeat(50), "b".repeat(49))
+  expect lines_of("{a} {b} c") == ["{a} {b}", "c"]
+  expect lines_of("{a} {b}b c") == [a, "{b}b c"]
+  expect lines_of("  {a}{" ".repeat(300)}{b}  ") == ["{a} {b}"]
+  expect lines_of(" ".repeat(101)) == [""]
+
+  // A character counts once, however it's written in the file.
+  expect lines_of("{"&".repeat(98)} < é") == ["{"&amp;".repeat(98)} &lt;", "é"]
+}
+
+test "only a word that's too long for a line is cut, and never between a letter and its accent" {
+  letter = each("W", "é", "e\u{301}")
+  full = letter.repeat(100)
+  expect lines_of("a {full} b") == ["a", full, "b"]
+  expect lines_of("a {full}{letter} b") == ["a", full, "{letter} b"]
+  expect lines_of("{full}{full}") == [full, full]
+}
+
+test "a sheet grows only once its title has used up the room on A3" {
+  // With one garden, the day's sheet has 28 mm to spare, and an hour's has 33 mm.
+  (lines, heights) = each((6, [297.0, 297.0]), (7, [297.0, 299.0]), (8, [299.0, 304.0]))
+  for i, page in titled("W".repeat(100 * lines)) {
+    expect page.contains("viewBox=\"0 0 420 {heights[i]}\"")
+  }
+}
