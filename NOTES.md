@@ -1,23 +1,7 @@
 # Notes
 
 ## Open questions about the spec
-- **Are hours of sun counted from the hourly shadows alone?** One look an hour is too coarse for a test
-  such as "two hours of sun". So the plans are hourly, but sun is counted minute by minute.
-  `"step_minutes": 60` counts from the hourly shadows instead. It matters: in the example, 6.9% of No. 12's
-  garden stays sunny in March by the minute, and 18.9% by the hour.
-- **What form does the threshold take?** The officer may give a share of the garden, a share of its former
-  sunny area, or both. With both, a garden has to fall below both. There is no default.
-- **Is a garden flagged if it's below the threshold, but the extension takes nothing from it?** No: the
-  complaint is about the extension. The table says "no area lost". It says that too if the extension takes sun
-  only from ground that was already short of the hours. With `"sun_hours": 5`, No. 12's mean in March falls from
-  2.3 hours to 0.7, and it isn't flagged. The alternative is a threshold on the hours lost.
-- **Can a proposal knock something down?** No. The spec has no "newly sunny" ground, so an extension only adds.
-  That overstates the harm of a proposal that replaces something. Say that a garage along half of a garden's south
-  side is replaced by an extension of the same size along the other half. The sunny share can read 96% before and
-  77% after, where it's really 96% both times. The alternative is a list of what's demolished, and a fourth kind
-  of square.
-- **Should `north` be needed, or worked out for National Grid coordinates?** It's 0 unless it's given, and the
-  program can't tell which origin was used. On the Grid, leaving it out turns every shadow by up to about 3°.
+None.
 
 ## Rules that must always hold
 1. Ground that was already shaded is never counted as newly shaded.
@@ -31,6 +15,11 @@
 8. No word of my title is missing from a sheet.
 
 ## Other rules
+- The plans are hourly, but sun is counted by the minute unless `step_minutes` says otherwise.
+- A threshold is a share of the garden, a share of its former sunny area, or both. There's none on hours lost, so a
+  garden that loses no sunny area isn't flagged, even if its darker ground loses sun. The mean hours show that loss.
+- `north` is optional, and is never worked out for me, even from National Grid coordinates.
+- A proposal can't yet knock anything down, and README.md has to warn of that.
 - A square belongs to a garden if its centre is inside the outline, and is shaded if its centre is. A garden's
   area in the tables is that of its squares, so it can differ slightly from the outline's.
 - Ground under a building is shaded. To leave a shed out of a garden, draw the outline around it.
