@@ -76,8 +76,8 @@ Proved of each date's findings, given where the sun is and which squares each sh
 - Each garden's three counts add up to its number of squares, for each hour and each day.
 - A garden is flagged exactly when you gave a threshold, the extension takes some sunny area, and what's left
   is below that threshold. Rounding a percentage never puts it on the wrong side.
-- If the extension leaves a garden a hundredth of its sunny area or less, any threshold flags it, unless one of
-  the threshold's percentages is 0.
+- If the extension shrinks a garden's sunny area to a hundredth of what it was, or less, any threshold flags it,
+  unless one of the threshold's percentages is 0. Refusing a fraction by name is only tested.
 
 Also proved:
 - The threshold, hours and dates are those that were decoded from the site file. The summary and both CSV
