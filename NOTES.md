@@ -6,20 +6,27 @@ None.
 ## Rules that must always hold
 1. Ground that was already shaded is never counted as newly shaded.
 2. Each of a garden's sample squares is sunny, already shaded or newly shaded, and the counts add up exactly.
-3. A garden is flagged only against the threshold that I supplied, and never if the extension takes nothing from it.
+   Newly sunny squares are a part of the already shaded.
+3. A garden is flagged only against the threshold that I supplied, and only if its own sunny area shrinks overall.
    A fraction is never taken for a percentage: a threshold above 0 and at most 1 is refused.
 4. A percentage in the table never disagrees with the flag beside it.
 5. Shadows fall where the real sun would put them, at the time on the clock.
 6. All the plans of a site have the same scale and position, and the scale that's printed on them is true.
 7. A mistake in my site file is refused and named, and none of my files is ever overwritten.
 8. No word of my title is missing from a sheet.
+9. The figures before count just what stands today, and the figures after count just what would then stand. So
+   rebuilding something exactly as it was gains and loses nothing.
+10. Marking one more thing for demolition never adds a newly shaded square or a flag.
 
 ## Other rules
 - The plans are hourly, but sun is counted by the minute unless `step_minutes` says otherwise.
 - A threshold is a share of the garden, a share of its former sunny area, or both. There's none on hours lost, so a
   garden that loses no sunny area isn't flagged, even if its darker ground loses sun. The mean hours show that loss.
 - `north` is optional, and is never worked out for me, even from National Grid coordinates.
-- A proposal can't yet knock anything down, and README.md has to warn of that.
+- Outside `buildings` and `fences`, even `"demolish": false` is refused. `null` is refused everywhere.
+- A new fence doesn't replace an old one on the same line, unless the old one is marked for demolition.
+- On an hour's "New shade" plan, ground that gains the sun but is in no garden is left plain, like other sunny ground.
+- The key names newly sunny garden and the dashed line whenever anything is demolished, even if no square gains.
 - A square belongs to a garden if its centre is inside the outline, and is shaded if its centre is. A garden's
   area in the tables is that of its squares, so it can differ slightly from the outline's.
 - Ground under a building is shaded. To leave a shed out of a garden, draw the outline around it.
@@ -33,8 +40,8 @@ None.
 - Dates run from 1900 to 2100, heights up to 1,000 m, and coordinates to 1,300 km from the origin. The box
   around one garden may span 10 million squares. An unknown field, or a repeated date or garden name, is refused.
 - Plans use the largest standard scale that fits. If showing every building and fence would take them below
-  1:250, they are centred on the gardens and the extension, at 1:250 or whatever smaller scale those need.
-  What's off the plan still casts its shadow.
+  1:250, they are centred on the gardens, the extension, the new fences and what's demolished, at 1:250 or whatever
+  smaller scale those need. What's off the plan still casts its shadow.
 - A building's name is left off the plans unless it fits across the middle of its roof. A garden's number is
   moved clear of other numbers and of smaller gardens, if there's room.
 - In a title, a letter and its accents count as one character. In one of over 100, a run of spaces counts as one,
