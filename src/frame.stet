@@ -45,14 +45,16 @@ spec fn shows(view: Frame, points: [Point]) -> Bool {
   }
 }
 
-// Shows all of the gardens and the extension. It shows everything else too, unless that would make
+// Shows all of the gardens and the works. It shows everything else too, unless that would make
 // them too small to read.
 pub fn Frame.of(site: Site) -> Frame {
   claim every garden in site.gardens { shows(result, garden.outline) }
   claim every building in site.extension { shows(result, building.footprint) }
+  claim every fence in site.new_fences { shows(result, fence.line) }
 
   needed = site.gardens.flat_map(garden => garden.outline)
     + site.extension.flat_map(building => building.footprint)
+    + site.new_fences.flat_map(fence => fence.line)
   others = site.buildings.flat_map(building => building.footprint)
     + site.fences.flat_map(fence => fence.line)
   Frame.around(needed, others)

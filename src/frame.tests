@@ -38,3 +38,9 @@ test "buildings and fences are all shown, if that's possible at 1:250" {
   expect Frame.of(Site { ..shown, buildings: shown.buildings + [shed] }) == wider
   expect Frame.of(Site { ..shown, fences: shown.fences + [fence] }) == wider
 }
+
+test "a new fence is shown whole, however far it runs" {
+  fence = shadow.Fence { line: [at(0, 0), at(100, 0)], height: 2000 }
+  expect Frame.of(Site { ..site.read(example), new_fences: [fence] })
+    == Frame { centre: at(50, 11), scale: 1000 }
+}

@@ -447,3 +447,44 @@ test "a long title is whole on every sheet, and on one line in the table" with s
     }
   })
 }
+
+// Runs a site in Reading on 21 March, which has these other fields.
+fn run_in_march(fields: [Str], options: Str = "") -> CommandResult {
+  write_file(
+    "march",
+    """
+      \{
+        "latitude": 51.45, "longitude": -0.97, "dates": ["2027-03-21"],
+        "lowest_sun": 10, "square": 0.5, "step_minutes": 10, {fields.join(", ")}
+      }
+      """,
+  )
+  run_command("march {options}")
+}
+
+const number_12 = `"gardens": [{ "name": "No. 12", "outline": [[0, 0], [6, 0], [6, 6], [0, 6]] }]`
+
+test "a new fence's shade counts as the extension's" with scenarios {
+  with_tool(() => {
+    result = run_in_march([
+      `"sun_hours": 2, "threshold": { "percent_of_former": 80 }`,
+      `"fences": [{ "line": [[-9, 0], [15, 0]], "height": 1 }]`,
+      `"new_fences": [{ "line": [[-9, 0], [15, 0]], "height": 2.4 }]`,
+      `"extension": [{ "footprint": [[0, 8], [4, 8], [4, 12], [0, 12]], "eaves": 3 }]`,
+      number_12,
+    ])
+    stdout = """
+      Extension shadow comparison
+      A square is sunny if it gets at least 2 hours of sun in the day.
+      A garden is flagged if the extension shrinks its sunny area to under 80.0% of its former size.
+      Level ground, sampled in 0.5 m squares every 10 minutes. Sun below 10° isn't counted.
+
+      21 March 2027
+               Area      All  Still  Already   Newly  % sunny  % sunny    % of  Mean h  Mean h
+      Garden     m²  squares  sunny   shaded  shaded   before    after  former  before   after  Result
+      No. 12  36.00      144     72       24      48     83.3     50.0    60.0     8.2     4.9  FLAGGED
+
+      """
+    expect result == CommandResult { stdout }
+  })
+}

@@ -4,7 +4,7 @@ import ./exposure { Exposure }
 import ./frame { Frame, number }
 import ./geometry { Bounds, Point, Polygon }
 import ./numbering
-import ./shadow { Building }
+import ./shadow { Building, Fence }
 import ./sheet { Panel, Sheet, Swatch, ink }
 import ./site { Site }
 import ./study { Day, Hour }
@@ -21,6 +21,7 @@ const new_shade_elsewhere: Str = "#f7cdb4"
 const roof: Str = "#e4ddd0"
 const new_roof: Str = "#d5b8e6"
 const timber: Str = "#6b4420"
+const new_timber: Str = "#a64ce0"
 
 fn fill(view: Frame, polygons: [Polygon], colour: Str) -> Html {
   "<path d='{view.shapes(polygons)}' fill='{colour}'/>\n"
@@ -67,27 +68,51 @@ fn garden_number(view: Frame, centre: Point, count: Int) -> Html {
     """
 }
 
+// They're wider than old fences and go under them, so both show where they share a line.
+fn new_fences(site: Site, view: Frame) -> Html {
+  if site.new_fences.is_empty() { return "" }
+  lines = site.new_fences.map(fence => view.line(fence.line)).join("")
+  "<path d='{lines}' fill='none' stroke='{new_timber}' stroke-width='1.4'/>\n"
+}
+
+type Stage = before | after
+
 // Draws the site around `shading`, which lies on the ground under everything that's built.
-fn plan(site: Site, view: Frame, shading: [Html], extension: [Building]) -> Html {
+fn plan(site: Site, view: Frame, shading: [Html], stage: Stage) -> Html {
   gardens = garden_outlines(site)
-  fences = site.fences.map(fence => view.line(fence.line)).join("")
-  standing = site.buildings.map(shown => building(view, shown, roof))
-  proposed = extension.map(shown => building(view, shown, new_roof))
+  built: List<Html> = match stage {
+    :before => [standing(view, site.buildings, site.fences)]
+    :after => [new_fences(site, view), standing(view, site.buildings, site.fences)]
+      + site.extension.map(shown => building(view, shown, new_roof))
+  }
+
   places = numbering.places(site.gardens, view)
   numbers = List.filled_by(places.size, i => garden_number(view, places[i], i + 1))
   """
     <rect width="{frame.panel_width}" height="{frame.panel_height}" fill="{ground}"/>
-    {fill(view, gardens, lawn)}{Html.join(shading)}<path d="{fences}" fill="none" stroke="{timber}" stroke-width="0.7"/>
-    {standing}{proposed}<path d="{view.shapes(gardens)}" fill="none" stroke="#1d7a2e" stroke-width="0.35" stroke-dasharray="1.6 1"/>
+    {fill(view, gardens, lawn)}{Html.join(shading)}{built}<path d="{view.shapes(gardens)}" fill="none" stroke="#1d7a2e" stroke-width="0.35" stroke-dasharray="1.6 1"/>
     {numbers}
     """
 }
 
-const built_key: List<Swatch> = [
-  Swatch { colour: roof, label: "Existing building" },
-  Swatch { colour: new_roof, label: "Extension" },
-  Swatch { colour: timber, label: "Fence" },
-]
+fn standing(view: Frame, buildings: [Building], fences: [Fence]) -> Html {
+  lines = fences.map(fence => view.line(fence.line)).join("")
+  """
+    <path d="{lines}" fill="none" stroke="{timber}" stroke-width="0.7"/>
+    {buildings.map(shown => building(view, shown, roof))}
+    """
+}
+
+// The part of the key that all of a site's sheets share.
+fn site_key(site: Site) -> List<Swatch> {
+  var key: List<Swatch> = [
+    Swatch { colour: roof, label: "Existing building" },
+    Swatch { colour: new_roof, label: "Extension" },
+    Swatch { colour: timber, label: "Fence" },
+  ]
+  if not site.new_fences.is_empty() { key.push(Swatch { colour: new_timber, label: "New fence" }) }
+  key
+}
 
 // The existing shadow is painted over the extension's, which leaves just the new shade showing.
 fn new_shade_layers(site: Site, view: Frame, scene: study.Scene) -> List<Html> {
@@ -106,9 +131,9 @@ fn new_shade_layers(site: Site, view: Frame, scene: study.Scene) -> List<Html> {
 pub fn hour_plan(site: Site, day: Day, hour: Hour) -> Text {
   view = Frame.of(site)
   scene = hour.scene
-  existing = plan(site, view, [fill(view, scene.existing, shade)], [])
-  proposed = plan(site, view, [fill(view, scene.existing + scene.extension, shade)], site.extension)
-  difference = plan(site, view, new_shade_layers(site, view, scene), site.extension)
+  existing = plan(site, view, [fill(view, scene.existing, shade)], :before)
+  proposed = plan(site, view, [fill(view, scene.existing + scene.extension, shade)], :after)
+  difference = plan(site, view, new_shade_layers(site, view, scene), :after)
   key: List<Swatch> = [
     Swatch { colour: lawn, label: "Garden in sun" },
     Swatch { colour: shade, label: "Shadow" },
@@ -124,7 +149,7 @@ pub fn hour_plan(site: Site, day: Day, hour: Hour) -> Text {
       Panel { heading: "Proposed", drawing: proposed },
       Panel { heading: "New shade", drawing: difference },
     ],
-    key: key + built_key,
+    key: key + site_key(site),
     columns: ["All squares", "Still sunny", "Already shaded", "Newly shaded", "Newly shaded m²"],
     rows: hour.gardens.map(counts => [
       "{counts.total()}",
@@ -175,11 +200,11 @@ pub fn day_plan(site: Site, day: Day) -> Text {
     heading: "Gardens with {wording.sun_hours(site)}, {wording.date(day.date)}",
     detail: "Over the whole day",
     panels: [
-      Panel { heading: "Existing", drawing: plan(site, view, existing, []) },
-      Panel { heading: "Proposed", drawing: plan(site, view, proposed, site.extension) },
-      Panel { heading: "New shade", drawing: plan(site, view, difference, site.extension) },
+      Panel { heading: "Existing", drawing: plan(site, view, existing, :before) },
+      Panel { heading: "Proposed", drawing: plan(site, view, proposed, :after) },
+      Panel { heading: "New shade", drawing: plan(site, view, difference, :after) },
     ],
-    key: key + built_key,
+    key: key + site_key(site),
     columns: columns.map(column => Text("{column.group} {column.heading}".trim())),
     rows: List.filled_by(site.gardens.size, i => {
       columns.map(column => column.cell(site, site.gardens[i], day.gardens[i]))

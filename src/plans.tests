@@ -424,3 +424,22 @@ test "gardens that are too small to keep their numbers apart still have them" {
   shown = divided_into([shapes.rectangle(0, 0, 100, 100), bed, bed])
   for number in numbers_on(shown)[1..] { expect svg.is_filled([spots(shown, bed)], number) }
 }
+
+// The paths that are drawn as lines of this colour.
+fn lines_in(panel: Str, colour: Str) -> List<svg.Tag> {
+  svg.tags(panel).filter(tag => tag.name == "path" and tag.attribute("stroke") == colour)
+}
+
+test "a new fence has its own colour, and is drawn only once it's proposed" {
+  line: List<Point> = [shapes.at(8, 0), shapes.at(8, 8), shapes.at(12, 8)]
+  shown = Site { ..site.read(awkward), new_fences: [Fence { line, height: 2400 }] }
+  without = all_plans(site.read(awkward))
+  for i, page in all_plans(shown) {
+    colour = svg.key_colour(page, "New fence")
+    expect not without[i].contains(colour) and not without[i].contains("New fence")
+    expect panels(page)[0] == panels(without[i])[0]
+    for panel in panels(page)[1..] {
+      expect lines_in(panel, colour).flat_map(tag => tag.shapes()) == [spots(shown, line)]
+    }
+  }
+}

@@ -31,6 +31,7 @@ const right = width - margin
 const panel_gap = 6
 const title_top = 16
 const line_height = 5
+const key_columns = 4
 const name_width = 92
 const name_length = 42
 
@@ -42,7 +43,7 @@ pub fn Sheet.svg(self, site: Site, view: Frame) -> Text {
   heading_top = title_top + (title.size - 1) * line_height + 9
   panel_top = heading_top + 12
   key_top = panel_top + panel_height + 5
-  table_top = key_top + 17
+  table_top = key_top + @key.size.ceil_div(key_columns) * line_height + 7
   notes_top = table_top + (@rows.size + 1) * line_height + 3
 
   // With many gardens or a long title, the sheet is longer than A3. The plans keep their scale.
@@ -98,8 +99,8 @@ fn panel(shown: Panel, left: Int, panel_top: Int) -> Html {
 
 fn key(swatches: [Swatch], key_top: Int) -> List<Html> {
   List.filled_by(swatches.size, i => {
-    left = margin + i % 4 * 67
-    top = key_top + i / 4 * line_height
+    left = margin + i % key_columns * 67
+    top = key_top + i / key_columns * line_height
     """
       <rect x="{left}" y="{top}" width="6" height="3.4" fill="{swatches[i].colour}" stroke="{ink}" stroke-width="0.15"/>
       <text x="{left + 8}" y="{top + 3}">{swatches[i].label}</text>

@@ -34,6 +34,7 @@ data SiteFile {
   buildings: List<BuildingEntry> = [],
   extension: List<BuildingEntry>,
   fences: List<FenceEntry> = [],
+  new_fences: List<FenceEntry> = [],
   gardens: List<GardenEntry>,
 }
 
@@ -55,6 +56,7 @@ pub data Site {
   buildings: List<Building>,
   extension: List<Building>,
   fences: List<Fence>,
+  new_fences: List<Fence>,
   gardens: List<Garden>,
 }
 
@@ -92,7 +94,8 @@ pub fn read(source: [u8]) -> Site {
     step_minutes: file.step_minutes,
     buildings: buildings(file.buildings, "buildings"),
     extension: buildings(file.extension, "extension"),
-    fences: List.filled_by(file.fences.size, i => survey.fence(file.fences[i], "fences[{i}]")),
+    fences: fences(file.fences, "fences"),
+    new_fences: fences(file.new_fences, "new_fences"),
     gardens: gardens(file.gardens, file.square),
   }
 }
@@ -113,6 +116,10 @@ fn check_dates(dates: [time.Date]) {
 
 fn buildings(entries: [BuildingEntry], place: Str) -> List<Building> {
   List.filled_by(entries.size, i => survey.building(entries[i], "{place}[{i}]"))
+}
+
+fn fences(entries: [FenceEntry], place: Str) -> List<Fence> {
+  List.filled_by(entries.size, i => survey.fence(entries[i], "{place}[{i}]"))
 }
 
 fn gardens(entries: [GardenEntry], square: SquareSide) -> List<Garden> {

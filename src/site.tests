@@ -199,3 +199,29 @@ test "a damaged file is read or refused, without a panic or a hang" (position: u
     () => read(source).gardens.size catch Mistake(_) { 0 },
   )
 }
+
+// The least site, with one more field.
+fn with_field(field: Str) -> Site { read(least.replace(`"gardens"`, field + `, "gardens"`)) }
+
+test "new fences are kept apart from old ones" {
+  site = with_field(`"new_fences": [{ "line": [[1, 2], [3, 4]], "height": 1.8 }]`)
+  expect site.new_fences == [Fence { line: [at(1, 2), at(3, 4)], height: 1800 }]
+  expect site.fences.is_empty() and read(least).new_fences.is_empty()
+}
+
+test "old and new fences have the same form and limits" {
+  list = each("fences", "new_fences")
+  (fields, place, reason) = each(
+    (`"line": [[1, 2]], "height": 2`, "line", "needs at least two points"),
+    (`"line": [[1, 2], [3, 4]]`, "height", "is needed"),
+    (`"height": 2, "height": 2`, "height", "appears twice"),
+    (`"height": 1000.001`, "height", "must be above 0 and at most 1,000 metres"),
+    (`"line": [[2e6, 0]]`, "line[0][0]", "must be from -1,300,000 to 1,300,000 metres"),
+  )
+  _ = with_field("\"{list}\": [\{{fields}}]") catch mistake {
+    expect mistake == Mistake { place: "{list}[0].{place}", reason }
+    return
+  }
+
+  panic("it was accepted")
+}

@@ -7,7 +7,8 @@ import ./site { Garden, Hours, Site, Step }
 import ./sun
 import ./threshold { Verdict }
 
-// The shadows at one moment. The proposed shadow is the two together.
+// The shadows at one moment. The proposed shadow is the two together. The new fences' shadow
+// counts as the extension's.
 pub data Scene { moment: Moment, sun: sun.Position, existing: Shadow, extension: Shadow }
 
 // What one garden keeps of the officer's hours of sun on one date.
@@ -29,7 +30,8 @@ spec fn is_scene_of(site: Site, scene: Scene) -> Bool {
   identical(scene.sun, sun.position(site.place, scene.moment))
     and scene.sun.altitude >= shadow.sunrise_altitude
     and scene.existing == shadow.cast(site.buildings, site.fences, Reach.of(scene.sun, site.north))
-    and scene.extension == shadow.cast(site.extension, [], Reach.of(scene.sun, site.north))
+    and scene.extension
+      == shadow.cast(site.extension, site.new_fences, Reach.of(scene.sun, site.north))
 }
 
 spec fn is_sun_counted(site: Site, moment: Moment) -> Bool {
@@ -66,7 +68,7 @@ fn scenes(site: Site, date: time.Date, step: Step) -> List<Scene> {
       moment,
       sun: position,
       existing: shadow.cast(site.buildings, site.fences, reach),
-      extension: shadow.cast(site.extension, [], reach),
+      extension: shadow.cast(site.extension, site.new_fences, reach),
     })
   }
 

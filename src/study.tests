@@ -31,6 +31,7 @@ fn open_site(step_minutes: Step = 1) -> Site {
     buildings: [],
     extension: [],
     fences: [],
+    new_fences: [],
     gardens: [Garden { name: "Lawn", outline: lawn, grid: Grid.new(lawn, 250_000) }],
   }
 }
