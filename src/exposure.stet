@@ -1,30 +1,51 @@
 // Sorts sample squares into sunny, already shaded and newly shaded, at one moment and over a day.
 
-pub type Exposure = sunny | already_shaded | newly_shaded
+// A square is already shaded if it's still shaded or newly sunny.
+pub table Exposure | is_sunny_before: Bool | is_sunny_after: Bool {
+  sunny            | true                  | true
+  newly_shaded     | true                  | false
+  still_shaded     | false                 | false
+  newly_sunny      | false                 | true
+}
 
-pub data Counts { sunny: Size = 0, already_shaded: Size = 0, newly_shaded: Size = 0 }
+table exposure_of(is_sunny_before: Bool, is_sunny_after: Bool) -> Exposure {
+  true  | true  => :sunny
+  true  | false => :newly_shaded
+  false | false => :still_shaded
+  false | true  => :newly_sunny
+}
+
+pub data Counts {
+  sunny: Size = 0,
+  already_shaded: Size = 0,
+  newly_shaded: Size = 0,
+  newly_sunny: Size = 0,  // These are among the already shaded.
+} where newly_sunny <= already_shaded
 
 pub fn Counts.total(self) -> Int { @sunny + @already_shaded + @newly_shaded }
 
-// The squares that would be sunny without the extension.
+// The squares that are sunny before the works, and after them.
 pub fn Counts.formerly_sunny(self) -> Int { @sunny + @newly_shaded }
+pub fn Counts.sunny_after(self) -> Int { @sunny + @newly_sunny }
 
 pub fn count(squares: [Exposure]) -> Counts {
   claim result.sunny + result.already_shaded + result.newly_shaded == squares.size
   claim result.sunny == squares.count(square => square is :sunny)
-  claim result.already_shaded == squares.count(square => square is :already_shaded)
+  claim result.already_shaded == squares.count(square => square is :still_shaded | :newly_sunny)
   claim result.newly_shaded == squares.count(square => square is :newly_shaded)
+  claim result.newly_sunny == squares.count(square => square is :newly_sunny)
 
-  var counts = Counts {}
+  var sunny = 0, still_shaded = 0, newly_shaded = 0, newly_sunny = 0
   for square in squares {
     match square {
-      :sunny => counts.sunny += 1
-      :already_shaded => counts.already_shaded += 1
-      :newly_shaded => counts.newly_shaded += 1
+      :sunny => sunny += 1
+      :still_shaded => still_shaded += 1
+      :newly_shaded => newly_shaded += 1
+      :newly_sunny => newly_sunny += 1
     }
   }
 
-  counts
+  Counts { sunny, already_shaded: still_shaded + newly_sunny, newly_shaded, newly_sunny }
 }
 
 // Takes the existing shade away from the extension's. Each list says which squares are in that
@@ -34,43 +55,44 @@ pub fn subtract(existing: [Bool], extension: [Bool]) -> List<Exposure> {
 
   claim result.size == existing.size
   claim every i in 0..existing.size {
-    (result[i] is :already_shaded) == existing[i]
+    (result[i] is :still_shaded) == existing[i]
       and (result[i] is :newly_shaded) == (extension[i] and not existing[i])
   }
 
   List.filled_by(existing.size, i => {
-    if existing[i] { :already_shaded } else if extension[i] { :newly_shaded } else { :sunny }
+    if existing[i] { :still_shaded } else if extension[i] { :newly_shaded } else { :sunny }
   })
 }
 
-// The minutes of sun that a square keeps, and those that the extension takes from it.
-pub data Sunlight { kept: Size = 0, lost: Size = 0 }
+// A square's minutes of sun, before the works and after them.
+pub data Sunlight { before: Size = 0, after: Size = 0 }
 
 // Adds a stretch of the day, through which the squares were as `now` says.
 pub fn add_minutes(edit squares: [Sunlight], now: [Exposure], minutes: Size) {
   require squares.size == now.size
 
   claim every i in 0..now.size {
-    squares[i].kept == (old squares)[i].kept + (if now[i] is :sunny { minutes } else { 0 })
-      and squares[i].lost
-        == (old squares)[i].lost + (if now[i] is :newly_shaded { minutes } else { 0 })
+    squares[i].before
+        == (old squares)[i].before + (if now[i].is_sunny_before { minutes } else { 0 })
+      and squares[i].after
+        == (old squares)[i].after + (if now[i].is_sunny_after { minutes } else { 0 })
   }
 
   for i, edit square in squares {
-    square.kept += if now[i] is :sunny { minutes } else { 0 }
-    square.lost += if now[i] is :newly_shaded { minutes } else { 0 }
+    square.before += if now[i].is_sunny_before { minutes } else { 0 }
+    square.after += if now[i].is_sunny_after { minutes } else { 0 }
   }
 }
 
 // Over a day, a square is sunny if it gets at least the minutes that it needs, not necessarily in a
-// row.
+// row. They needn't be the same minutes before and after.
 pub fn Sunlight.exposure(self, needed: Int) -> Exposure {
-  claim (result is :sunny) == (@kept >= needed)
-  claim (result is :already_shaded) == (@kept + @lost < needed)
+  claim (result is :sunny) == (@before >= needed and @after >= needed)
+  claim (result is :still_shaded | :newly_sunny) == (@before < needed)
+  claim (result is :newly_sunny) == (@before < needed <= @after)
 
-  // The extension is never blamed for a square that it took no sun from.
-  claim if @lost == 0 { result is not :newly_shaded }
+  // The extension is never blamed for a square that has as much sun as it had.
+  claim if @after >= @before { result is not :newly_shaded }
 
-  if @kept >= needed { return :sunny }
-  if @kept + @lost >= needed { :newly_shaded } else { :already_shaded }
+  exposure_of(@before >= needed, @after >= needed)
 }

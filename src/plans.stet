@@ -178,15 +178,15 @@ pub fn day_plan(site: Site, day: Day) -> Text {
   still_sunny = squares(site, view, day, [:sunny], sunlit)
   existing: List<Html> = [
     squares(site, view, day, [:sunny, :newly_shaded], sunlit),
-    squares(site, view, day, [:already_shaded], shade),
+    squares(site, view, day, [:still_shaded], shade),
   ]
   proposed: List<Html> = [
     still_sunny,
-    squares(site, view, day, [:already_shaded, :newly_shaded], shade),
+    squares(site, view, day, [:still_shaded, :newly_shaded], shade),
   ]
   difference: List<Html> = [
     still_sunny,
-    squares(site, view, day, [:already_shaded], old_shade),
+    squares(site, view, day, [:still_shaded], old_shade),
     squares(site, view, day, [:newly_shaded], new_shade),
   ]
   key: List<Swatch> = [

@@ -175,15 +175,17 @@ test "at each hour, a viewer shows every square in the key's colour for what it'
 }
 
 table hour_labels(kind: Exposure) -> [Str; 3] {
-  :sunny          => ["Garden in sun", "Garden in sun", "Garden in sun"]
-  :already_shaded => ["Shadow", "Shadow", "Already shaded"]
-  :newly_shaded   => ["Garden in sun", "Shadow", "Newly shaded garden"]
+  :sunny        => ["Garden in sun", "Garden in sun", "Garden in sun"]
+  :still_shaded => ["Shadow", "Shadow", "Already shaded"]
+  :newly_shaded => ["Garden in sun", "Shadow", "Newly shaded garden"]
+  :newly_sunny  => ["Shadow", "Garden in sun", "Newly sunny garden"]
 }
 
 table day_labels(kind: Exposure) -> [Str; 3] {
-  :sunny          => ["At least 6 hours of sun", "At least 6 hours of sun", "At least 6 hours of sun"]
-  :already_shaded => ["Less than 6 hours of sun", "Less than 6 hours of sun", "Already had less"]
-  :newly_shaded   => ["At least 6 hours of sun", "Less than 6 hours of sun", "Less because of the extension"]
+  :sunny        => ["At least 6 hours of sun", "At least 6 hours of sun", "At least 6 hours of sun"]
+  :still_shaded => ["Less than 6 hours of sun", "Less than 6 hours of sun", "Already had less"]
+  :newly_shaded => ["At least 6 hours of sun", "Less than 6 hours of sun", "Less because of the extension"]
+  :newly_sunny  => ["Less than 6 hours of sun", "At least 6 hours of sun", "Newly sunny garden"]
 }
 
 test "over the day, a viewer shows every square in the key's colour for what it's counted as" {

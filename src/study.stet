@@ -16,8 +16,8 @@ pub data Finding {
   squares: List<Exposure>,
   counts: Counts,
   verdict: Verdict,
-  minutes_kept: Size,  // These two are summed over the squares.
-  minutes_lost: Size,
+  minutes_before: Size,  // These two are summed over the squares.
+  minutes_after: Size,
 }
 
 // `gardens` is in the same order as the site's, here and in a Day.
@@ -78,7 +78,7 @@ fn scenes(site: Site, date: time.Date, step: Step) -> List<Scene> {
 fn compare(grid: Grid, scene: Scene) -> List<Exposure> {
   claim result.size == grid.size
   claim every i in 0..grid.size {
-    (result[i] is :already_shaded) == grid.covered_by(scene.existing)[i]
+    (result[i] is :still_shaded) == grid.covered_by(scene.existing)[i]
       and (result[i] is :newly_shaded)
         == (grid.covered_by(scene.extension)[i] and not grid.covered_by(scene.existing)[i])
   }
@@ -106,22 +106,24 @@ spec fn sun_after(grid: Grid, day: [Scene], square: Int) -> Int {
 fn sunlight(grid: Grid, day: [Scene], step: Step) -> List<Sunlight> {
   claim result.size == grid.size
 
-  // A square loses sun only at the moments when it's newly shaded.
+  // A square loses sun only at the moments when it's newly shaded, and gains it only when it's
+  // newly sunny.
   claim every i in 0..grid.size {
-    result[i].kept == step * day.count(scene => compare(grid, scene)[i] is :sunny)
-      and result[i].lost == step * day.count(scene => compare(grid, scene)[i] is :newly_shaded)
+    result[i].before == step * day.count(scene => compare(grid, scene)[i] is :sunny | :newly_shaded)
+      and result[i].after
+        == step * day.count(scene => compare(grid, scene)[i] is :sunny | :newly_sunny)
   }
 
   claim every i in 0..grid.size {
-    result[i].kept == step * sun_after(grid, day, i)
-      and result[i].kept + result[i].lost == step * sun_before(grid, day, i)
+    result[i].after == step * sun_after(grid, day, i)
+      and result[i].before == step * sun_before(grid, day, i)
   }
 
   var squares = List.filled(grid.size, Sunlight {})
   for at, scene in day {
     invariant every i in 0..grid.size {
-      squares[i].kept == step * sun_after(grid, day[..at], i)
-        and squares[i].kept + squares[i].lost == step * sun_before(grid, day[..at], i)
+      squares[i].after == step * sun_after(grid, day[..at], i)
+        and squares[i].before == step * sun_before(grid, day[..at], i)
     }
 
     exposure.add_minutes(edit squares, compare(grid, scene), step)
@@ -145,7 +147,7 @@ spec fn is_enough(site: Site, samples: Int) -> Bool {
 // extension, and sunny just when it has them with the extension.
 spec fn is_sorted_fairly(site: Site, grid: Grid, day: [Scene], squares: [Exposure]) -> Bool {
   squares.size == grid.size and every i, square in squares {
-    (square is :already_shaded) == not is_enough(site, sun_before(grid, day, i))
+    (square is :still_shaded) == not is_enough(site, sun_before(grid, day, i))
       and (square is :sunny) == is_enough(site, sun_after(grid, day, i))
   }
 }
@@ -169,8 +171,8 @@ fn assess(site: Site, garden: Garden, day: [Scene]) -> Finding {
     squares,
     counts,
     verdict: threshold.judge(counts, site.threshold),
-    minutes_kept: minutes.sum(square => square.kept),
-    minutes_lost: minutes.sum(square => square.lost),
+    minutes_before: minutes.sum(square => square.before),
+    minutes_after: minutes.sum(square => square.after),
   }
 }
 

@@ -46,7 +46,7 @@ test "open ground has the sun all day" {
   // clear it.
   day = examine(open_site(), in_2027(6, 21))
   expect day.gardens[0].counts == Counts { sunny: 576 }
-  expect day.gardens[0].minutes_kept == 576 * (16 * 60 + 20)
+  expect day.gardens[0].minutes_after == 576 * (16 * 60 + 20)
   expect day.hours.size == 17
 }
 
@@ -70,7 +70,8 @@ test "a wall at the equinox shades the strip that a textbook says" {
 
 test "an extension to the north takes nothing in winter" {
   site = Site { ..open_site(), extension: [wall(9000)], north: 180.0 }
-  expect examine(site, in_2027(12, 21)).gardens[0].minutes_lost == 0
+  finding = examine(site, in_2027(12, 21)).gardens[0]
+  expect finding.minutes_after == finding.minutes_before
 }
 
 test "an extension that's hidden inside a building takes nothing, even where they share walls" (
@@ -85,7 +86,7 @@ test "an extension that's hidden inside a building takes nothing, even where the
   }
 
   finding = examine(site, in_2027(1, 1).plus_days(days) else panic("it's in 2027")).gardens[0]
-  expect finding.minutes_lost == 0 and finding.verdict == :no_area_lost
+  expect finding.minutes_after == finding.minutes_before and finding.verdict == :no_area_lost
 }
 
 test "the comparison matches two separate studies, before and after building" (
@@ -101,12 +102,12 @@ test "the comparison matches two separate studies, before and after building" (
     examine(Site { ..site, buildings: [house.building(), extension.building()] }, date).gardens[0]
 
   for i, square in compared.squares {
-    expect (square is :already_shaded) == (before.squares[i] is not :sunny)
+    expect (square is :still_shaded) == (before.squares[i] is not :sunny)
     expect (square is :sunny) == (after.squares[i] is :sunny)
   }
 
-  expect compared.minutes_kept == after.minutes_kept
-  expect compared.minutes_lost == before.minutes_kept - after.minutes_kept
+  expect compared.minutes_after == after.minutes_after
+  expect compared.minutes_before == before.minutes_after
 }
 
 test "a part of a minute has to be made up with a whole one" {

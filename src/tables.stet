@@ -33,10 +33,10 @@ pub fn Column.cell(self, site: Site, garden: Garden, finding: Finding) -> Text {
     :already_shaded => "{counts.already_shaded}"
     :newly_shaded => "{counts.newly_shaded}"
     :percent_before => wording.share(counts.formerly_sunny(), squares)
-    :percent_after => wording.share(counts.sunny, squares)
-    :percent_of_former => wording.share(counts.sunny, counts.formerly_sunny())
-    :mean_hours_before => wording.mean_hours(finding.minutes_kept + finding.minutes_lost, squares)
-    :mean_hours_after => wording.mean_hours(finding.minutes_kept, squares)
+    :percent_after => wording.share(counts.sunny_after(), squares)
+    :percent_of_former => wording.share(counts.sunny_after(), counts.formerly_sunny())
+    :mean_hours_before => wording.mean_hours(finding.minutes_before, squares)
+    :mean_hours_after => wording.mean_hours(finding.minutes_after, squares)
     :verdict => finding.verdict.label
   }
 }

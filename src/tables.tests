@@ -15,7 +15,7 @@ fn row(counts: Counts, given: Threshold) -> Map<Text, Text> {
   garden = Garden { name: "Strip", outline, grid: Grid.new(outline, geometry.metre) }
   shown = Site { ..site.read(example), square: 1, threshold: given, gardens: [garden] }
   verdict = threshold.judge(counts, given)
-  finding = Finding { squares: [], counts, verdict, minutes_kept: 0, minutes_lost: 0 }
+  finding = Finding { squares: [], counts, verdict, minutes_before: 0, minutes_after: 0 }
   day = Day { date: shown.dates[0], hours: [], gardens: [finding] }
   [names, cells] = csv.rows(daily_csv(shown, [day]), ',') else panic("there's one garden")
   Map.of_pairs(List.filled_by(names.size, i => (names[i], cells[i])))
@@ -48,6 +48,28 @@ test "a printed percentage is under the threshold just when the row says FLAGGED
   other_cells = row(counts, Threshold { percent_of_former: of_former })
   is_under_former = tenths(other_cells["percent_of_former"]) < of_former.units
   expect other_cells["verdict"] == if is_under_former { "FLAGGED" } else { "not flagged" }
+}
+
+test "with sun gained, a row says FLAGGED just when its percentages show a loss and a shortfall" (
+  sunny: Squares,
+  still_shaded: Squares,
+  lost: Squares,
+  gained: Squares,
+  nudge: Nudge,
+) {
+  counts = Counts {
+    sunny,
+    already_shaded: still_shaded + gained,
+    newly_shaded: lost + 1,
+    newly_sunny: gained,
+  }
+
+  of_garden = near(sunny + gained, counts.total(), nudge)
+  cells = row(counts, Threshold { percent_of_garden: of_garden })
+  has_shrunk = tenths(cells["percent_of_former"]) < 1000
+  is_under = tenths(cells["percent_after"]) < of_garden.units
+  expect (cells["verdict"] == "no net loss") == not has_shrunk
+  expect (cells["verdict"] == "FLAGGED") == (has_shrunk and is_under)
 }
 
 test "a name stays in its own cell, and a spreadsheet won't run it" {

@@ -2,7 +2,10 @@
 import json { Json }
 import ./exposure { Counts }
 
-pub type Percent = Decimal(1) where 0 <= it <= 100
+// A percentage that may pass 100, since a garden can gain sunny area.
+pub type Share = Decimal(1)
+
+pub type Percent = Share where 0 <= it <= 100
 
 // Nobody means a threshold of 1% or less. It's likelier to be a fraction, but that isn't guessed.
 pub type LeastShare = Percent
@@ -19,22 +22,23 @@ Threshold is Json
 pub table Verdict | label: Str {
   no_threshold    | "no threshold"
   no_area_lost    | "no area lost"
+  no_net_loss     | "no net loss"
   not_flagged     | "not flagged"
   flagged         | "FLAGGED"
 }
 
 // Rounds down, so that a share that's just under a threshold never prints as if it met it.
-pub fn share(part: Int, whole: Int) -> Percent {
-  require 0 <= part <= whole, whole > 0
+pub fn share(part: Int, whole: Int) -> Share {
+  require part >= 0, whole > 0
 
   claim result.units * whole <= part * 1000 < (result.units + 1) * whole
 
-  Percent.units(Int(i128(part) * 1000 / i128(whole)))
+  Share.units(Int(i128(part) * 1000 / i128(whole)))
 }
 
 // A share that wasn't given can't be met.
 fn meets(part: Int, whole: Int, least: Percent?) -> Bool {
-  require 0 <= part <= whole, whole > 0
+  require part >= 0, whole > 0
 
   least is some(percent) and share(part, whole) >= percent
 }
@@ -42,15 +46,18 @@ fn meets(part: Int, whole: Int, least: Percent?) -> Bool {
 spec fn falls_below(counts: Counts, threshold: Threshold) -> Bool {
   garden = counts.sunny + counts.already_shaded + counts.newly_shaded
   former = counts.sunny + counts.newly_shaded
-  (if threshold.percent_of_garden is some(least) { counts.sunny * 1000 < least.units * garden })
-    and (if threshold.percent_of_former is some(least) {
-      counts.sunny * 1000 < least.units * former
-    })
+  after = counts.sunny + counts.newly_sunny
+  (if threshold.percent_of_garden is some(least) { after * 1000 < least.units * garden })
+    and (if threshold.percent_of_former is some(least) { after * 1000 < least.units * former })
+}
+
+spec fn shrinks(counts: Counts) -> Bool {
+  counts.sunny + counts.newly_sunny < counts.sunny + counts.newly_shaded
 }
 
 pub fn judge(counts: Counts, threshold: Threshold?) -> Verdict {
   claim (result is :flagged)
-    == (threshold is some(given) and counts.newly_shaded > 0 and falls_below(counts, given))
+    == (threshold is some(given) and shrinks(counts) and falls_below(counts, given))
 
   // Nobody is blamed without a threshold, or for shade that was already there.
   claim if threshold is none or counts.newly_shaded == 0 { result is not :flagged }
@@ -58,38 +65,44 @@ pub fn judge(counts: Counts, threshold: Threshold?) -> Verdict {
   // The reason that's given for not flagging a garden is true.
   claim (result is :no_threshold) == (threshold is none)
   claim (result is :no_area_lost) == (threshold is not none and counts.newly_shaded == 0)
+  claim (result is :no_net_loss)
+    == (threshold is not none and counts.newly_shaded > 0 and not shrinks(counts))
 
   given = threshold else return :no_threshold
   if counts.newly_shaded == 0 { return :no_area_lost }
-  if meets(counts.sunny, counts.total(), given.percent_of_garden) { return :not_flagged }
-  if meets(counts.sunny, counts.formerly_sunny(), given.percent_of_former) { return :not_flagged }
+  if counts.newly_sunny >= counts.newly_shaded { return :no_net_loss }
+  after = counts.sunny_after()
+  if meets(after, counts.total(), given.percent_of_garden) { return :not_flagged }
+  if meets(after, counts.formerly_sunny(), given.percent_of_former) { return :not_flagged }
   :flagged
 }
 
-// More new shade never gets a flagged garden off.
+// More new shade, or less new sun, never gets a flagged garden off.
 pub proof fn more_shade_stays_flagged(counts: Counts, worse: Counts, threshold: Threshold) {
   require worse.already_shaded == counts.already_shaded, worse.sunny <= counts.sunny
   require worse.sunny + worse.newly_shaded == counts.sunny + counts.newly_shaded
+  require worse.newly_sunny <= counts.newly_sunny
 
   claim if judge(counts, threshold) is :flagged { judge(worse, threshold) is :flagged }
 }
 
 // The rounded shares in the table always tell the same story as the flag beside them.
 pub proof fn shares_agree_with_flag(counts: Counts, threshold: Threshold) {
-  require counts.newly_shaded > 0
+  require shrinks(counts)
 
   claim (judge(counts, threshold) is :flagged)
     == ((if threshold.percent_of_garden is some(least) {
-      share(counts.sunny, counts.total()) < least
+      share(counts.sunny_after(), counts.total()) < least
     })
       and (if threshold.percent_of_former is some(least) {
-        share(counts.sunny, counts.formerly_sunny()) < least
+        share(counts.sunny_after(), counts.formerly_sunny()) < least
       }))
 }
 
 // No threshold but 0 lets an extension off for leaving a hundredth of the sunny area, or less.
 pub proof fn near_total_loss_is_flagged(counts: Counts, threshold: Threshold) {
-  require counts.newly_shaded > 0, counts.sunny * 100 <= counts.sunny + counts.newly_shaded
+  require counts.newly_shaded > 0
+  require (counts.sunny + counts.newly_sunny) * 100 <= counts.sunny + counts.newly_shaded
   require threshold.percent_of_garden != 0, threshold.percent_of_former != 0
 
   claim judge(counts, threshold) is :flagged

@@ -28,3 +28,23 @@ test "shares are rounded down" {
   expect share(4999, 10_000) == 49.9
   expect share(7, 7) == 100
 }
+
+test "a share can pass 100" {
+  expect share(645, 530) == 121.6 and share(10_000_000, 1) == 1_000_000_000
+}
+
+test "newly sunny squares count toward either share" {
+  counts = Counts { sunny: 30, already_shaded: 40, newly_shaded: 30 }
+  expect judge(Counts { ..counts, newly_sunny: 19 }, half) == :flagged
+  expect judge(Counts { ..counts, newly_sunny: 20 }, half) == :not_flagged
+  expect judge(Counts { ..counts, newly_sunny: 17 }, four_fifths) == :flagged
+  expect judge(Counts { ..counts, newly_sunny: 18 }, four_fifths) == :not_flagged
+}
+
+test "a garden that gains as much as it loses isn't flagged, however dark it is" {
+  counts = Counts { already_shaded: 95, newly_shaded: 5 }
+  expect judge(Counts { ..counts, newly_sunny: 4 }, half) == :flagged
+  expect judge(Counts { ..counts, newly_sunny: each(5, 6) }, half) == :no_net_loss
+  expect judge(Counts { ..counts, newly_sunny: 5 }, none) == :no_threshold
+  expect judge(Counts { already_shaded: 95, newly_sunny: 5 }, half) == :no_area_lost
+}
