@@ -48,19 +48,20 @@ pub fn count(squares: [Exposure]) -> Counts {
   Counts { sunny, already_shaded: still_shaded + newly_sunny, newly_shaded, newly_sunny }
 }
 
-// Takes the existing shade away from the extension's. Each list says which squares are in that
-// shade.
-pub fn subtract(existing: [Bool], extension: [Bool]) -> List<Exposure> {
-  require existing.size == extension.size
+// Compares the shade before the works with the shade after them. Each list says which squares are
+// in the shade of those things.
+pub fn subtract(kept: [Bool], demolished: [Bool], extension: [Bool]) -> List<Exposure> {
+  require kept.size == demolished.size, kept.size == extension.size
 
-  claim result.size == existing.size
-  claim every i in 0..existing.size {
-    (result[i] is :still_shaded) == existing[i]
-      and (result[i] is :newly_shaded) == (extension[i] and not existing[i])
+  claim result.size == kept.size
+  claim every i in 0..kept.size {
+    (result[i] is :still_shaded | :newly_sunny) == (kept[i] or demolished[i])
+      and (result[i] is :newly_shaded) == (extension[i] and not kept[i] and not demolished[i])
+      and (result[i] is :newly_sunny) == (demolished[i] and not kept[i] and not extension[i])
   }
 
-  List.filled_by(existing.size, i => {
-    if existing[i] { :still_shaded } else if extension[i] { :newly_shaded } else { :sunny }
+  List.filled_by(kept.size, i => {
+    exposure_of(not (kept[i] or demolished[i]), not (kept[i] or extension[i]))
   })
 }
 

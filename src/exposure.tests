@@ -1,7 +1,13 @@
 test "ground in both shadows was already shaded" {
-  squares = subtract([false, true, false, true], [false, false, true, true])
+  squares = subtract([false, true, false, true], [false; 4], [false, false, true, true])
   expect squares == [:sunny, :still_shaded, :newly_shaded, :still_shaded]
   expect count(squares) == Counts { sunny: 1, already_shaded: 2, newly_shaded: 1 }
+}
+
+test "demolition gives ground the sun only if nothing else then shades it" {
+  squares = subtract([false, true, false, true], [true; 4], [false, false, true, true])
+  expect squares == [:newly_sunny, :still_shaded, :still_shaded, :still_shaded]
+  expect count(squares) == Counts { already_shaded: 4, newly_sunny: 1 }
 }
 
 test "minutes add up over the day" {

@@ -124,15 +124,15 @@ fn new_shade_layers(site: Site, view: Frame, scene: study.Scene) -> List<Html> {
   [
     fill(view, scene.extension, new_shade_elsewhere),
     on_gardens,
-    fill(view, scene.existing, old_shade),
+    fill(view, scene.kept + scene.demolished, old_shade),
   ]
 }
 
 pub fn hour_plan(site: Site, day: Day, hour: Hour) -> Text {
   view = Frame.of(site)
   scene = hour.scene
-  existing = plan(site, view, [fill(view, scene.existing, shade)], :before)
-  proposed = plan(site, view, [fill(view, scene.existing + scene.extension, shade)], :after)
+  existing = plan(site, view, [fill(view, scene.kept + scene.demolished, shade)], :before)
+  proposed = plan(site, view, [fill(view, scene.kept + scene.extension, shade)], :after)
   difference = plan(site, view, new_shade_layers(site, view, scene), :after)
   key: List<Swatch> = [
     Swatch { colour: lawn, label: "Garden in sun" },

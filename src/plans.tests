@@ -162,7 +162,8 @@ test "at each hour, a viewer shows every square in the key's colour for what it'
     page = hour_plan(shown, day, hour)
     for i, garden in shown.gardens {
       counted = exposure.subtract(
-        garden.grid.covered_by(hour.scene.existing),
+        garden.grid.covered_by(hour.scene.kept),
+        garden.grid.covered_by(hour.scene.demolished),
         garden.grid.covered_by(hour.scene.extension),
       )
       expect exposure.count(counted) == hour.gardens[i]

@@ -9,9 +9,15 @@ pub type Height = Int where 0 <= it <= 1_000_000
 pub data Ridge { from: Point, to: Point, height: Height }
 
 // A building with a ridge has a convex footprint. One without has a flat roof at its eaves.
-pub data Building { name: Text = "", footprint: Polygon, eaves: Height, ridge: Ridge? = none }
+pub data Building {
+  name: Text = "",
+  footprint: Polygon,
+  eaves: Height,
+  ridge: Ridge? = none,
+  is_demolished: Bool = false,
+}
 
-pub data Fence { line: List<Point>, height: Height }
+pub data Fence { line: List<Point>, height: Height, is_demolished: Bool = false }
 
 // How far a shadow falls across the plan for each millimetre of height, in micrometres. Rounding
 // the direction once, and not each corner of each shadow, keeps a hidden wall's shadow exactly

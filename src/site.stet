@@ -53,12 +53,23 @@ pub data Site {
   lowest_sun: F64,     // Sun below this altitude, in degrees, isn't counted.
   square: SquareSide,  // In metres.
   step_minutes: Step,
-  buildings: List<Building>,
+  buildings: List<Building>,  // These and `fences` all stand today, even if they're to come down.
   extension: List<Building>,
   fences: List<Fence>,
   new_fences: List<Fence>,
   gardens: List<Garden>,
 }
+
+pub fn Site.kept_buildings(self) -> List<Building> {
+  @buildings.filter(building => not building.is_demolished)
+}
+
+pub fn Site.demolished_buildings(self) -> List<Building> {
+  @buildings.filter(building => building.is_demolished)
+}
+
+pub fn Site.kept_fences(self) -> List<Fence> { @fences.filter(fence => not fence.is_demolished) }
+pub fn Site.demolished_fences(self) -> List<Fence> { @fences.filter(fence => fence.is_demolished) }
 
 // An outline that was entered in millimetres would otherwise use up the machine's memory.
 const max_squares = 10_000_000

@@ -1,4 +1,4 @@
-// Follows the sun through a day, with and without the extension, and finds what each garden keeps.
+// Follows the sun through a day, before and after the works, and finds what each garden keeps.
 import time
 import ./exposure { Counts, Exposure, Sunlight }
 import ./grid { Grid }
@@ -7,9 +7,14 @@ import ./site { Garden, Hours, Site, Step }
 import ./sun
 import ./threshold { Verdict }
 
-// The shadows at one moment. The proposed shadow is the two together. The new fences' shadow
-// counts as the extension's.
-pub data Scene { moment: Moment, sun: sun.Position, existing: Shadow, extension: Shadow }
+// The shadows at one moment.
+pub data Scene {
+  moment: Moment,
+  sun: sun.Position,
+  kept: Shadow,        // Cast both before the works and after them.
+  demolished: Shadow,  // Cast only before.
+  extension: Shadow,   // Cast only after, by the extension and the new fences.
+}
 
 // What one garden keeps of the officer's hours of sun on one date.
 pub data Finding {
@@ -29,7 +34,16 @@ pub data Day { date: time.Date, hours: List<Hour>, gardens: List<Finding> }
 spec fn is_scene_of(site: Site, scene: Scene) -> Bool {
   identical(scene.sun, sun.position(site.place, scene.moment))
     and scene.sun.altitude >= shadow.sunrise_altitude
-    and scene.existing == shadow.cast(site.buildings, site.fences, Reach.of(scene.sun, site.north))
+    and scene.kept == shadow.cast(
+      site.buildings.filter(building => not building.is_demolished),
+      site.fences.filter(fence => not fence.is_demolished),
+      Reach.of(scene.sun, site.north),
+    )
+    and scene.demolished == shadow.cast(
+      site.buildings.filter(building => building.is_demolished),
+      site.fences.filter(fence => fence.is_demolished),
+      Reach.of(scene.sun, site.north),
+    )
     and scene.extension
       == shadow.cast(site.extension, site.new_fences, Reach.of(scene.sun, site.north))
 }
@@ -55,6 +69,10 @@ fn scenes(site: Site, date: time.Date, step: Step) -> List<Scene> {
   // No moment is missed, counted twice or taken from another date.
   claim result.map(scene => scene.moment) == sampled_before(site, date, step, 24 * 60)
 
+  kept_buildings = site.kept_buildings()
+  kept_fences = site.kept_fences()
+  demolished_buildings = site.demolished_buildings()
+  demolished_fences = site.demolished_fences()
   var found = List<Scene>()
   for minute in 0..24 * 60 {
     invariant found.map(scene => scene.moment) == sampled_before(site, date, step, minute)
@@ -67,7 +85,8 @@ fn scenes(site: Site, date: time.Date, step: Step) -> List<Scene> {
     found.push(Scene {
       moment,
       sun: position,
-      existing: shadow.cast(site.buildings, site.fences, reach),
+      kept: shadow.cast(kept_buildings, kept_fences, reach),
+      demolished: shadow.cast(demolished_buildings, demolished_fences, reach),
       extension: shadow.cast(site.extension, site.new_fences, reach),
     })
   }
@@ -78,28 +97,39 @@ fn scenes(site: Site, date: time.Date, step: Step) -> List<Scene> {
 fn compare(grid: Grid, scene: Scene) -> List<Exposure> {
   claim result.size == grid.size
   claim every i in 0..grid.size {
-    (result[i] is :still_shaded) == grid.covered_by(scene.existing)[i]
+    (result[i] is :still_shaded | :newly_sunny) == is_shaded_before(grid, scene, i)
       and (result[i] is :newly_shaded)
-        == (grid.covered_by(scene.extension)[i] and not grid.covered_by(scene.existing)[i])
+        == (is_shaded_after(grid, scene, i) and not is_shaded_before(grid, scene, i))
+      and (result[i] is :newly_sunny)
+        == (is_shaded_before(grid, scene, i) and not is_shaded_after(grid, scene, i))
   }
 
-  exposure.subtract(grid.covered_by(scene.existing), grid.covered_by(scene.extension))
+  exposure.subtract(
+    grid.covered_by(scene.kept),
+    grid.covered_by(scene.demolished),
+    grid.covered_by(scene.extension),
+  )
 }
 
 spec fn is_under(grid: Grid, cast: Shadow, square: Int) -> Bool {
   grid.covered_by(cast).get(square) == true
 }
 
-// In how many of the scenes a square has the sun, without the extension and with it.
+spec fn is_shaded_before(grid: Grid, scene: Scene, square: Int) -> Bool {
+  is_under(grid, scene.kept, square) or is_under(grid, scene.demolished, square)
+}
+
+spec fn is_shaded_after(grid: Grid, scene: Scene, square: Int) -> Bool {
+  is_under(grid, scene.kept, square) or is_under(grid, scene.extension, square)
+}
+
+// In how many of the scenes a square has the sun, before the works and after them.
 spec fn sun_before(grid: Grid, day: [Scene], square: Int) -> Int {
-  day.count(scene => not is_under(grid, scene.existing, square))
+  day.count(scene => not is_shaded_before(grid, scene, square))
 }
 
 spec fn sun_after(grid: Grid, day: [Scene], square: Int) -> Int {
-  day.count(
-    scene => not is_under(grid, scene.existing, square)
-      and not is_under(grid, scene.extension, square)
-  )
+  day.count(scene => not is_shaded_after(grid, scene, square))
 }
 
 // Each scene stands for the `step` minutes around it.
@@ -143,12 +173,12 @@ spec fn is_enough(site: Site, samples: Int) -> Bool {
   samples * site.step_minutes * 100 >= site.sun_hours.units * 60
 }
 
-// Over a day, a square is already shaded just when it's short of the officer's hours without the
-// extension, and sunny just when it has them with the extension.
+// Over a day, a square is already shaded just when it's short of the officer's hours before the
+// works. It's sunny or newly sunny just when it has them afterwards.
 spec fn is_sorted_fairly(site: Site, grid: Grid, day: [Scene], squares: [Exposure]) -> Bool {
   squares.size == grid.size and every i, square in squares {
-    (square is :still_shaded) == not is_enough(site, sun_before(grid, day, i))
-      and (square is :sunny) == is_enough(site, sun_after(grid, day, i))
+    (square is :still_shaded | :newly_sunny) == not is_enough(site, sun_before(grid, day, i))
+      and (square is :sunny | :newly_sunny) == is_enough(site, sun_after(grid, day, i))
   }
 }
 
@@ -177,13 +207,16 @@ fn assess(site: Site, garden: Garden, day: [Scene]) -> Finding {
 }
 
 // At a moment, all the ground in the existing shadow is already shaded. Only ground outside it can
-// be newly shaded.
+// be newly shaded, and only ground inside it can be newly sunny.
 spec fn is_counted_fairly(grid: Grid, scene: Scene, counts: Counts) -> Bool {
   opaque
   squares = range_list(0, grid.size)
-  counts.already_shaded == squares.count(i => is_under(grid, scene.existing, i))
+  counts.already_shaded == squares.count(i => is_shaded_before(grid, scene, i))
     and counts.newly_shaded == squares.count(
-      i => is_under(grid, scene.extension, i) and not is_under(grid, scene.existing, i)
+      i => is_shaded_after(grid, scene, i) and not is_shaded_before(grid, scene, i)
+    )
+    and counts.newly_sunny == squares.count(
+      i => is_shaded_before(grid, scene, i) and not is_shaded_after(grid, scene, i)
     )
     and counts.sunny + counts.already_shaded + counts.newly_shaded == grid.size
 }
@@ -255,7 +288,7 @@ pub proof fn blame_needs_new_shadow(
 ) {
   require is_sorted_fairly(site, grid, day, squares), 0 <= square < squares.size
   require every scene in day {
-    if is_under(grid, scene.extension, square) { is_under(grid, scene.existing, square) }
+    if is_under(grid, scene.extension, square) { is_shaded_before(grid, scene, square) }
   }
 
   claim squares[square] is not :newly_shaded

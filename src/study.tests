@@ -1,5 +1,5 @@
-import ./shadow { Building }
-import ./shapes { outline, rectangle }
+import ./shadow { Building, Fence }
+import ./shapes { at, outline, rectangle }
 
 type Offset = Int where -8 <= it <= 8
 type Length = Int where 1 <= it <= 9
@@ -116,4 +116,88 @@ test "a part of a minute has to be made up with a whole one" {
     == Counts { sunny: 576 }
   expect examine(Site { ..open_site(), sun_hours: 16.34 }, in_2027(6, 21)).gardens[0].counts
     == Counts { already_shaded: 576 }
+}
+
+// A fence across the block's diagonal.
+fn Block.fence(self) -> Fence {
+  Fence { line: [at(@x, @y), at(@x + @width, @y + @depth)], height: @height * 500 }
+}
+
+type Fate = kept | demolished | added
+data Thing { block: Block, is_fence: Bool, fate: Fate }
+type Things = List<Thing> where it.size <= 5
+
+fn site_with(things: [Thing]) -> Site {
+  strictest = threshold.Threshold { percent_of_former: 100 }
+  var site = Site { ..open_site(60), sun_hours: 4, threshold: strictest }
+  for thing in things {
+    is_demolished = thing.fate is :demolished
+    match (thing.fate, thing.is_fence) {
+      (:added, true) => site.new_fences.push(thing.block.fence())
+      (:added, false) => site.extension.push(thing.block.building())
+      (_, true) => site.fences.push(Fence { ..thing.block.fence(), is_demolished })
+      (_, false) => site.buildings.push(Building { ..thing.block.building(), is_demolished })
+    }
+  }
+
+  site
+}
+
+fn study_of(things: [Thing], days: DayOfYear) -> Day {
+  examine(site_with(things), in_2027(1, 1).plus_days(days) else panic("it's in 2027"))
+}
+
+// A site where nothing changes, with all the things but those of one fate.
+fn all_but(things: [Thing], fate: Fate) -> List<Thing> {
+  things.filter(thing => thing.fate != fate).map(thing => Thing { ..thing, fate: :kept })
+}
+
+test "any works match separate studies of what stands today and what would then stand" (
+  things: Things,
+  days: DayOfYear,
+) {
+  compared = study_of(things, days)
+  before = study_of(all_but(things, :added), days)
+  after = study_of(all_but(things, :demolished), days)
+  for i, square in compared.gardens[0].squares {
+    expect (square is :sunny | :newly_shaded) == (before.gardens[0].squares[i] is :sunny)
+    expect (square is :sunny | :newly_sunny) == (after.gardens[0].squares[i] is :sunny)
+  }
+
+  expect compared.gardens[0].minutes_before == before.gardens[0].minutes_before
+  expect compared.gardens[0].minutes_after == after.gardens[0].minutes_before
+  for i, hour in compared.hours {
+    counts = hour.gardens[0]
+    expect counts.sunny + counts.newly_shaded == before.hours[i].gardens[0].sunny
+    expect counts.sunny + counts.newly_sunny == after.hours[i].gardens[0].sunny
+  }
+}
+
+test "rebuilding something as it was is the same as keeping it" (
+  things: Things,
+  thing: Thing,
+  days: DayOfYear,
+) {
+  kept = study_of(things + [Thing { ..thing, fate: :kept }], days)
+  rebuilt =
+    study_of(things + [Thing { ..thing, fate: :demolished }, Thing { ..thing, fate: :added }], days)
+  expect rebuilt.gardens == kept.gardens
+  expect rebuilt.hours.map(hour => hour.gardens) == kept.hours.map(hour => hour.gardens)
+}
+
+test "demolishing one more thing never adds a newly shaded square or a flag" (
+  things: Things,
+  thing: Thing,
+  days: DayOfYear,
+) {
+  kept = study_of(things + [Thing { ..thing, fate: :kept }], days)
+  cleared = study_of(things + [Thing { ..thing, fate: :demolished }], days)
+  if cleared.gardens[0].verdict is :flagged { expect kept.gardens[0].verdict is :flagged }
+  for i, square in cleared.gardens[0].squares {
+    if square is :newly_shaded { expect kept.gardens[0].squares[i] is :newly_shaded }
+  }
+
+  for i, hour in cleared.hours {
+    expect hour.gardens[0].newly_shaded <= kept.hours[i].gardens[0].newly_shaded
+  }
 }
