@@ -468,7 +468,7 @@ test "a new fence's shade counts as the extension's" with scenarios {
   with_tool(() => {
     result = run_in_march([
       `"sun_hours": 2, "threshold": { "percent_of_former": 80 }`,
-      `"fences": [{ "line": [[-9, 0], [15, 0]], "height": 1 }]`,
+      `"fences": [{ "line": [[-9, 0], [15, 0]], "height": 1, "demolish": false }]`,
       `"new_fences": [{ "line": [[-9, 0], [15, 0]], "height": 2.4 }]`,
       `"extension": [{ "footprint": [[0, 8], [4, 8], [4, 12], [0, 12]], "eaves": 3 }]`,
       number_12,

@@ -1,4 +1,5 @@
 // Reads the officer's site file, and refuses one with a mistake in it.
+import format
 import json { Json }
 import time
 import ./geometry { Bounds, Polygon }
@@ -20,6 +21,9 @@ pub type Step = Int where 1 <= it <= 60 and 60 % it == 0, "must be a number that
 
 data GardenEntry { name: Name, outline: List<Corner> }
 
+// Only what stands today can be demolished, so no other entry has this field.
+data Standing<T> { entry: format.Flat<T>, demolish: Bool = false }
+
 data SiteFile {
   title: Name = "Extension shadow comparison",
   latitude: Latitude,
@@ -31,14 +35,15 @@ data SiteFile {
   lowest_sun: Altitude = 0.0,
   square: SquareSide = 0.1,
   step_minutes: Step = 1,
-  buildings: List<BuildingEntry> = [],
+  buildings: List<Standing<BuildingEntry>> = [],
   extension: List<BuildingEntry>,
-  fences: List<FenceEntry> = [],
+  fences: List<Standing<FenceEntry>> = [],
   new_fences: List<FenceEntry> = [],
   gardens: List<GardenEntry>,
 }
 
 GardenEntry is Json
+Standing<T: Json> is Json
 SiteFile is Json
 
 pub data Garden { name: Text, outline: Polygon, grid: Grid } where grid.size > 0
@@ -103,10 +108,10 @@ pub fn read(source: [u8]) -> Site {
     lowest_sun: file.lowest_sun,
     square: file.square,
     step_minutes: file.step_minutes,
-    buildings: buildings(file.buildings, "buildings"),
-    extension: buildings(file.extension, "extension"),
-    fences: fences(file.fences, "fences"),
-    new_fences: fences(file.new_fences, "new_fences"),
+    buildings: buildings(file.buildings),
+    extension: extension(file.extension),
+    fences: fences(file.fences),
+    new_fences: new_fences(file.new_fences),
     gardens: gardens(file.gardens, file.square),
   }
 }
@@ -125,12 +130,26 @@ fn check_dates(dates: [time.Date]) {
   }
 }
 
-fn buildings(entries: [BuildingEntry], place: Str) -> List<Building> {
-  List.filled_by(entries.size, i => survey.building(entries[i], "{place}[{i}]"))
+fn buildings(entries: [Standing<BuildingEntry>]) -> List<Building> {
+  List.filled_by(entries.size, i => {
+    building = survey.building(entries[i].entry.value, "buildings[{i}]")
+    Building { ..building, is_demolished: entries[i].demolish }
+  })
 }
 
-fn fences(entries: [FenceEntry], place: Str) -> List<Fence> {
-  List.filled_by(entries.size, i => survey.fence(entries[i], "{place}[{i}]"))
+fn extension(entries: [BuildingEntry]) -> List<Building> {
+  List.filled_by(entries.size, i => survey.building(entries[i], "extension[{i}]"))
+}
+
+fn fences(entries: [Standing<FenceEntry>]) -> List<Fence> {
+  List.filled_by(entries.size, i => {
+    fence = survey.fence(entries[i].entry.value, "fences[{i}]")
+    Fence { ..fence, is_demolished: entries[i].demolish }
+  })
+}
+
+fn new_fences(entries: [FenceEntry]) -> List<Fence> {
+  List.filled_by(entries.size, i => survey.fence(entries[i], "new_fences[{i}]"))
 }
 
 fn gardens(entries: [GardenEntry], square: SquareSide) -> List<Garden> {

@@ -225,3 +225,45 @@ test "old and new fences have the same form and limits" {
 
   panic("it was accepted")
 }
+
+test "a building or a fence is demolished only if it says so" {
+  site = read(
+    example
+      .replace(`"eaves": 2.2`, `"eaves": 2.2, "demolish": true`)
+      .replace(`{ "line": [[6,`, `{ "demolish": true, "line": [[6,`)
+  )
+  expect site.buildings.map(building => building.is_demolished) == [false, false, false, true]
+  expect site.fences.map(fence => fence.is_demolished) == [false, true, false]
+
+  field = each(`"eaves": 2.2`, `"height": 1.8`)
+  expect read(example.replace(field, field + `, "demolish": false`)) == read(example)
+}
+
+test "demolish has to be true or false" {
+  (field, place) = each((`"eaves": 2.2`, "buildings[3]"), (`"height": 1.8`, "fences[0]"))
+  value = each("null", "1", `"true"`, `true, "demolish": false`)
+  expect refusal(field, "{field}, \"demolish\": {value}").starts_with("{place}.demolish ")
+}
+
+test "anywhere else, demolish is refused by name, whatever its value" {
+  (field, changed, place) = each(
+    (`"ridge": 7.2`, `"ridge": 7.2, #`, "extension[0]."),
+    (`"outline"`, `#, "outline"`, "gardens[0]."),
+    (": 80", ": 80, #", "threshold."),
+    (`"north": 290`, "#", ""),
+    (
+      `"north": 290`,
+      `"new_fences": [{ "line": [[0, 0], [1, 1]], "height": 2, # }]`,
+      "new_fences[0].",
+    ),
+  )
+  demolish = `"demolish": ` + each("true", "false", "null")
+  expect refusal(field, changed.replace("#", demolish)).starts_with("{place}demolish ")
+}
+
+test "a misspelled demolish doesn't leave something standing" {
+  expect refusal(`"eaves": 2.2`, `"eaves": 2.2, "demolished": true`)
+    .starts_with("buildings[3].demolished ")
+  expect refusal(`"height": 1.8`, `"height": 1.8, "demolsh": true`)
+    .starts_with("fences[0].demolsh ")
+}
