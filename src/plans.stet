@@ -8,7 +8,7 @@ import ./shadow { Building, Fence }
 import ./sheet { Panel, Sheet, Swatch, ink }
 import ./site { Site }
 import ./study { Day, Hour }
-import ./tables { Column }
+import ./tables
 import ./wording
 
 const ground: Str = "#faf8f2"
@@ -141,6 +141,7 @@ pub fn hour_plan(site: Site, day: Day, hour: Hour) -> Text {
     Swatch { colour: new_shade, label: "Newly shaded garden" },
     Swatch { colour: new_shade_elsewhere, label: "Other newly shaded ground" },
   ]
+  columns = tables.hour_columns(site)
   Sheet {
     heading: "Shadows at {wording.clock("%H:%M %Z", scene.moment)}, {wording.date(day.date)}",
     detail: "Sun {scene.sun.altitude.to_fixed(1)}° above the horizon, on a bearing of {scene.sun.azimuth.to_fixed(1)}°",
@@ -150,15 +151,10 @@ pub fn hour_plan(site: Site, day: Day, hour: Hour) -> Text {
       Panel { heading: "New shade", drawing: difference },
     ],
     key: key + site_key(site),
-    columns: ["All squares", "Still sunny", "Already shaded", "Newly shaded", "Newly shaded m²"],
-    rows: hour.gardens.map(counts => [
-      "{counts.total()}",
-      "{counts.sunny}",
-      "{counts.already_shaded}",
-      "{counts.newly_shaded}",
-      wording.area(site, counts.newly_shaded),
-    ]),
-    notes: ["The table counts sample squares at this moment. {wording.method(site)}"],
+    columns: columns.map(column => Text(column.heading)),
+    rows: hour.gardens.map(counts => columns.map(column => column.cell(site, counts))),
+    notes: ["The table counts sample squares at this moment. {wording.method(site)}"]
+      + wording.further_notes(site),
   }.svg(site, view)
 }
 
@@ -195,7 +191,7 @@ pub fn day_plan(site: Site, day: Day) -> Text {
     Swatch { colour: old_shade, label: "Already had less" },
     Swatch { colour: new_shade, label: "Less because of the extension" },
   ]
-  columns = Column.all.filter(column => column is not :garden)
+  columns = tables.columns(site).filter(column => column is not :garden)
   Sheet {
     heading: "Gardens with {wording.sun_hours(site)}, {wording.date(day.date)}",
     detail: "Over the whole day",
@@ -209,6 +205,6 @@ pub fn day_plan(site: Site, day: Day) -> Text {
     rows: List.filled_by(site.gardens.size, i => {
       columns.map(column => column.cell(site, site.gardens[i], day.gardens[i]))
     }),
-    notes: [wording.rule(site), wording.method(site)],
+    notes: [wording.rule(site), wording.method(site)] + wording.further_notes(site),
   }.svg(site, view)
 }

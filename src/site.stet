@@ -76,6 +76,10 @@ pub fn Site.demolished_buildings(self) -> List<Building> {
 pub fn Site.kept_fences(self) -> List<Fence> { @fences.filter(fence => not fence.is_demolished) }
 pub fn Site.demolished_fences(self) -> List<Fence> { @fences.filter(fence => fence.is_demolished) }
 
+pub fn Site.has_demolition(self) -> Bool {
+  @buildings.any(building => building.is_demolished) or @fences.any(fence => fence.is_demolished)
+}
+
 // An outline that was entered in millimetres would otherwise use up the machine's memory.
 const max_squares = 10_000_000
 

@@ -1,6 +1,7 @@
 // The findings as tables.
 import csv
 import unicode
+import ./exposure { Counts }
 import ./site { Garden, Site }
 import ./study { Day, Finding }
 import ./wording
@@ -12,12 +13,17 @@ pub table Column    | group: Str | heading: Str {
   sunny             | "Still"    | "sunny"
   already_shaded    | "Already"  | "shaded"
   newly_shaded      | "Newly"    | "shaded"
+  newly_sunny       | "Newly"    | "sunny"
   percent_before    | "% sunny"  | "before"
   percent_after     | "% sunny"  | "after"
   percent_of_former | "% of"     | "former"
   mean_hours_before | "Mean h"   | "before"
   mean_hours_after  | "Mean h"   | "after"
   verdict           | ""         | "Result"
+}
+
+pub fn columns(site: Site) -> List<Column> {
+  Column.all.filter(column => column is not :newly_sunny or site.has_demolition())
 }
 
 pub fn Column.is_number(self) -> Bool { self is not (:garden | :verdict) }
@@ -32,6 +38,7 @@ pub fn Column.cell(self, site: Site, garden: Garden, finding: Finding) -> Text {
     :sunny => "{counts.sunny}"
     :already_shaded => "{counts.already_shaded}"
     :newly_shaded => "{counts.newly_shaded}"
+    :newly_sunny => "{counts.newly_sunny}"
     :percent_before => wording.share(counts.formerly_sunny(), squares)
     :percent_after => wording.share(counts.sunny_after(), squares)
     :percent_of_former => wording.share(counts.sunny_after(), counts.formerly_sunny())
@@ -42,8 +49,9 @@ pub fn Column.cell(self, site: Site, garden: Garden, finding: Finding) -> Text {
 }
 
 fn garden_rows(site: Site, day: Day) -> List<List<Text>> {
+  shown = columns(site)
   List.filled_by(site.gardens.size, i => {
-    Column.all.map(column => column.cell(site, site.gardens[i], day.gardens[i]))
+    shown.map(column => column.cell(site, site.gardens[i], day.gardens[i]))
   })
 }
 
@@ -55,12 +63,13 @@ pub fn summary(site: Site, days: [Day]) -> Text {
     {wording.method(site)}
 
     """
+  for note in wording.further_notes(site) { text.add("{note}\n") }
   headings: List<List<Text>> = [
-    Column.all.map(column => Text(column.group)),
-    Column.all.map(column => Text(column.heading)),
+    columns(site).map(column => Text(column.group)),
+    columns(site).map(column => Text(column.heading)),
   ]
   alignments =
-    Column.all.map(column => if column.is_number() { unicode.Align.right } else { :left })
+    columns(site).map(column => if column.is_number() { unicode.Align.right } else { :left })
   for day in days {
     text.add("\n{wording.date(day.date)}\n")
     text.add(unicode.format_table(copy headings + garden_rows(site, day), alignments))
@@ -75,7 +84,7 @@ const byte_order_mark = "\u{feff}"
 pub fn daily_csv(site: Site, days: [Day]) -> Text {
   var sheet = csv.Writer.for_people(',')
   leading: List<Text> = ["date", "sun_hours"]
-  sheet.write_row(leading + Column.all.map(column => Text(column.name)))
+  sheet.write_row(leading + columns(site).map(column => Text(column.name)))
   for day in days {
     for row in garden_rows(site, day) { sheet.write_row(["{day.date}", "{site.sun_hours}"] + row) }
   }
@@ -83,26 +92,42 @@ pub fn daily_csv(site: Site, days: [Day]) -> Text {
   byte_order_mark + sheet.take_text()
 }
 
+// The figures for one hour, in hourly.csv and on that hour's sheet.
+pub table HourColumn | heading: Str {
+  squares            | "All squares"
+  sunny              | "Still sunny"
+  already_shaded     | "Already shaded"
+  newly_shaded       | "Newly shaded"
+  newly_sunny        | "Newly sunny"
+  newly_shaded_m2    | "Newly shaded m²"
+}
+
+pub fn hour_columns(site: Site) -> List<HourColumn> {
+  HourColumn.all.filter(column => column is not :newly_sunny or site.has_demolition())
+}
+
+pub fn HourColumn.cell(self, site: Site, counts: Counts) -> Text {
+  match self {
+    :squares => "{counts.total()}"
+    :sunny => "{counts.sunny}"
+    :already_shaded => "{counts.already_shaded}"
+    :newly_shaded => "{counts.newly_shaded}"
+    :newly_sunny => "{counts.newly_sunny}"
+    :newly_shaded_m2 => wording.area(site, counts.newly_shaded)
+  }
+}
+
 pub fn hourly_csv(site: Site, days: [Day]) -> Text {
   var sheet = csv.Writer.for_people(',')
-  sheet.write_row([
-    "date", "time", "garden", "squares", "sunny", "already_shaded", "newly_shaded",
-    "newly_shaded_m2",
-  ])
+  shown = hour_columns(site)
+  leading: List<Text> = ["date", "time", "garden"]
+  sheet.write_row(leading + shown.map(column => Text(column.name)))
   for day in days {
     for hour in day.hours {
+      time = wording.clock("%H:%M %Z", hour.scene.moment)
       for i, garden in site.gardens {
-        counts = hour.gardens[i]
-        sheet.write_row([
-          "{day.date}",
-          wording.clock("%H:%M %Z", hour.scene.moment),
-          garden.name,
-          "{garden.grid.size}",
-          "{counts.sunny}",
-          "{counts.already_shaded}",
-          "{counts.newly_shaded}",
-          wording.area(site, counts.newly_shaded),
-        ])
+        row = shown.map(column => column.cell(site, hour.gardens[i]))
+        sheet.write_row(["{day.date}", time, garden.name] + row)
       }
     }
   }

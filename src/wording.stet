@@ -49,3 +49,8 @@ pub fn method(site: Site) -> Text {
   low_sun = if site.lowest_sun > 0.0 { " Sun below {site.lowest_sun}° isn't counted." } else { "" }
   "Level ground, sampled in {site.square.text().without_trailing_zeros()} m squares every {often}.{low_sun}"
 }
+
+// The notes that follow the method, if there are any.
+pub fn further_notes(site: Site) -> List<Text> {
+  if site.has_demolition() { ["Newly sunny squares are among the already shaded."] } else { [] }
+}
