@@ -51,10 +51,19 @@ pub fn Frame.of(site: Site) -> Frame {
   claim every garden in site.gardens { shows(result, garden.outline) }
   claim every building in site.extension { shows(result, building.footprint) }
   claim every fence in site.new_fences { shows(result, fence.line) }
+  claim every building in site.buildings {
+    if building.is_demolished { shows(result, building.footprint) }
+  }
+
+  claim every fence in site.fences {
+    if fence.is_demolished { shows(result, fence.line) }
+  }
 
   needed = site.gardens.flat_map(garden => garden.outline)
     + site.extension.flat_map(building => building.footprint)
     + site.new_fences.flat_map(fence => fence.line)
+    + site.demolished_buildings().flat_map(building => building.footprint)
+    + site.demolished_fences().flat_map(fence => fence.line)
   others = site.buildings.flat_map(building => building.footprint)
     + site.fences.flat_map(fence => fence.line)
   Frame.around(needed, others)

@@ -44,3 +44,17 @@ test "a new fence is shown whole, however far it runs" {
   expect Frame.of(Site { ..site.read(example), new_fences: [fence] })
     == Frame { centre: at(50, 11), scale: 1000 }
 }
+
+test "whatever is demolished is shown whole, however far off it is" {
+  shown = site.read(example)
+  tower = shadow.Building {
+    footprint: rectangle(90, 0, 100, 20),
+    eaves: 60_000,
+    is_demolished: true,
+  }
+
+  fence = shadow.Fence { line: [at(0, 0), at(100, 0)], height: 2000, is_demolished: true }
+  wider = Frame { centre: at(50, 11), scale: 1000 }
+  expect Frame.of(Site { ..shown, buildings: shown.buildings + [tower] }) == wider
+  expect Frame.of(Site { ..shown, fences: shown.fences + [fence] }) == wider
+}

@@ -200,3 +200,39 @@ pub fn encloses(polygon: Polygon, box: Bounds) -> Bool {
 pub fn meets(polygon: Polygon, box: Bounds) -> Bool {
   Bounds.around(polygon).overlaps(box) and (is_inside(polygon, box.centre()) or cuts(polygon, box))
 }
+
+// Returns the same lines, with a stretch that several share left in just the first of them.
+pub fn without_overlaps(lines: [List<Point>]) -> List<List<Point>> {
+  corners = lines.flat_map(line => line)
+  var found = List<List<Point>>(), seen = Set<(Point, Point)>()
+  for line in lines {
+    for i in 1..line.size {
+      stops = stops_along(line[i - 1], line[i], corners)
+      for j in 1..stops.size {
+        (from, to) = (stops[j - 1], stops[j])
+        if seen.has((from, to)) or seen.has((to, from)) { continue }
+        seen.add((from, to))
+        if found.last()?.last() != from { found.push([from]) }
+        found[found.size - 1].push(to)
+      }
+    }
+  }
+
+  found
+}
+
+// Measured to the centimetre, a corner on a slanting wall can be nearly this far out of line.
+const measuring_error = 15.0 * F64(millimetre)
+
+// The ends of a segment, and the corners that it passes on the way, in order.
+fn stops_along(a: Point, b: Point, corners: [Point]) -> List<Point> {
+  passed = corners.filter(corner => {
+    not is_behind(corner, a, b)
+      and not is_behind(corner, b, a)
+      and distance_from_segment(corner, a, b) <= measuring_error
+  })
+
+  var stops = [a] + passed.sorted_by(corner => distance(a, corner)) + [b]
+  stops.dedup()
+  stops
+}

@@ -88,3 +88,22 @@ test "a box meets a polygon if they share any ground" {
   expect meets(ell, Bounds.around(rectangle(-1, -1, 19, 19)))
   expect not meets(ell, Bounds.around(rectangle(4, 4, 7, 7)))
 }
+
+test "a stretch that two lines share is kept once, whichever way they run" {
+  long: List<Point> = [at(0, 0), at(6, 6)]
+  other: List<Point> = [at(0, 2), at(2, 2), at(4, 4), at(0, 4)]
+  first: List<Point> = [at(0, 0), at(2, 2), at(4, 4), at(6, 6)]
+  expect without_overlaps([long, other]) == [first, [at(0, 2), at(2, 2)], [at(4, 4), at(0, 4)]]
+  expect without_overlaps([other, each(other, other.reversed())]) == [other]
+}
+
+test "lines that cross or run side by side are left whole" {
+  lines: List<List<Point>> = [[at(0, 0), at(6, 0)], [at(0, 1), at(6, 1)], [at(3, -2), at(3, 2)]]
+  expect without_overlaps(lines) == lines
+}
+
+test "a corner that's rounded off a slanting wall still shares it" {
+  corner = Point { x: metre, y: 330 * millimetre }
+  expect without_overlaps([[at(0, 0), at(3, 1)], [corner, at(0, 0)]])
+    == [[at(0, 0), corner, at(3, 1)]]
+}

@@ -22,6 +22,7 @@ const roof: Str = "#e4ddd0"
 const new_roof: Str = "#d5b8e6"
 const timber: Str = "#6b4420"
 const new_timber: Str = "#a64ce0"
+const demolition: Str = "#a50021"
 
 fn fill(view: Frame, polygons: [Polygon], colour: Str) -> Html {
   "<path d='{view.shapes(polygons)}' fill='{colour}'/>\n"
@@ -75,6 +76,16 @@ fn new_fences(site: Site, view: Frame) -> Html {
   "<path d='{lines}' fill='none' stroke='{new_timber}' stroke-width='1.4'/>\n"
 }
 
+fn demolished(site: Site, view: Frame) -> Html {
+  if not site.has_demolition() { return "" }
+  walls = site.demolished_buildings().map(shown => shown.footprint + [shown.footprint[0]])
+  fences = site.demolished_fences().map(fence => fence.line)
+
+  // If a shared wall were drawn twice, one line's dashes could fill the other's gaps.
+  lines = geometry.without_overlaps(walls + fences)
+  sheet.dashed(lines.map(line => view.line(line)).join(""), demolition)
+}
+
 type Stage = before | after
 
 // Draws the site around `shading`, which lies on the ground under everything that's built.
@@ -82,8 +93,12 @@ fn plan(site: Site, view: Frame, shading: [Html], stage: Stage) -> Html {
   gardens = garden_outlines(site)
   built: List<Html> = match stage {
     :before => [standing(view, site.buildings, site.fences)]
-    :after => [new_fences(site, view), standing(view, site.buildings, site.fences)]
-      + site.extension.map(shown => building(view, shown, new_roof))
+    :after => [
+      new_fences(site, view),
+      standing(view, site.kept_buildings(), site.kept_fences()),
+      Html.join(site.extension.map(shown => building(view, shown, new_roof))),
+      demolished(site, view),  // It goes last, so that nothing that takes its place can hide it.
+    ]
   }
 
   places = numbering.places(site.gardens, view)
@@ -111,6 +126,10 @@ fn site_key(site: Site) -> List<Swatch> {
     Swatch { colour: timber, label: "Fence" },
   ]
   if not site.new_fences.is_empty() { key.push(Swatch { colour: new_timber, label: "New fence" }) }
+  if site.has_demolition() {
+    key.push(Swatch { colour: demolition, label: "Demolished", is_dashed: true })
+  }
+
   key
 }
 

@@ -446,3 +446,60 @@ test "a new fence has its own colour, and is drawn only once it's proposed" {
     }
   }
 }
+
+// The awkward site without its shed. The small extension replaces an
+// outhouse, and a lower fence replaces the old one.
+fn cleared() -> Site {
+  site.read(
+    awkward
+      .replace(
+        "2.3 }",
+        `2.3, "name": "Shed", "demolish": true }, { "footprint": [[-2, 1], [0, 1], [0, 3], [-2, 3]], "eaves": 2, "ridge": 4.1, "demolish": true }`,
+      )
+      .replace(
+        "1.7 }]",
+        `1.7, "demolish": true }], "new_fences": [{ "line": [[8, 0], [8, 8]], "height": 0.9 }]`,
+      )
+  )
+}
+
+test "the existing plan is the same whatever is proposed" {
+  shown = cleared()
+  unchanged = Site {
+    ..shown,
+    buildings: shown.buildings.map(standing => Building { ..standing, is_demolished: false }),
+    fences: shown.fences.map(fence => Fence { ..fence, is_demolished: false }),
+    new_fences: [],
+  }
+
+  expect hour_plans(shown).map(page => Text(panels(page)[0]))
+    == hour_plans(unchanged).map(page => Text(panels(page)[0]))
+}
+
+test "afterwards, what's demolished is only a dashed line, over whatever takes its place" {
+  shown = cleared()
+  outlines: List<List<(Int, Int)>> = [
+    [(9, 5), (9, 7), (11, 7), (11, 5), (9, 5)],
+    [(-2, 1), (0, 1), (0, 3), (-2, 3), (-2, 1)],
+    [(8, 0), (8, 8), (0, 8)],
+  ]
+  for page in all_plans(shown) {
+    colour = svg.key_mark(page, "Demolished").attribute("stroke")
+    expect not panels(page)[0].contains(colour)
+    for panel in panels(page)[1..] {
+      [line] = lines_in(panel, colour) else panic("nothing else has that colour")
+      expect line.shapes() == outlines.map(corners => spots(shown, shapes.outline(corners)))
+      expect line.attribute("fill") == "none"
+
+      dashes = line.attribute("stroke-dasharray")
+      expect dashes != ""
+        and dashes == svg.key_mark(page, "Demolished").attribute("stroke-dasharray")
+      expect dashes != lines_in(panel, "#1d7a2e")[0].attribute("stroke-dasharray")
+
+      above = panel.cut_text(colour).1 else panic("it's there")
+      expect not above.contains(new_roof) and not above.contains(new_timber)
+      expect svg.colours_at(panel, spots(shown, [shapes.at(10, 6)])) != [roof]
+      expect not words(panel).has("Shed") and lines_in(panel, timber)[0].shapes().is_empty()
+    }
+  }
+}

@@ -10,7 +10,7 @@ import ./site { Site }
 pub data Panel { heading: Text, drawing: Html }
 
 // A line of the key.
-pub data Swatch { colour: Text, label: Text }
+pub data Swatch { colour: Text, label: Text, is_dashed: Bool = false }
 
 pub data Sheet {
   heading: Text,
@@ -102,11 +102,27 @@ fn key(swatches: [Swatch], key_top: Int) -> List<Html> {
     left = margin + i % key_columns * 67
     top = key_top + i / key_columns * line_height
     """
-      <rect x="{left}" y="{top}" width="6" height="3.4" fill="{swatches[i].colour}" stroke="{ink}" stroke-width="0.15"/>
+      {swatches[i].sample(left, top)}
       <text x="{left + 8}" y="{top + 3}">{swatches[i].label}</text>
 
       """
   })
+}
+
+fn Swatch.sample(self, left: Int, top: Int) -> Html {
+  if @is_dashed { return dashed("M{left} {top + 2}H{left + 6}", @colour) }
+  """
+    <rect x="{left}" y="{top}" width="6" height="3.4" fill="{@colour}" stroke="{ink}" stroke-width="0.15"/>
+    """
+}
+
+// Each dash has a white edge, so that it stands out on any wall, fence or shade.
+pub fn dashed(path: Str, colour: Str) -> Html {
+  """
+    <path d="{path}" fill="none" stroke="#fff" stroke-width="0.9" stroke-dasharray="2.2 1.6"/>
+    <path d="{path}" fill="none" stroke="{colour}" stroke-width="0.55" stroke-dasharray="2.2 1.6"/>
+
+    """
 }
 
 // The bar has five steps, each the longest round number of metres that's at most 12 mm on paper.

@@ -75,14 +75,16 @@ pub fn path(svg: Str, colour: Str) -> Tag {
     else panic("no path is {colour}")
 }
 
-// The colour of the swatch that the key puts beside this label.
-pub fn key_colour(svg: Str, label: Str) -> Text {
+// The mark that the key puts beside this label.
+pub fn key_mark(svg: Str, label: Str) -> Tag {
   all = tags(svg)
   at = all.find_where(
     tag => tag.text == label and tag.attribute("font-size") == "" and tag.attributes.has("x")
   ) else panic("the key has no {label}")
-  all[at - 1].attribute("fill")
+  all[at - 1]
 }
+
+pub fn key_colour(svg: Str, label: Str) -> Text { key_mark(svg, label).attribute("fill") }
 
 // The n of the label "Scale 1:n".
 pub fn printed_scale(svg: Str) -> F64 {
