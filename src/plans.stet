@@ -18,6 +18,7 @@ const shade: Str = "#8e9bb0"
 const old_shade: Str = "#ccd2dc"
 const new_shade: Str = "#e0531a"
 const new_shade_elsewhere: Str = "#f7cdb4"
+const new_sun: Str = "#3cd2e6"
 const roof: Str = "#e4ddd0"
 const new_roof: Str = "#d5b8e6"
 const timber: Str = "#6b4420"
@@ -128,23 +129,35 @@ fn site_key(site: Site) -> List<Swatch> {
   if not site.new_fences.is_empty() { key.push(Swatch { colour: new_timber, label: "New fence" }) }
   if site.has_demolition() {
     key.push(Swatch { colour: demolition, label: "Demolished", is_dashed: true })
+    key.push(Swatch { colour: new_sun, label: "Newly sunny garden" })
   }
 
   key
 }
 
-// The existing shadow is painted over the extension's, which leaves just the new shade showing.
-fn new_shade_layers(site: Site, view: Frame, scene: study.Scene) -> List<Html> {
-  on_gardens: Html = """
-    <clipPath id="gardens"><path d="{view.shapes(garden_outlines(site))}"/></clipPath>
-    <g clip-path="url(#gardens)">{fill(view, scene.extension, new_shade)}</g>
+// Shows just the part of the drawing that's inside the window.
+fn clipped(view: Frame, id: Literal, window: [Polygon], drawing: Html) -> Html {
+  """
+    <clipPath id="{id}"><path d="{view.shapes(window)}"/></clipPath>
+    <g clip-path="url(#{id})">{drawing}</g>
 
     """
-  [
+}
+
+// Ground that's shaded both times is painted last, which leaves just the changes showing.
+fn new_shade_layers(site: Site, view: Frame, scene: study.Scene) -> List<Html> {
+  gardens = garden_outlines(site)
+  var layers: List<Html> = [
     fill(view, scene.extension, new_shade_elsewhere),
-    on_gardens,
-    fill(view, scene.kept + scene.demolished, old_shade),
+    clipped(view, "gardens", gardens, fill(view, scene.extension, new_shade)),
   ]
+  if not scene.demolished.is_empty() {
+    layers.push(clipped(view, "gained", gardens, fill(view, scene.demolished, new_sun)))
+    layers.push(clipped(view, "replaced", scene.extension, fill(view, scene.demolished, old_shade)))
+  }
+
+  layers.push(fill(view, scene.kept, old_shade))
+  layers
 }
 
 pub fn hour_plan(site: Site, day: Day, hour: Hour) -> Text {
@@ -190,20 +203,23 @@ fn squares(site: Site, view: Frame, day: Day, kinds: [Exposure], colour: Str) ->
 // Shows the very squares that the table counts.
 pub fn day_plan(site: Site, day: Day) -> Text {
   view = Frame.of(site)
-  still_sunny = squares(site, view, day, [:sunny], sunlit)
   existing: List<Html> = [
     squares(site, view, day, [:sunny, :newly_shaded], sunlit),
-    squares(site, view, day, [:still_shaded], shade),
+    squares(site, view, day, [:still_shaded, :newly_sunny], shade),
   ]
   proposed: List<Html> = [
-    still_sunny,
+    squares(site, view, day, [:sunny, :newly_sunny], sunlit),
     squares(site, view, day, [:still_shaded, :newly_shaded], shade),
   ]
-  difference: List<Html> = [
-    still_sunny,
+  var difference: List<Html> = [
+    squares(site, view, day, [:sunny], sunlit),
     squares(site, view, day, [:still_shaded], old_shade),
     squares(site, view, day, [:newly_shaded], new_shade),
   ]
+  if site.has_demolition() {
+    difference.push(squares(site, view, day, [:newly_sunny], new_sun))
+  }
+
   key: List<Swatch> = [
     Swatch { colour: sunlit, label: "At least {wording.sun_hours(site)}" },
     Swatch { colour: shade, label: "Less than {wording.sun_hours(site)}" },

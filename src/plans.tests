@@ -155,7 +155,7 @@ fn expect_seen(page: Str, at: [Spot], labels: [[Str; 3]]) {
 }
 
 test "at each hour, a viewer shows every square in the key's colour for what it's counted as" {
-  shown = site.read(awkward)
+  (shown, kind_count) = each((site.read(awkward), 3), (cleared(), 4))
   day = study.examine(shown, shown.dates[0])
   var kinds = Set<Exposure>()
   for hour in day.hours {
@@ -172,7 +172,7 @@ test "at each hour, a viewer shows every square in the key's colour for what it'
     }
   }
 
-  expect kinds.size == 3
+  expect kinds.size == kind_count
 }
 
 table hour_labels(kind: Exposure) -> [Str; 3] {
@@ -190,10 +190,10 @@ table day_labels(kind: Exposure) -> [Str; 3] {
 }
 
 test "over the day, a viewer shows every square in the key's colour for what it's counted as" {
-  shown = site.read(awkward)
+  (shown, varied, kind_count) = each((site.read(awkward), 0, 3), (cleared(), 2, 4))
   day = study.examine(shown, shown.dates[0])
   page = day_plan(shown, day)
-  expect Set.of(day.gardens[0].squares).size == 3
+  expect Set.of(day.gardens[varied].squares).size == kind_count
   for i, garden in shown.gardens {
     expect_seen(
       page,
@@ -500,6 +500,39 @@ test "afterwards, what's demolished is only a dashed line, over whatever takes i
       expect not above.contains(new_roof) and not above.contains(new_timber)
       expect svg.colours_at(panel, spots(shown, [shapes.at(10, 6)])) != [roof]
       expect not words(panel).has("Shed") and lines_in(panel, timber)[0].shapes().is_empty()
+    }
+  }
+}
+
+test "the ground where a shed stood is newly sunny, if it's in a garden" {
+  footprint = shapes.rectangle(10, 18, 14, 22)
+  shown = Site {
+    ..site.read(open_lawn),
+    buildings: [Building { footprint, eaves: 2000, is_demolished: true }],
+  }
+
+  for page in all_plans(shown) {
+    under = spots(shown, [shapes.at(12, 19), shapes.at(12, 21)])
+    expect svg.colours_at(panels(page)[0], under) == [roof, roof]
+    expect svg.colours_at(panels(page)[2], under)
+      == [svg.key_colour(page, "Newly sunny garden"), ""]
+  }
+}
+
+test "the key names just the new marks that a site calls for, each in a colour of its own" {
+  (is_demolished, has_new_fence) = (each(false, true), each(false, true))
+  fence = Fence { line: [shapes.at(0, 20), shapes.at(20, 20)], height: 2000 }
+  var shown = Site { ..site.read(open_lawn), fences: [Fence { ..fence, is_demolished }] }
+  if has_new_fence { shown.new_fences.push(fence) }
+  for page in all_plans(shown) {
+    below_plans = page.split_text("</svg>").list()[3]
+    for (label, colour, is_needed) in [
+      ("New fence", new_timber, has_new_fence),
+      ("Demolished", demolition, is_demolished),
+      ("Newly sunny garden", new_sun, is_demolished),
+    ] {
+      expect words(page).has(label) == is_needed
+      expect below_plans.count(colour) == if is_needed { 1 } else { 0 }
     }
   }
 }
