@@ -78,7 +78,6 @@ fn new_fences(site: Site, view: Frame) -> Html {
 }
 
 fn demolished(site: Site, view: Frame) -> Html {
-  if not site.has_demolition() { return "" }
   walls = site.demolished_buildings().map(shown => shown.footprint + [shown.footprint[0]])
   fences = site.demolished_fences().map(fence => fence.line)
 
@@ -94,20 +93,18 @@ fn plan(site: Site, view: Frame, shading: [Html], stage: Stage) -> Html {
   gardens = garden_outlines(site)
   built: List<Html> = match stage {
     :before => [standing(view, site.buildings, site.fences)]
-    :after => [
-      new_fences(site, view),
-      standing(view, site.kept_buildings(), site.kept_fences()),
-      Html.join(site.extension.map(shown => building(view, shown, new_roof))),
-      demolished(site, view),  // It goes last, so that nothing that takes its place can hide it.
-    ]
+    :after => [new_fences(site, view), standing(view, site.kept_buildings(), site.kept_fences())]
+      + site.extension.map(shown => building(view, shown, new_roof))
   }
 
+  // This goes over whatever takes its place, and over the garden's outline that a fence follows.
+  gone: Html = if stage is :after and site.has_demolition() { demolished(site, view) } else { "" }
   places = numbering.places(site.gardens, view)
   numbers = List.filled_by(places.size, i => garden_number(view, places[i], i + 1))
   """
     <rect width="{frame.panel_width}" height="{frame.panel_height}" fill="{ground}"/>
     {fill(view, gardens, lawn)}{Html.join(shading)}{built}<path d="{view.shapes(gardens)}" fill="none" stroke="#1d7a2e" stroke-width="0.35" stroke-dasharray="1.6 1"/>
-    {numbers}
+    {gone}{numbers}
     """
 }
 

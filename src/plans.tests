@@ -497,7 +497,7 @@ test "afterwards, what's demolished is only a dashed line, over whatever takes i
       expect dashes != lines_in(panel, "#1d7a2e")[0].attribute("stroke-dasharray")
 
       above = panel.cut_text(colour).1 else panic("it's there")
-      expect not above.contains(new_roof) and not above.contains(new_timber)
+      expect not above.contains("<path") and not above.contains("<rect")
       expect svg.colours_at(panel, spots(shown, [shapes.at(10, 6)])) != [roof]
       expect not words(panel).has("Shed") and lines_in(panel, timber)[0].shapes().is_empty()
     }
