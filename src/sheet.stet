@@ -34,6 +34,8 @@ const line_height = 5
 const key_columns = 4
 const name_width = 92
 const name_length = 42
+const max_equal_columns = 11
+const min_column_length = 12
 
 // A line has room for this many characters that are about as wide as a W, the widest letter.
 const title_length = 100
@@ -178,22 +180,38 @@ fn shortened(name: Str) -> Text {
   short + "…"
 }
 
+// Where each column ends. If equal columns would be too narrow for the longer headings, those get
+// more of the room.
+fn column_ends(headings: [Text]) -> List<Int> {
+  shares: List<Int> = headings.map(heading => {
+    if headings.size <= max_equal_columns {
+      1
+    } else {
+      max(heading.char_count(), min_column_length)
+    }
+  })
+
+  left = margin + name_width
+  List.filled_by(shares.size, i => left + shares[..i + 1].sum() * (right - left) / shares.sum())
+}
+
 fn Sheet.table(self, site: Site, table_top: Int) -> Html {
+  ends = column_ends(@columns)
   rows = List.filled_by(@rows.size, i => {
-    row("({i + 1}) {shortened(site.gardens[i].name)}", @rows[i], table_top + (i + 1) * line_height)
+    name = "({i + 1}) {shortened(site.gardens[i].name)}"
+    row(name, @rows[i], ends, table_top + (i + 1) * line_height)
   })
 
   """
-    <g font-weight="bold">{row("Garden", @columns, table_top)}</g>
+    <g font-weight="bold">{row("Garden", @columns, ends, table_top)}</g>
     <path d="M{margin} {table_top}.9H{right}" stroke="{ink}" stroke-width="0.2"/>
     {rows}
     """
 }
 
-fn row(name: Str, cells: [Text], y: Int) -> Html {
+fn row(name: Str, cells: [Text], ends: [Int], y: Int) -> Html {
   figures: List<Html> = List.filled_by(cells.size, i => {
-    x = margin + name_width + (i + 1) * (right - margin - name_width) / cells.size
-    "<text x='{x}' y='{y}' text-anchor='end'>{cells[i]}</text>"
+    "<text x='{ends[i]}' y='{y}' text-anchor='end'>{cells[i]}</text>"
   })
 
   "<text x='{margin}' y='{y}'>{name}</text>{figures}\n"

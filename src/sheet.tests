@@ -1,5 +1,7 @@
 // Measures finished sheets, as the officer would with a ruler and a protractor.
 import ./plans
+import ./shadow { Fence }
+import ./shapes { at }
 import ./study
 import ./svg { Spot }
 
@@ -242,5 +244,32 @@ test "a sheet grows only once its title has used up the room on A3" {
   (lines, heights) = each((6, [297.0, 297.0]), (7, [297.0, 299.0]), (8, [299.0, 304.0]))
   for i, page in titled("W".repeat(100 * lines)) {
     expect page.contains("viewBox=\"0 0 420 {heights[i]}\"")
+  }
+}
+
+test "the words of the key, the table and the notes are well apart, and on the sheet" {
+  fence = Fence { line: [at(0, 0), at(6, 0)], height: 4000 }
+  var shown = lawn(6, name: "THE REAR GARDEN AND PATIO OF NUMBER TWELVE")
+  shown.fences.push(Fence { ..fence, is_demolished: each(false, true) })
+  if each(false, true) { shown.new_fences.push(fence) }
+  (lines, gardens) = each((1, 1), (9, 12))
+  shown.title = "W".repeat(100 * lines)
+  shown.gardens = List.filled(gardens, shown.gardens[0])
+  for page in sheets_of(shown) {
+    tags = svg.tags(page)
+    panel = tags.last_where(tag => tag.name == "svg") else panic("there's a panel")
+    paper = tags.first_where(tag => tag.name == "rect") else panic("there's a background")
+    below_plans = page.split_text("</svg>").list()[3]
+    texts = svg.tags(below_plans).filter(tag => tag.name == "text" and tag.text != "N")
+    for i, text in texts {
+      (from, to) = text.extent()
+      y = text.number("y")
+      expect 12.0 <= from and to <= 408.001
+      expect panel.number("y") + 184.0 <= y <= paper.number("height") - 12.0
+      for other in texts[..i] {
+        if (other.number("y") - y).abs() >= 4.0 { continue }
+        expect other.extent().1 + 2.0 <= from or to + 2.0 <= other.extent().0
+      }
+    }
   }
 }

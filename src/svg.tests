@@ -167,6 +167,32 @@ pub fn Tag.right_edge(self) -> F64 {
   @number("x") + F64(thousandths) * @number("font-size") / 1000.0
 }
 
+// The widths of a to z in bold, which is never narrower than plain type.
+const bold_widths = [
+  556, 611, 556, 611, 556, 333, 611, 611, 278, 278, 556, 278, 889, 611, 611, 611, 611, 389, 556,
+  333, 611, 556, 778, 556, 556, 500,
+]
+
+// The furthest that a text in the key, the table or the notes can reach, to the left and right.
+pub fn Tag.extent(self) -> (F64, F64) {
+  thousandths = @text.char_list().sum(letter => match letter {
+    'a'..='z' => bold_widths[Int(letter) - 'a']
+    'A'..='Z' => capital_widths[Int(letter) - 'A'] + 56
+    '0'..='9' => 556
+    ' ' | '.' | '(' | ')' => 333
+    else => 1000
+  })
+
+  width = F64(thousandths) * 3.2 / 1000.0
+  left = match @attribute("text-anchor") {
+    "end" => @number("x") - width
+    "middle" => @number("x") - width / 2.0
+    else => @number("x")
+  }
+
+  (left, left + width)
+}
+
 // Every tag from a sheet's heading on, as it would be if all of that were moved up the paper.
 pub fn below_title(svg: Str, raised_by: F64 = 0.0) -> List<Tag> {
   all = tags(svg)
