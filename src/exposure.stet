@@ -48,6 +48,21 @@ pub fn count(squares: [Exposure]) -> Counts {
   Counts { sunny, already_shaded: still_shaded + newly_sunny, newly_shaded, newly_sunny }
 }
 
+// If the same squares were sunny before, and none is worse off after, then no count is worse.
+pub proof fn brighter_squares_count_better(squares: [Exposure], brighter: [Exposure]) {
+  require brighter.size == squares.size
+  require every i, square in squares {
+    brighter[i].is_sunny_before == square.is_sunny_before
+      and (if square.is_sunny_after { brighter[i].is_sunny_after })
+  }
+
+  claim brighter.count(square => square is :still_shaded | :newly_sunny)
+    == squares.count(square => square is :still_shaded | :newly_sunny)
+  claim brighter.count(square => square is :sunny) >= squares.count(square => square is :sunny)
+  claim brighter.count(square => square is :newly_sunny)
+    >= squares.count(square => square is :newly_sunny)
+}
+
 // Compares the shade before the works with the shade after them. Each list says which squares are
 // in the shade of those things.
 pub fn subtract(kept: [Bool], demolished: [Bool], extension: [Bool]) -> List<Exposure> {

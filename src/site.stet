@@ -93,6 +93,18 @@ pub fn read(source: [u8]) -> Site {
     }
   }
 
+  // Just what she marked is demolished.
+  claim if succeeds {
+    any json.decode_strict<SiteFile> returned file {
+      result.buildings.size == file.buildings.size
+        and result.fences.size == file.fences.size
+        and (every i, entry in file.buildings {
+          result.buildings[i].is_demolished == entry.demolish
+        })
+        and (every i, entry in file.fences { result.fences[i].is_demolished == entry.demolish })
+    }
+  }
+
   file = json.decode_strict<SiteFile>(source, accepts_non_finite: false) catch e {
     fail Mistake { place: e.path, reason: "{e.reason}" }
   }
@@ -135,6 +147,11 @@ fn check_dates(dates: [time.Date]) {
 }
 
 fn buildings(entries: [Standing<BuildingEntry>]) -> List<Building> {
+  claim if succeeds {
+    result.size == entries.size
+      and every i, entry in entries { result[i].is_demolished == entry.demolish }
+  }
+
   List.filled_by(entries.size, i => {
     building = survey.building(entries[i].entry.value, "buildings[{i}]")
     Building { ..building, is_demolished: entries[i].demolish }
@@ -146,6 +163,11 @@ fn extension(entries: [BuildingEntry]) -> List<Building> {
 }
 
 fn fences(entries: [Standing<FenceEntry>]) -> List<Fence> {
+  claim if succeeds {
+    result.size == entries.size
+      and every i, entry in entries { result[i].is_demolished == entry.demolish }
+  }
+
   List.filled_by(entries.size, i => {
     fence = survey.fence(entries[i].entry.value, "fences[{i}]")
     Fence { ..fence, is_demolished: entries[i].demolish }

@@ -293,3 +293,48 @@ pub proof fn blame_needs_new_shadow(
 
   claim squares[square] is not :newly_shaded
 }
+
+// Works that cast the very shadow that they remove gain and lose nothing.
+pub proof fn rebuilding_changes_nothing(
+  site: Site,
+  grid: Grid,
+  day: [Scene],
+  squares: [Exposure],
+  square: Int,
+) {
+  require is_sorted_fairly(site, grid, day, squares), 0 <= square < squares.size
+  require every scene in day {
+    is_under(grid, scene.extension, square) == is_under(grid, scene.demolished, square)
+  }
+
+  claim squares[square] is not (:newly_shaded | :newly_sunny)
+  claim sun_after(grid, day, square) == sun_before(grid, day, square)
+}
+
+// Demolishing more leaves each square the sun that it had before, and no less afterwards. That
+// never adds a newly shaded square or a flag.
+pub proof fn more_sun_never_adds_blame(
+  site: Site,
+  grid: Grid,
+  day: [Scene],
+  squares: [Exposure],
+  cleared_day: [Scene],
+  cleared: [Exposure],
+) {
+  require is_sorted_fairly(site, grid, day, squares)
+  require is_sorted_fairly(site, grid, cleared_day, cleared), grid.size <= Size.max_items()
+  require every i in 0..grid.size {
+    sun_before(grid, cleared_day, i) == sun_before(grid, day, i)
+      and sun_after(grid, cleared_day, i) >= sun_after(grid, day, i)
+  }
+
+  claim every i, square in cleared {
+    if square is :newly_shaded { squares[i] is :newly_shaded }
+  }
+
+  claim if threshold.judge(exposure.count(cleared), site.threshold) is :flagged {
+    threshold.judge(exposure.count(squares), site.threshold) is :flagged
+  }
+
+  exposure.brighter_squares_count_better(squares, cleared)
+}
