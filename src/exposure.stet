@@ -80,11 +80,12 @@ pub fn subtract(kept: [Bool], demolished: [Bool], extension: [Bool]) -> List<Exp
   })
 }
 
-// A square's minutes of sun, before the works and after them.
-pub data Sunlight { before: Size = 0, after: Size = 0 }
+// A square's minutes of sun, before the works and after them. Adding to these is most of a study's
+// work, and keeping them small makes it quicker.
+pub data Sunlight { before: u16 = 0, after: u16 = 0 }
 
 // Adds a stretch of the day, through which the squares were as `now` says.
-pub fn add_minutes(edit squares: [Sunlight], now: [Exposure], minutes: Size) {
+pub fn add_minutes(edit squares: [Sunlight], now: [Exposure], minutes: u16) {
   require squares.size == now.size
 
   claim every i in 0..now.size {
@@ -95,8 +96,8 @@ pub fn add_minutes(edit squares: [Sunlight], now: [Exposure], minutes: Size) {
   }
 
   for i, edit square in squares {
-    square.before += if now[i].is_sunny_before { minutes } else { 0 }
-    square.after += if now[i].is_sunny_after { minutes } else { 0 }
+    square.before += if now[i] is :sunny | :newly_shaded { minutes } else { 0 }
+    square.after += if now[i] is :sunny | :newly_sunny { minutes } else { 0 }
   }
 }
 

@@ -156,7 +156,7 @@ fn sunlight(grid: Grid, day: [Scene], step: Step) -> List<Sunlight> {
         and squares[i].before == step * sun_before(grid, day[..at], i)
     }
 
-    exposure.add_minutes(edit squares, compare(grid, scene), step)
+    exposure.add_minutes(edit squares, compare(grid, scene), u16(step))
   }
 
   squares
@@ -201,8 +201,8 @@ fn assess(site: Site, garden: Garden, day: [Scene]) -> Finding {
     squares,
     counts,
     verdict: threshold.judge(counts, site.threshold),
-    minutes_before: minutes.sum(square => square.before),
-    minutes_after: minutes.sum(square => square.after),
+    minutes_before: minutes.sum(square => Int(square.before)),
+    minutes_after: minutes.sum(square => Int(square.after)),
   }
 }
 
