@@ -23,10 +23,11 @@ None.
 - A threshold is a share of the garden, a share of its former sunny area, or both. There's none on hours lost, so a
   garden that loses no sunny area isn't flagged, even if its darker ground loses sun. The mean hours show that loss.
 - `north` is optional, and is never worked out for me, even from National Grid coordinates.
-- Outside `buildings` and `fences`, even `"demolish": false` is refused. `null` is refused everywhere.
+- Outside `buildings` and `fences`, even `"demolish": false` is refused. `"demolish": null` always is.
 - A new fence doesn't replace an old one on the same line, unless the old one is marked for demolition.
 - On an hour's "New shade" plan, ground that gains the sun but is in no garden is left plain, like other sunny ground.
 - The key names newly sunny garden and the dashed line whenever anything is demolished, even if no square gains.
+- A wall that two demolished things share, to within 1.5 cm, is dashed once.
 - A square belongs to a garden if its centre is inside the outline, and is shaded if its centre is. A garden's
   area in the tables is that of its squares, so it can differ slightly from the outline's.
 - Ground under a building is shaded. To leave a shed out of a garden, draw the outline around it.
@@ -49,6 +50,7 @@ None.
 - A title's line has room for ordinary English in capitals. One that's full of characters as wide as a W, or wider,
   such as Chinese, can still cross the margin or the edge.
 - Each extra line of a title moves the rest of the sheet down 5 mm, and takes the room of one garden's row. With more
-  than six or seven such lines and gardens in all, a sheet is longer than A3, and keeps its scale.
+  than six or seven such lines and gardens in all, a sheet is longer than A3, and keeps its scale. A third row of
+  the key, and the note on newly sunny squares, each take the room of a row too.
 - `summary.txt` is saved last, so a folder without it is incomplete.
 - If two runs race for one folder, one gets it. The other saves nothing there, and exits with 2 or 3.

@@ -44,9 +44,10 @@ The rest may be left out.
 
 | Field | Meaning | Default |
 |-|-|-|
-| `buildings` | The existing buildings | none |
-| `fences` | Each has a `line` of points and a `height` | none |
-| `threshold` | `percent_of_garden`, `percent_of_former` or both. Each is a percentage: 0, or from 1.1 to 100. For "0.8 times its former value", write 80. A value above 0 and at most 1 is refused, since it looks like a fraction. A garden is flagged if it loses sunny area and ends up below all that you give | nothing is flagged |
+| `buildings` | The existing buildings. Any may have `"demolish": true` | none |
+| `fences` | The existing fences. Each has a `line` of points and a `height`, and may have `"demolish": true` | none |
+| `new_fences` | Proposed fences, each with a `line` and a `height`. Their shade counts as the extension's | none |
+| `threshold` | `percent_of_garden`, `percent_of_former` or both. Each is a percentage: 0, or from 1.1 to 100. For "0.8 times its former value", write 80. A value above 0 and at most 1 is refused, since it looks like a fraction. A garden is flagged if its sunny area shrinks overall and ends up below all that you give | nothing is flagged |
 | `north` | The direction of true north, in degrees clockwise from the top of the plan | 0 |
 | `lowest_sun` | Sun below this many degrees isn't counted or drawn | 0 |
 | `square` | The side of a sample square | 0.1 |
@@ -59,32 +60,63 @@ ridge runs from the middle of one gable to the middle of the other. For a hip, a
 centre or another shape, give the ridge's two ends as `ridge_line`.
 Enter each wing of an L-shaped house with a pitched roof as a separate building.
 
-The ground is taken to be level, the sky clear, and buildings and fences solid from the ground up. All of
-`buildings` and `fences` stand both before and after, so a proposal can't knock anything down. If the extension
+The ground is taken to be level, the sky clear, and buildings and fences solid from the ground up. If the extension
 is already built, leave it out of `buildings`, or its shade will count as already there.
+
+## Demolition and new fences
+A building or fence with `"demolish": true` stands before the works, and is gone after. If only a part comes
+down, enter that part as a building or fence of its own. [This example](examples/garage.json) demolishes a garage:
+
+    tmp/main examples/garage.json --out tmp/garage
+
+Its table for March is:
+
+    21 March 2027
+                   Area      All  Still  Already   Newly  Newly  % sunny  % sunny    % of  Mean h  Mean h
+    Garden           m²  squares  sunny   shaded  shaded  sunny   before    after  former  before   after  Result
+    No. 12        66.00      264    111      123      30     17     53.4     48.4    90.7     2.0     2.4  not flagged
+    No. 12 patio  30.00      120     39       53      28      0     55.8     32.5    58.2     1.6     1.5  FLAGGED
+
+When anything is demolished, every table has "Newly sunny", for the squares that are sunny only after the works.
+They're among the already shaded. The sunny area after is still sunny plus newly sunny, so "% of former" can pass
+100. With a threshold, a garden that loses squares but gains at least as many has "no net loss". Over a day, sun
+that a square gains at one time can make up for sun that it loses at another.
+
+To replace a fence, demolish the old one and add a new one:
+
+    "fences": [{ "line": [[6, 8], [6, 19]], "height": 3, "demolish": true }],
+    "new_fences": [{ "line": [[6, 8], [6, 19]], "height": 1.8 }],
+
+On the "Proposed" and "New shade" plans, what's demolished is a dashed red line, and a new fence is purple.
+"New shade" shows newly sunny garden in turquoise.
 
 ## What's proved and what's tested
 The proofs cover every run that finishes. They don't show that it can't crash.
 
 Proved of each date's findings, given where the sun is and which squares each shadow covers:
-- The existing shadow is cast by your buildings and fences alone. Every hour and every step of the date is
-  sampled once, if the sun is high enough then, and no other moment is.
-- At each hour, a garden's already shaded count is all its squares in the existing shadow. Its newly shaded
-  count is just those in the extension's shadow and outside the existing one.
-- Over a day, a square is newly shaded just when it had your hours of sun and the extension leaves it short.
-  So a square that the extension never takes the sun from is never newly shaded.
+- The shadow before is cast by your buildings and fences alone. The shadow after is cast by those that aren't
+  demolished, the extension and the new fences. Every hour and every step of the date is sampled once, if the
+  sun is high enough then, and no other moment is.
+- At each hour, a garden's already shaded count is all its squares in the shadow before. Its newly shaded
+  count is those that are shaded only after, and its newly sunny count those that are shaded only before.
+- Over a day, a square is newly shaded just when it had your hours of sun and the works leave it short, and
+  newly sunny just when it's the other way round. So a square that the works never take the sun from is never
+  newly shaded.
+- A square's day is unchanged if what's built shades it just when what's demolished did. And if every square has
+  the same sun before and no less after, the day gains no newly shaded square or flag. That rebuilding something
+  as it was, or demolishing one more thing, has that effect on the shadows is only tested.
 - Each garden's three counts add up to its number of squares, for each hour and each day.
-- A garden is flagged exactly when you gave a threshold, the extension takes some sunny area, and what's left
+- A garden is flagged exactly when you gave a threshold, its own sunny area shrinks overall, and the area after
   is below that threshold. Rounding a percentage never puts it on the wrong side.
 - If the extension shrinks a garden's sunny area to a hundredth of what it was, or less, any threshold flags it,
   unless one of the threshold's percentages is 0. Refusing a fraction by name is only tested.
 
 Also proved:
-- The threshold, hours and dates are those that were decoded from the site file. The summary and both CSV
-  files are made from that site, and from each date's own findings. Putting the figures in their rows and
-  columns is only tested.
-- The scale and position that are chosen leave room on a panel for every garden and the whole extension.
-  Drawing at that scale, and printing it on the sheet, are only tested.
+- The threshold, hours, dates and marks for demolition are those that were decoded from the site file. The
+  summary and both CSV files are made from that site, and from each date's own findings. Putting the figures
+  in their rows and columns is only tested.
+- The scale and position that are chosen leave room on a panel for every garden, the whole extension, every new
+  fence and all that's demolished. Drawing at that scale, and printing it on the sheet, are only tested.
 - If a file can't be saved, saving the study fails. Reporting that with exit code 3 is only tested.
 
 The compiler checks that the only ways the program changes files are to make folders and save new files. It's
@@ -94,11 +126,13 @@ Only tested:
 - **The sun's position,** against published figures and a second method from 1900 to 2100. Both were written
   from memory, and the results haven't been compared with another shadow tool.
 - **Shadows and squares,** against traced rays and a test of each square's centre by itself.
+- **Demolition and new fences,** against separate studies of what stands today and what would then stand.
 - **The tables,** against a wall whose shadow is known. Each garden and date must also get the same figures
   in a large study as in one of its own, in every file. Areas and mean hours are only tested.
 - **The plans,** by reading them back: each square's colour against the key, the printed scale and the scale
   bar against a garden's width, and the north arrow against a noon shadow. A building's name must hide no
-  ground, and one garden's number mustn't hide another's.
+  ground, and one garden's number mustn't hide another's. The dashed line must be over whatever takes its place,
+  and the words of the key, table and notes must be apart, by Helvetica's widths.
 - **A long title,** which must be whole and inside the margins by Helvetica's widths for capitals, with the rest
   of the sheet moved down to clear it.
 - **Clock times,** in file names, headings and `hourly.csv`.
