@@ -1,7 +1,10 @@
 # Notes
 
 ## Open questions about the spec
-None.
+1. With `whole_percentages`, what should a row show when the nearest whole number would contradict its result? Against
+   a threshold of 50, a garden that keeps 49.6% would read "50 … FLAGGED". The ticket asks for the nearest, but rule 4
+   forbids that, and the rule was kept: the row shows 49. So quote the table, since rounding `daily.csv` by hand gives
+   50. The other choices are to show 49.6 in just those rows, or to drop rule 4 for whole percentages.
 
 ## Rules that must always hold
 1. Ground that was already shaded is never counted as newly shaded.
@@ -17,6 +20,8 @@ None.
 9. The figures before count just what stands today, and the figures after count just what would then stand. So
    rebuilding something exactly as it was gains and loses nothing.
 10. Marking one more thing for demolition never adds a newly shaded square or a flag.
+11. `whole_percentages` changes only how the three percentages are written, and never a count, area, mean or result.
+12. The printed table, the summary and a day's sheet show the same percentages for a garden.
 
 ## Other rules
 - The plans are hourly, but sun is counted by the minute unless `step_minutes` says otherwise.
@@ -35,8 +40,13 @@ None.
 - The hours of sun needn't be in one stretch. Exactly the hours, or exactly the threshold, is enough.
 - The sun counts once its whole disc is above the horizon. Refraction is ignored.
 - Times are on the UK's clocks, in GMT or BST (or BDST, in the double summer time of the 1940s).
-- Percentages are rounded down to one decimal place, and a threshold may have one place. `sun_hours` and
-  `square` may have two. Other lengths are rounded to the millimetre.
+- Percentages are rounded down to one decimal place, unless they're whole, and a threshold may have one place.
+  `sun_hours` and `square` may have two. Other lengths are rounded to the millimetre.
+- A whole percentage is the nearest, with a half going up, unless the row would then break rule 4. In a FLAGGED row,
+  a figure goes down if it would reach its threshold, or make "% of former" 100. In a "not flagged" row where no figure
+  would reach its threshold, those that really do go up. "% sunny before" is always the nearest, so in such a row it
+  can be 1 below "% sunny after", though the garden lost a little.
+- `"whole_percentages": null` is refused.
 - A ridge may end up to 5 cm outside its walls, and a pitched building's corner may be 5 cm out of line.
 - Dates run from 1900 to 2100, heights up to 1,000 m, and coordinates to 1,300 km from the origin. The box
   around one garden may span 10 million squares. An unknown field, or a repeated date or garden name, is refused.
