@@ -77,6 +77,53 @@ pub fn judge(counts: Counts, threshold: Threshold?) -> Verdict {
   :flagged
 }
 
+// A garden's three shares as whole percentages. `of_former` is none if nothing was sunny before.
+pub data WholeShares { before: Int, after: Int, of_former: Int? }
+
+// A half goes up.
+fn nearest_percent(part: Int, whole: Int) -> Int {
+  require part >= 0, whole > 0
+
+  (share(part, whole).units + 5) / 10
+}
+
+fn reaches(percent: Int, least: Percent?) -> Bool {
+  least is some(given) and percent * 10 >= given.units
+}
+
+// Each share is the nearest whole percentage, unless the row would then contradict its verdict. In
+// that case, a share that rounding took across its threshold is rounded the other way.
+pub fn whole_shares(counts: Counts, threshold: Threshold?) -> WholeShares {
+  require counts.total() > 0
+
+  garden = counts.total()
+  former = counts.formerly_sunny()
+  sunny = counts.sunny_after()
+  before = nearest_percent(former, garden)
+  var after = nearest_percent(sunny, garden)
+  if former == 0 { return WholeShares { before, after, of_former: none } }
+
+  var of_former = nearest_percent(sunny, former)
+  given = threshold else return WholeShares { before, after, of_former }
+  after_reaches = reaches(after, given.percent_of_garden)
+  former_reaches = reaches(of_former, given.percent_of_former)
+  match judge(counts, given) {
+    :flagged => {
+      if after_reaches { after -= 1 }
+
+      // A flagged garden has shrunk, which 100% of its former area would deny.
+      if former_reaches or of_former == 100 { of_former -= 1 }
+    }
+    :not_flagged if not after_reaches and not former_reaches => {
+      if meets(sunny, garden, given.percent_of_garden) { after += 1 }
+      if meets(sunny, former, given.percent_of_former) { of_former += 1 }
+    }
+    else => {}
+  }
+
+  WholeShares { before, after, of_former }
+}
+
 // More new shade, or less new sun, never gets a flagged garden off.
 pub proof fn more_shade_stays_flagged(counts: Counts, worse: Counts, threshold: Threshold) {
   require worse.already_shaded == counts.already_shaded, worse.sunny <= counts.sunny
