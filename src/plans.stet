@@ -235,7 +235,9 @@ pub fn day_plan(site: Site, day: Day) -> Text {
     key: key + site_key(site),
     columns: columns.map(column => Text("{column.group} {column.heading}".trim())),
     rows: List.filled_by(site.gardens.size, i => {
-      columns.map(column => column.cell(site, site.gardens[i], day.gardens[i]))
+      columns.map(
+        column => column.cell(site, site.gardens[i], day.gardens[i], site.whole_percentages)
+      )
     }),
     notes: [wording.rule(site), wording.method(site)] + wording.further_notes(site),
   }.svg(site, view)

@@ -35,6 +35,7 @@ data SiteFile {
   lowest_sun: Altitude = 0.0,
   square: SquareSide = 0.1,
   step_minutes: Step = 1,
+  whole_percentages: Bool = false,
   buildings: List<Standing<BuildingEntry>> = [],
   extension: List<BuildingEntry>,
   fences: List<Standing<FenceEntry>> = [],
@@ -58,6 +59,7 @@ pub data Site {
   lowest_sun: F64,     // Sun below this altitude, in degrees, isn't counted.
   square: SquareSide,  // In metres.
   step_minutes: Step,
+  whole_percentages: Bool = false,
   buildings: List<Building>,  // These and `fences` all stand today, even if they're to come down.
   extension: List<Building>,
   fences: List<Fence>,
@@ -124,6 +126,7 @@ pub fn read(source: [u8]) -> Site {
     lowest_sun: file.lowest_sun,
     square: file.square,
     step_minutes: file.step_minutes,
+    whole_percentages: file.whole_percentages,
     buildings: buildings(file.buildings),
     extension: extension(file.extension),
     fences: fences(file.fences),

@@ -267,3 +267,14 @@ test "a misspelled demolish doesn't leave something standing" {
   expect refusal(`"height": 1.8`, `"height": 1.8, "demolsh": true`)
     .starts_with("fences[0].demolsh ")
 }
+
+test "whole_percentages is off unless it's true" {
+  expect not read(least).whole_percentages
+  expect with_field(`"whole_percentages": false`) == read(least)
+  expect with_field(`"whole_percentages": true`) == Site { ..read(least), whole_percentages: true }
+}
+
+test "whole_percentages has to be true or false" {
+  value = each("null", "0", "1", `"true"`, `"yes"`, "[true]", `true, "whole_percentages": false`)
+  expect refusal(`"north": 290`, `"whole_percentages": ` + value).starts_with("whole_percentages ")
+}

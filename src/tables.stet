@@ -28,7 +28,13 @@ pub fn columns(site: Site) -> List<Column> {
 
 pub fn Column.is_number(self) -> Bool { self is not (:garden | :verdict) }
 
-pub fn Column.cell(self, site: Site, garden: Garden, finding: Finding) -> Text {
+pub fn Column.cell(
+  self,
+  site: Site,
+  garden: Garden,
+  finding: Finding,
+  whole_percentages: Bool,
+) -> Text {
   counts = finding.counts
   squares = garden.grid.size
   match self {
@@ -39,19 +45,19 @@ pub fn Column.cell(self, site: Site, garden: Garden, finding: Finding) -> Text {
     :already_shaded => "{counts.already_shaded}"
     :newly_shaded => "{counts.newly_shaded}"
     :newly_sunny => "{counts.newly_sunny}"
-    :percent_before => wording.share(counts.formerly_sunny(), squares)
-    :percent_after => wording.share(counts.sunny_after(), squares)
-    :percent_of_former => wording.share(counts.sunny_after(), counts.formerly_sunny())
+    :percent_before => wording.shares(site, counts, whole_percentages).before
+    :percent_after => wording.shares(site, counts, whole_percentages).after
+    :percent_of_former => wording.shares(site, counts, whole_percentages).of_former
     :mean_hours_before => wording.mean_hours(finding.minutes_before, squares)
     :mean_hours_after => wording.mean_hours(finding.minutes_after, squares)
     :verdict => finding.verdict.label
   }
 }
 
-fn garden_rows(site: Site, day: Day) -> List<List<Text>> {
+fn garden_rows(site: Site, day: Day, whole_percentages: Bool) -> List<List<Text>> {
   shown = columns(site)
   List.filled_by(site.gardens.size, i => {
-    shown.map(column => column.cell(site, site.gardens[i], day.gardens[i]))
+    shown.map(column => column.cell(site, site.gardens[i], day.gardens[i], whole_percentages))
   })
 }
 
@@ -72,7 +78,8 @@ pub fn summary(site: Site, days: [Day]) -> Text {
     columns(site).map(column => if column.is_number() { unicode.Align.right } else { :left })
   for day in days {
     text.add("\n{wording.date(day.date)}\n")
-    text.add(unicode.format_table(copy headings + garden_rows(site, day), alignments))
+    rows = garden_rows(site, day, site.whole_percentages)
+    text.add(unicode.format_table(copy headings + rows, alignments))
   }
 
   text
@@ -86,7 +93,10 @@ pub fn daily_csv(site: Site, days: [Day]) -> Text {
   leading: List<Text> = ["date", "sun_hours"]
   sheet.write_row(leading + columns(site).map(column => Text(column.name)))
   for day in days {
-    for row in garden_rows(site, day) { sheet.write_row(["{day.date}", "{site.sun_hours}"] + row) }
+    // The officer does her own sums with these, so they keep their tenths.
+    for row in garden_rows(site, day, whole_percentages: false) {
+      sheet.write_row(["{day.date}", "{site.sun_hours}"] + row)
+    }
   }
 
   byte_order_mark + sheet.take_text()

@@ -2,6 +2,7 @@
 import time
 import tzdata
 import zone
+import ./exposure { Counts }
 import ./site { Site }
 import ./threshold
 
@@ -28,8 +29,28 @@ pub fn area(site: Site, squares: Int) -> Text {
 }
 
 // A percentage without its sign, or n/a if there's nothing to take a share of.
-pub fn share(part: Size, whole: Size) -> Text {
+fn share(part: Size, whole: Size) -> Text {
   if whole == 0 { "n/a" } else { threshold.share(part, whole).text() }
+}
+
+// The three percentages in a garden's row.
+pub data Shares { before: Text, after: Text, of_former: Text }
+
+pub fn shares(site: Site, counts: Counts, are_whole: Bool) -> Shares {
+  if are_whole {
+    rounded = threshold.whole_shares(counts, site.threshold)
+    return Shares {
+      before: "{rounded.before}",
+      after: "{rounded.after}",
+      of_former: if rounded.of_former is some(percent) { "{percent}" } else { "n/a" },
+    }
+  }
+
+  Shares {
+    before: share(counts.formerly_sunny(), counts.total()),
+    after: share(counts.sunny_after(), counts.total()),
+    of_former: share(counts.sunny_after(), counts.formerly_sunny()),
+  }
 }
 
 pub fn mean_hours(minutes: Int, squares: Int) -> Text {
