@@ -9,14 +9,19 @@ const example: Str = embed "../examples/acacia-road.json"
 type Squares = Int where 0 <= it <= 400
 type Nudge = Int where -1 <= it <= 1
 
-// The cells of a garden's row, by their names in daily.csv.
-fn row(counts: Counts, given: Threshold) -> Map<Text, Text> {
+// A site with one garden, and a day on which it has these counts.
+fn strip(counts: Counts, given: Threshold) -> (Site, Day) {
   outline = rectangle(0, 0, counts.total(), 1)
   garden = Garden { name: "Strip", outline, grid: Grid.new(outline, geometry.metre) }
   shown = Site { ..site.read(example), square: 1, threshold: given, gardens: [garden] }
   verdict = threshold.judge(counts, given)
   finding = Finding { squares: [], counts, verdict, minutes_before: 0, minutes_after: 0 }
-  day = Day { date: shown.dates[0], hours: [], gardens: [finding] }
+  (shown, Day { date: shown.dates[0], hours: [], gardens: [finding] })
+}
+
+// The cells of a garden's row, by their names in daily.csv.
+fn row(counts: Counts, given: Threshold) -> Map<Text, Text> {
+  (shown, day) = strip(counts, given)
   [names, cells] = csv.rows(daily_csv(shown, [day]), ',') else panic("there's one garden")
   Map.of_pairs(List.filled_by(names.size, i => (names[i], cells[i])))
 }
@@ -70,6 +75,25 @@ test "with sun gained, a row says FLAGGED just when its percentages show a loss 
   is_under = tenths(cells["percent_after"]) < of_garden.units
   expect (cells["verdict"] == "no net loss") == not has_shrunk
   expect (cells["verdict"] == "FLAGGED") == (has_shrunk and is_under)
+}
+
+test "with whole percentages, the summary says FLAGGED just when they're under the threshold" (
+  sunny: Squares,
+  already_shaded: Squares,
+  lost: Squares,
+  garden_nudge: Nudge,
+  former_nudge: Nudge,
+) {
+  counts = Counts { sunny, already_shaded, newly_shaded: lost + 1 }
+  of_garden = near(sunny, counts.total(), garden_nudge)
+  of_former = near(sunny, sunny + lost + 1, former_nudge)
+  (shown, day) =
+    strip(counts, Threshold { percent_of_garden: of_garden, percent_of_former: of_former })
+  printed = summary(Site { ..shown, whole_percentages: true }, [day])
+  cells = printed.lines()[8].words().list()
+  [after, kept] = cells[7..9].filter_map(cell => cell.to_int()) else panic("they're whole numbers")
+  is_under = after * 10 < of_garden.units and kept * 10 < of_former.units
+  expect printed.ends_with(if is_under { "  FLAGGED\n" } else { "  not flagged\n" })
 }
 
 test "a name stays in its own cell, and a spreadsheet won't run it" {

@@ -84,6 +84,8 @@ pub data WholeShares { before: Int, after: Int, of_former: Int? }
 fn nearest_percent(part: Int, whole: Int) -> Int {
   require part >= 0, whole > 0
 
+  claim (2 * result - 1) * whole <= part * 200 < (2 * result + 1) * whole
+
   (share(part, whole).units + 5) / 10
 }
 
@@ -91,10 +93,48 @@ fn reaches(percent: Int, least: Percent?) -> Bool {
   least is some(given) and percent * 10 >= given.units
 }
 
+spec fn is_within_one(percent: Int, part: Int, whole: Int) -> Bool {
+  (percent - 1) * whole < part * 100 < (percent + 1) * whole
+}
+
+// Whether someone who holds these figures against the threshold would come to the same verdict.
+spec fn bear_out(after: Int, of_former: Int, verdict: Verdict, threshold: Threshold?) -> Bool {
+  look_below = threshold is some(given)
+    and (if given.percent_of_garden is some(least) { after * 10 < least.units })
+    and (if given.percent_of_former is some(least) { of_former * 10 < least.units })
+  match verdict {
+    :flagged => look_below and of_former < 100
+    :not_flagged => not look_below
+    :no_area_lost | :no_net_loss => of_former >= 100
+    :no_threshold => true
+  }
+}
+
 // Each share is the nearest whole percentage, unless the row would then contradict its verdict. In
 // that case, a share that rounding took across its threshold is rounded the other way.
 pub fn whole_shares(counts: Counts, threshold: Threshold?) -> WholeShares {
   require counts.total() > 0
+
+  claim result.before == nearest_percent(counts.formerly_sunny(), counts.total())
+  claim (result.of_former is none) == (counts.formerly_sunny() == 0)
+
+  // The figures never contradict the verdict, and are never a whole point from the truth.
+  claim is_within_one(result.after, counts.sunny_after(), counts.total())
+  claim if result.of_former is some(kept) {
+    is_within_one(kept, counts.sunny_after(), counts.formerly_sunny())
+      and bear_out(result.after, kept, judge(counts, threshold), threshold)
+  }
+
+  // They're the nearest, unless the nearest would contradict it.
+  claim if counts.formerly_sunny() == 0 {
+    result.after == nearest_percent(counts.sunny_after(), counts.total())
+  } else {
+    nearest_after = nearest_percent(counts.sunny_after(), counts.total())
+    nearest_kept = nearest_percent(counts.sunny_after(), counts.formerly_sunny())
+    if bear_out(nearest_after, nearest_kept, judge(counts, threshold), threshold) {
+      result.after == nearest_after and result.of_former == nearest_kept
+    }
+  }
 
   garden = counts.total()
   former = counts.formerly_sunny()
