@@ -52,6 +52,7 @@ The rest may be left out.
 | `lowest_sun` | Sun below this many degrees isn't counted or drawn | 0 |
 | `square` | The side of a sample square | 0.1 |
 | `step_minutes` | How often the sun is sampled. It must divide 60 | 1 |
+| `whole_percentages` | `true` or `false`. If it's `true`, the tables have [whole percentages](#whole-percentages), apart from `daily.csv` | `false` |
 | `title` | A heading for the table and the plans. On the plans, a line holds up to 100 characters, counting spaces. A longer title is broken at spaces, and inside a word only if that word has over 100 | |
 
 A building has a `footprint` of points, an `eaves` height, and an optional `name`. Its roof is flat
@@ -90,6 +91,20 @@ To replace a fence, demolish the old one and add a new one:
 On the "Proposed" and "New shade" plans, what's demolished is a dashed red line, and a new fence is purple.
 "New shade" shows newly sunny garden in turquoise.
 
+## Whole percentages
+With `"whole_percentages": true`, "% sunny before", "% sunny after" and "% of former" are rounded to the nearest
+whole number, and a half goes up. That's in the printed table, `summary.txt` and each day's sheet. Nothing else
+changes: `daily.csv` keeps its tenths, and gardens are still judged on their exact areas.
+
+There's one exception, so quote the table's figure. If the nearest numbers would contradict the result beside them,
+the figure at fault is rounded the other way:
+
+| Exact figure | Threshold | Result | Shown as |
+|-|-|-|-|
+| 49.6% of the garden | 50% of the garden | FLAGGED | 49, since 50 isn't under the threshold |
+| 33.4% of the garden | 33.3% of the garden | not flagged | 34, since 33 is under it |
+| 99.7% of former | 50% of the garden, which isn't met | FLAGGED | 99, since 100 would show no loss |
+
 ## What's proved and what's tested
 The proofs cover every run that finishes. They don't show that it can't crash.
 
@@ -107,7 +122,9 @@ Proved of each date's findings, given where the sun is and which squares each sh
   as it was, or demolishing one more thing, has that effect on the shadows is only tested.
 - Each garden's three counts add up to its number of squares, for each hour and each day.
 - A garden is flagged exactly when you gave a threshold, its own sunny area shrinks overall, and the area after
-  is below that threshold. Rounding a percentage never puts it on the wrong side.
+  is below that threshold. Rounding a percentage to tenths never puts it on the wrong side.
+- A garden's whole percentages never contradict its result, and each is less than one point from the exact figure.
+  They're the nearest, with a half going up, unless the nearest would contradict the result.
 - If the extension shrinks a garden's sunny area to a hundredth of what it was, or less, any threshold flags it,
   unless one of the threshold's percentages is 0. Refusing a fraction by name is only tested.
 
@@ -129,6 +146,8 @@ Only tested:
 - **Demolition and new fences,** against separate studies of what stands today and what would then stand.
 - **The tables,** against a wall whose shadow is known. Each garden and date must also get the same figures
   in a large study as in one of its own, in every file. Areas and mean hours are only tested.
+- **`whole_percentages`,** by comparing each file with and without it. The printed table, the summary and a day's
+  sheet must have the same whole figures.
 - **The plans,** by reading them back: each square's colour against the key, the printed scale and the scale
   bar against a garden's width, and the north arrow against a noon shadow. A building's name must hide no
   ground, and one garden's number mustn't hide another's. The dashed line must be over whatever takes its place,
