@@ -108,33 +108,42 @@ the figure at fault is rounded the other way:
 ## What's proved and what's tested
 The proofs cover every run that finishes. They don't show that it can't crash.
 
-Proved of each date's findings, given where the sun is and which squares each shadow covers:
+Proved of each date's findings, given where the sun is, which squares make up each garden, and which of them each
+shadow covers:
 - The shadow before is cast by your buildings and fences alone. The shadow after is cast by those that aren't
-  demolished, the extension and the new fences. Every hour and every step of the date is sampled once, if the
-  sun is high enough then, and no other moment is.
+  demolished, the extension and the new fences.
+- Every hour and every step of the date is sampled once, if the sun is high enough then, and no other moment is.
 - At each hour, a garden's already shaded count is all its squares in the shadow before. Its newly shaded
   count is those that are shaded only after, and its newly sunny count those that are shaded only before.
 - Over a day, a square is newly shaded just when it had your hours of sun and the works leave it short, and
   newly sunny just when it's the other way round. So a square that the works never take the sun from is never
   newly shaded.
-- A square's day is unchanged if what's built shades it just when what's demolished did. And if every square has
-  the same sun before and no less after, the day gains no newly shaded square or flag. That rebuilding something
-  as it was, or demolishing one more thing, has that effect on the shadows is only tested.
 - Each garden's three counts add up to its number of squares, for each hour and each day.
 - A garden is flagged exactly when you gave a threshold, its own sunny area shrinks overall, and the area after
-  is below that threshold. Rounding a percentage to tenths never puts it on the wrong side.
-- A garden's whole percentages never contradict its result, and each is less than one point from the exact figure.
-  They're the nearest, with a half going up, unless the nearest would contradict the result.
-- If the extension shrinks a garden's sunny area to a hundredth of what it was, or less, any threshold flags it,
-  unless one of the threshold's percentages is 0. Refusing a fraction by name is only tested.
+  is below each percentage that you gave.
+- If the works shrink a garden's sunny area to a hundredth of what it was, or less, any threshold flags it,
+  unless one of the threshold's percentages is 0.
+- Rebuilding something as it was gains and loses nothing over a day, provided that it casts the same shadow.
+  That it does is only tested.
+- Demolishing one more thing adds no newly shaded square or flag over a day, provided that every square then has
+  the same sun before and no less after. That it does is only tested.
+
+Proved of the rounding:
+- Rounding to tenths never puts "% sunny after" or "% of former" on the wrong side of your threshold.
+- As whole percentages, those two figures never contradict the result when you hold them against your threshold.
+  But they can hide a very small loss: a row can read 58 before, 59 after and 100 of former.
+- Each whole percentage is less than one point from the exact figure. All three are the nearest, with a half going
+  up, unless the row would then contradict its result. That just the figure at fault is then changed is only tested.
 
 Also proved:
-- The threshold, hours, dates and marks for demolition are those that were decoded from the site file. The
-  summary and both CSV files are made from that site, and from each date's own findings. Putting the figures
-  in their rows and columns is only tested.
-- The scale and position that are chosen leave room on a panel for every garden, the whole extension, every new
-  fence and all that's demolished. Drawing at that scale, and printing it on the sheet, are only tested.
+- The threshold, `sun_hours`, dates and marks for demolition are used just as they were read from the site file.
+- The summary and both CSV files are made from the site that was read, and from each date's own findings.
+- The plans' scale and position leave room for every garden, the whole extension, every new fence and all that's
+  demolished.
 - If a file can't be saved, saving the study fails. Reporting that with exit code 3 is only tested.
+
+The proofs stop short of what's printed and drawn. It's only tested that a table shows the right counts, rounded
+percentages and result in each row, and that a plan shows the right shade at the scale printed on it.
 
 The compiler checks that the only ways the program changes files are to make folders and save new files. It's
 checked at run time that it reads only the site file and the `--out` folder, and writes only in that folder.
@@ -155,5 +164,6 @@ Only tested:
 - **A long title,** which must be whole and inside the margins by Helvetica's widths for capitals, with the rest
   of the sheet moved down to clear it.
 - **Clock times,** in file names, headings and `hourly.csv`.
-- **Reading the site file,** with its defaults, its limits and its messages.
+- **Reading the site file,** with its defaults, its limits and its messages. That includes refusing a threshold
+  that looks like a fraction.
 - **Saving,** under simulated crashes, power cuts, disk faults and a second run into the same folder.
