@@ -4,6 +4,7 @@ import sim
 import server/scenarios {
   main_host, CommandResult, read_file, run_command, start_command, write_file,
 }
+import ./shapes { moved }
 import ./svg
 
 // At the equinox, the fence shades the nearest 6 of the lawn's 24 rows, and the extension 16.
@@ -913,5 +914,56 @@ test "no table has a whole percentage that contradicts its flag" with scenarios 
     expect summary_rows("study")[4] == row
     expect svg.table_rows(saved("study/2027-03-21-day.svg"))[1].join(" ") == "(1) {row}"
     expect saved_rows("study/daily.csv")[1].contains("|53.4|48.4|90.7|")
+  })
+}
+
+fn garage_in_march() -> Text { garage.replace(`, "2027-06-21"`, "") }
+
+const garage_heading = """
+  Rear extension at No. 14, after demolishing the garage
+  A square is sunny if it gets at least 2 hours of sun in the day.
+  A garden is flagged if the extension shrinks its sunny area to under 50.0% of the garden and under 80.0% of its former size.
+  Level ground, sampled in 0.5 m squares every 10 minutes. Sun below 10° isn't counted.
+  Newly sunny squares are among the already shaded.
+
+  21 March 2027
+  """
+
+fn garage_with_fence(line: Str) -> Text {
+  garage_in_march().replace("1.8 }", "1.8 }, \{ \"line\": {line}, \"height\": 1 }")
+}
+
+test "a site with mixed origins is refused, and nothing is made" with scenarios {
+  with_tool(() => {
+    (houses, some(rest)) = acacia_road.cut_text(`"extension"`) else panic("it has an extension")
+    (source, entry) = each(
+      (moved(houses, 470_000, 173_000) + `"extension"` + rest, "buildings[0]"),
+      (garage_with_fence("[[0, -9000], [0, -9992.001]]"), "fences[1]"),
+    )
+    write_file("mixed", source)
+    expect run_command("mixed --out study") == CommandResult {
+      exit_code: 1,
+      stderr: "shadows: {entry} has a point over 10,000 metres in x or y from the first garden's first corner; measure everything from one origin\n",
+    }
+
+    expect run_command("study").stderr == "shadows: \"study\": no such file or folder\n"
+  })
+}
+
+test "a site that's wholly on the National Grid may reach 10,000 m each way" with scenarios {
+  with_tool(() => {
+    write_file(
+      "grid",
+      moved(garage_with_fence("[[10000, -9000], [10000, -9992]]"), 470_000, 173_000),
+    )
+    stdout = """
+      {garage_heading}
+                     Area      All  Still  Already   Newly  Newly  % sunny  % sunny    % of  Mean h  Mean h
+      Garden           m²  squares  sunny   shaded  shaded  sunny   before    after  former  before   after  Result
+      No. 12        66.00      264    111      123      30     17     53.4     48.4    90.7     2.0     2.4  not flagged
+      No. 12 patio  30.00      120     39       53      28      0     55.8     32.5    58.2     1.6     1.5  FLAGGED
+
+      """
+    expect run_command("grid --out study") == CommandResult { stdout }
   })
 }

@@ -1,5 +1,5 @@
 import ./grid { Grid }
-import ./shapes
+import ./shapes { moved }
 import ./svg { Spot, panels }
 
 const example: Str = embed "../examples/acacia-road.json"
@@ -240,17 +240,6 @@ test "each garden's number on the plan is inside that garden" {
       expect svg.is_filled([spots(shown, garden.outline)], tags[at - 2].offset())
     }
   }
-}
-
-// Moves every point in a site file. Points are the only lists that start with a digit or a minus.
-fn moved(source: Str, east: Int, north: Int) -> Text {
-  source.split('[')
-    .map(part => {
-      (inside, rest) = part.cut(']')
-      [x, y] = inside.split(',').filter_map(word => word.trim().to_int()) else return Text(part)
-      "{x + east}, {y + north}]{rest else ""}"
-    })
-    .join("[")
 }
 
 test "the origin makes no difference to any sheet, even on the National Grid" {

@@ -18,3 +18,14 @@ pub fn centres(grid: Grid) -> List<Point> {
     List.filled_by(run.size, i => Point { x: run.first.x + i * grid.side, y: run.first.y })
   })
 }
+
+// Moves every point in a site file, or in a part of one. Points are the only lists of two numbers.
+pub fn moved(source: Str, east: Int, north: Int) -> Text {
+  source.split('[')
+    .map(part => {
+      (inside, rest) = part.cut(']')
+      [x, y] = inside.split(',').filter_map(word => word.trim().to_float()) else return Text(part)
+      "{x + F64(east)}, {y + F64(north)}]{rest else ""}"
+    })
+    .join("[")
+}
