@@ -2,7 +2,7 @@
 import format
 import json { Json }
 import time
-import ./geometry { Bounds, Polygon }
+import ./geometry { Bounds, Point, Polygon, metre }
 import ./grid { Grid }
 import ./shadow { Building, Fence }
 import ./sun
@@ -85,6 +85,14 @@ pub fn Site.has_demolition(self) -> Bool {
 // An outline that was entered in millimetres would otherwise use up the machine's memory.
 const max_squares = 10_000_000
 
+// Whether the points are all within 10 km of the first garden's first corner, both in x and in y.
+spec fn is_on_site(site: Site, points: [Point]) -> Bool {
+  site.gardens.size > 0 and every point in points {
+    (point.x - site.gardens[0].outline[0].x).abs() <= 10_000 * metre
+      and (point.y - site.gardens[0].outline[0].y).abs() <= 10_000 * metre
+  }
+}
+
 pub fn read(source: [u8]) -> Site {
   // The threshold, the hours and the dates are the officer's own. None is made up or dropped.
   claim if succeeds {
@@ -105,6 +113,15 @@ pub fn read(source: [u8]) -> Site {
         })
         and (every i, entry in file.fences { result.fences[i].is_demolished == entry.demolish })
     }
+  }
+
+  // Nothing is so far off that it must have been measured from another origin.
+  claim if succeeds {
+    (every building in result.buildings { is_on_site(result, building.footprint) })
+      and (every building in result.extension { is_on_site(result, building.footprint) })
+      and (every fence in result.fences { is_on_site(result, fence.line) })
+      and (every fence in result.new_fences { is_on_site(result, fence.line) })
+      and (every plot in result.gardens { is_on_site(result, plot.outline) })
   }
 
   file = json.decode_strict<SiteFile>(source, accepts_non_finite: false) catch e {

@@ -1,5 +1,5 @@
 import tasks
-import ./shapes { at, rectangle }
+import ./shapes { at, moved, rectangle }
 
 const example: Str = embed "../examples/acacia-road.json"
 
@@ -277,4 +277,62 @@ test "whole_percentages is off unless it's true" {
 test "whole_percentages has to be true or false" {
   value = each("null", "0", "1", `"true"`, `"yes"`, "[true]", `true, "whole_percentages": false`)
   expect refusal(`"north": 290`, `"whole_percentages": ` + value).starts_with("whole_percentages ")
+}
+
+// It has two entries in each list, and the first garden's first corner is at [6, 1].
+const two_of_each = """
+  \{
+    "latitude": 52, "longitude": -2, "dates": ["2027-03-21"], "sun_hours": 2, "square": 1,
+    "buildings": [\{ "footprint": #, "eaves": 3 }, \{ "footprint": #, "eaves": 3, "demolish": true }],
+    "extension": [\{ "footprint": #, "eaves": 3 }, \{ "footprint": #, "eaves": 3 }],
+    "fences": [\{ "line": #, "height": 2, "demolish": true }, \{ "line": #, "height": 2 }],
+    "new_fences": [\{ "line": #, "height": 2 }, \{ "line": #, "height": 2 }],
+    "gardens": [\{ "name": "A", "outline": [[6, 1], [0, 7], [0, -5]] }, \{ "name": "B", "outline": # }]
+  }
+  """
+
+const marked_entries = [
+  "buildings[0]", "buildings[1]", "extension[0]", "extension[1]", "fences[0]", "fences[1]",
+  "new_fences[0]", "new_fences[1]", "gardens[1]",
+]
+
+// Gives one of the entries that are marked with # these points, and keeps the others close by.
+fn with_points(entry: Int, points: Str) -> Text {
+  parts = two_of_each.split('#').list()
+  close_by = "[[0, 0], [4, 0], [0, 4]]"
+  parts[..entry + 1].join(close_by) + points + parts[entry + 1..].join(close_by)
+}
+
+type Origin = Int where -1_280_000 <= it <= 1_280_000
+
+test "from any origin, an entry is refused just when one of its points is over 10,000 m away" (
+  east: Origin,
+  north: Origin,
+  position: u8,
+) {
+  for entry, name in marked_entries {
+    for (across, up) in [(1.0, 0.0), (-1.0, 0.0), (0.0, 1.0), (0.0, -1.0), (1.0, -1.0)] {
+      for reach in [10_000.0, 10_000.001] {
+        // Only the tip of this triangle comes near the limit.
+        var points: List<(F64, F64)> = [(9990.0, -5.0), (9990.0, 5.0)]
+        points.insert(Int(position) % 3, (reach, 0.0))
+        corners = points.map(((along, aside)) => {
+          "[{6.0 + along * across + aside * up}, {1.0 + along * up - aside * across}]"
+        })
+
+        source = moved(with_points(entry, "[{corners.join(", ")}]"), east, north)
+        _ = read(source) catch mistake {
+          expect reach > 10_000.0 and mistake.place == name and mistake.reason.contains("origin")
+          continue
+        }
+
+        expect reach <= 10_000.0
+      }
+    }
+  }
+}
+
+test "any other mistake is named before mixed origins" {
+  mixed = with_points(0, "[[50000, 0], [50004, 0], [50000, 4]]")
+  expect read(mixed.replace(`"B"`, `"A"`)) fails Mistake { place: "gardens[1].name", .. }
 }
