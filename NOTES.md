@@ -50,6 +50,8 @@
 - A ridge may end up to 5 cm outside its walls, and a pitched building's corner may be 5 cm out of line.
 - Dates run from 1900 to 2100, heights up to 1,000 m, and coordinates to 1,300 km from the origin. The box
   around one garden may span 10 million squares. An unknown field, or a repeated date or garden name, is refused.
+- Mixed origins are named only if the file has no other mistake. The 10,000 m is measured after rounding to the
+  millimetre.
 - Plans use the largest standard scale that fits. If showing every building and fence would take them below
   1:250, they are centred on the gardens, the extension, the new fences and what's demolished, at 1:250 or whatever
   smaller scale those need. What's off the plan still casts its shadow.

@@ -28,6 +28,9 @@ folder that's in use, and 3 if it couldn't write everything. A flagged garden st
 It's JSON, so start from a copy of [the example](examples/acacia-road.json). Lengths are in metres. A
 point is `[x, y]`, with x to the right and y up the plan, from any origin.
 
+Measure everything from the same origin. A site is refused if any point of a footprint, a fence's line or a garden's
+outline is over 10,000 m in x or in y from the first garden's first corner. A smaller slip isn't caught.
+
 National Grid coordinates work, but the Grid's north is up to about 3° from true north in England, which is
 over 10 minutes of the sun's travel. So with them, set `north` to -0.8 × (`longitude` + 2). That's -2.6 in
 Norwich, and 2.8 in Penzance.
@@ -137,6 +140,8 @@ Proved of the rounding:
 
 Also proved:
 - The threshold, `sun_hours`, dates and marks for demolition are used just as they were read from the site file.
+- No site is accepted with a footprint, fence or garden that goes over 10,000 m in x or in y from the first garden's
+  first corner. It's only tested that a site within that limit is accepted, and that the right entry is named.
 - The summary and both CSV files are made from the site that was read, and from each date's own findings.
 - The plans' scale and position leave room for every garden, the whole extension, every new fence and all that's
   demolished.

@@ -44,7 +44,7 @@ test "the printed scale and the scale bar both give a garden's true width" {
     (600, 5000),
     (1200, 10_000),
     (4000, 40_000),
-    (1_000_000, 10_240_000),
+    (10_000, 160_000),
   )
   for page in sheets(metres) {
     expect svg.printed_scale(page) == F64(scale)

@@ -93,6 +93,14 @@ spec fn is_on_site(site: Site, points: [Point]) -> Bool {
   }
 }
 
+spec fn has_one_origin(site: Site) -> Bool {
+  (every building in site.buildings { is_on_site(site, building.footprint) })
+    and (every building in site.extension { is_on_site(site, building.footprint) })
+    and (every fence in site.fences { is_on_site(site, fence.line) })
+    and (every fence in site.new_fences { is_on_site(site, fence.line) })
+    and (every plot in site.gardens { is_on_site(site, plot.outline) })
+}
+
 pub fn read(source: [u8]) -> Site {
   // The threshold, the hours and the dates are the officer's own. None is made up or dropped.
   claim if succeeds {
@@ -116,13 +124,7 @@ pub fn read(source: [u8]) -> Site {
   }
 
   // Nothing is so far off that it must have been measured from another origin.
-  claim if succeeds {
-    (every building in result.buildings { is_on_site(result, building.footprint) })
-      and (every building in result.extension { is_on_site(result, building.footprint) })
-      and (every fence in result.fences { is_on_site(result, fence.line) })
-      and (every fence in result.new_fences { is_on_site(result, fence.line) })
-      and (every plot in result.gardens { is_on_site(result, plot.outline) })
-  }
+  claim if succeeds { has_one_origin(result) }
 
   file = json.decode_strict<SiteFile>(source, accepts_non_finite: false) catch e {
     fail Mistake { place: e.path, reason: "{e.reason}" }
@@ -133,7 +135,7 @@ pub fn read(source: [u8]) -> Site {
     fail Mistake { place: "extension", reason: "needs a building" }
   }
 
-  Site {
+  site = Site {
     title: file.title,
     place: sun.Place { latitude: file.latitude, longitude: file.longitude },
     north: file.north,
@@ -149,6 +151,35 @@ pub fn read(source: [u8]) -> Site {
     fences: fences(file.fences),
     new_fences: new_fences(file.new_fences),
     gardens: gardens(file.gardens, file.square),
+  }
+
+  // This comes last, so that a mistake within an entry is the one that's named.
+  check_origins(site)
+  site
+}
+
+// In metres. Anything further off was surely measured from another origin.
+const max_reach = 10_000
+
+fn check_origins(site: Site) {
+  claim if succeeds { has_one_origin(site) }
+
+  corner = site.gardens[0].outline[0]
+  for i, building in site.buildings { check_near(corner, building.footprint, "buildings[{i}]") }
+  for i, building in site.extension { check_near(corner, building.footprint, "extension[{i}]") }
+  for i, fence in site.fences { check_near(corner, fence.line, "fences[{i}]") }
+  for i, fence in site.new_fences { check_near(corner, fence.line, "new_fences[{i}]") }
+  for i, plot in site.gardens { check_near(corner, plot.outline, "gardens[{i}]") }
+}
+
+fn check_near(corner: Point, points: [Point], place: Str) {
+  for point in points {
+    if max((point.x - corner.x).abs(), (point.y - corner.y).abs()) > max_reach * metre {
+      fail Mistake {
+        place,
+        reason: "has a point over {max_reach.with_commas()} metres in x or y from the first garden's first corner; measure everything from one origin",
+      }
+    }
   }
 }
 

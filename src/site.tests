@@ -97,9 +97,14 @@ test "each limit is accepted, and what's just past it is refused by name" {
     "fences[2].line[1][0]",
     "[12.75, 22]], \"h",
     "[#, 22]], \"h",
-    ["-1.3e6", "1.3e6"],
+    [],
     ["-1300000.1", "1300000.1"],
   )
+
+  // Only a whole site can be that far out.
+  expect read(moved(example, -1_300_000, -1_300_000)).buildings[0].footprint[0]
+    == at(-1_300_000, -1_300_000)
+  expect read(moved(example, 1_299_980, 1_299_978)).fences[1].line[2] == at(1_300_000, 1_300_000)
 
   // The box is 2,500 squares by 4,000, and then a row more.
   expect_limit(
