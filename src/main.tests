@@ -967,3 +967,39 @@ test "a site that's wholly on the National Grid may reach 10,000 m each way" wit
     expect run_command("grid --out study") == CommandResult { stdout }
   })
 }
+
+const whole_outline = "[[0, 8], [6, 8], [6, 19], [0, 19]]"
+const patio_outline = "[[0, 8], [6, 8], [6, 13], [0, 13]]"
+
+// Saves a study of one date with something demolished, and returns its gardens' rows.
+fn studied_rows(source: Str) -> List<Text> {
+  write_file("changed", source)
+  expect run_command("changed --out study") == CommandResult { stdout: saved("study/summary.txt") }
+  summary_rows("study")[4..]
+}
+
+test "a patio that overlaps its garden is counted by itself" with scenarios {
+  with_tool(() => {
+    patio = "[[0.25, 8.25], [6, 8.25], [6, 13], [0.25, 13]]"
+    expect studied_rows(garage_in_march().replace(patio_outline, patio)) == [
+      "No. 12 66.00 264 111 123 30 17 53.4 48.4 90.7 2.0 2.4 not flagged",
+      "No. 12 patio 24.75 99 31 42 26 0 57.5 31.3 54.3 1.5 1.4 FLAGGED",
+    ]
+  })
+}
+
+test "gardens that share a boundary are each counted by themselves" with scenarios {
+  with_tool(() => {
+    source = garage_in_march()
+      .replace(
+        `No. 12", "outline": ` + whole_outline,
+        `Flat A", "outline": [[0, 8], [3.3, 8], [3.3, 19], [0, 19]]`,
+      )
+      .replace("No. 12 patio", "Flat B")
+      .replace(patio_outline, "[[3.3, 8], [6, 8], [6, 19], [3.3, 19]]")
+    expect studied_rows(source) == [
+      "Flat A 38.50 154 111 14 29 11 90.9 79.2 87.1 3.2 4.0 not flagged",
+      "Flat B 27.50 110 0 106 4 10 3.6 9.0 250.0 0.4 0.4 no net loss",
+    ]
+  })
+}

@@ -525,3 +525,30 @@ test "the key names just the new marks that a site calls for, each in a colour o
     }
   }
 }
+
+const garage: Str = embed "../examples/garage.json"
+
+// The garage example, with other outlines for its garden and its patio.
+fn garage_with(garden: Str, patio: Str) -> Site {
+  site.read(
+    garage
+      .replace("[[0, 8], [6, 8], [6, 19], [0, 19]]", garden)
+      .replace("[[0, 8], [6, 8], [6, 13], [0, 13]]", patio)
+  )
+}
+
+test "a day's sheet doesn't show old shade as new where gardens overlap or share a boundary" {
+  (garden, patio) = each(
+    ("[[0, 8], [6, 8], [6, 19], [0, 19]]", "[[0.25, 8.25], [6, 8.25], [6, 13], [0.25, 13]]"),
+    ("[[0, 8], [3.3, 8], [3.3, 19], [0, 19]]", "[[3.3, 8], [6, 8], [6, 19], [3.3, 19]]"),
+  )
+  shown = garage_with(garden, patio)
+  page = day_plan(shown, study.examine(shown, shown.dates[0]))
+  around = spots(shown, shapes.centres(Grid.new(shapes.rectangle(0, 8, 6, 19), 250_000)))
+  before = svg.colours_at(panels(page)[0], around)
+  change = svg.colours_at(panels(page)[2], around)
+  expect change.has(new_shade)
+  for i, colour in change {
+    if colour == new_shade { expect before[i] == sunlit }
+  }
+}
