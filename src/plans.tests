@@ -1,3 +1,4 @@
+import random
 import ./grid { Grid }
 import ./shapes { moved }
 import ./svg { Spot, panels }
@@ -550,5 +551,64 @@ test "a day's sheet doesn't show old shade as new where gardens overlap or share
   expect change.has(new_shade)
   for i, colour in change {
     if colour == new_shade { expect before[i] == sunlit }
+  }
+}
+
+// A plot's bottom left corner in quarters of a metre, and its size in metres. Sizes often tie.
+type Quarters = Int where 0 <= it <= 7
+type Stretch = Int where 2 <= it <= 4
+data Bed { x: Quarters, y: Quarters, width: Stretch, depth: Stretch, is_triangle: Bool }
+type Beds = List<Bed> where 2 <= it.size <= 5
+
+fn Bed.garden(self) -> site.Garden {
+  corners = shapes.rectangle(3, 3, 3 + @width, 3 + @depth)
+    .map(corner => Point { x: corner.x + @x * 250_000, y: corner.y + @y * 250_000 })
+  outline =
+    Polygon.of(corners[..if @is_triangle { 3 } else { 4 }]) else panic("it has three corners")
+  site.Garden { name: "Bed", outline, grid: Grid.new(outline, geometry.metre) }
+}
+
+test "a day's three plans all show the square of the smallest garden there, or the first on a tie" (
+  beds: Beds,
+  seed: u32,
+) {
+  shown = Site {
+    ..site.read(open_lawn),
+    sun_hours: 6,
+    fences: [Fence { line: [shapes.at(0, 0), shapes.at(9, 0)], height: 1, is_demolished: true }],
+    gardens: beds.map(bed => bed.garden()),
+  }
+
+  // Any square may be of any kind, so that those that overlap mostly differ.
+  var day = study.examine(shown, shown.dates[0]), rng = random.new(seed)
+  for edit finding in day.gardens {
+    for edit square in finding.squares { square = Exposure.all[rng.below(4)] }
+  }
+
+  var covered = List<Point>(), bare = List<Point>(), kinds = List<Exposure>()
+  for point in shapes.centres(Grid.new(shapes.rectangle(3, 3, 9, 9), 250_000)) {
+    var fewest = Int.max_value(), kind: Exposure? = none
+    for i, garden in shown.gardens {
+      square = shapes.centres(garden.grid).find_where(
+        centre => max((centre.x - point.x).abs(), (centre.y - point.y).abs()) < 500_000
+      ) else continue
+      if garden.grid.size < fewest {
+        fewest = garden.grid.size
+        kind = day.gardens[i].squares[square]
+      }
+    }
+
+    if kind is some(found) {
+      covered.push(point)
+      kinds.push(found)
+    } else {
+      bare.push(point)
+    }
+  }
+
+  page = day_plan(shown, day)
+  expect_seen(page, spots(shown, covered), kinds.map(day_labels))
+  for panel in panels(page) {
+    expect svg.colours_at(panel, spots(shown, bare)).all(colour => colour == lawn or colour == "")
   }
 }
