@@ -22,6 +22,7 @@
 10. Marking one more thing for demolition never adds a newly shaded square or a flag.
 11. `whole_percentages` changes only how the three percentages are written, and never a count, area, mean or result.
 12. The printed table, the summary and a day's sheet show the same percentages for a garden.
+13. A day's three plans agree at every point, so ground that's shown as already shaded is never shown as newly shaded.
 
 ## Other rules
 - The plans are hourly, but sun is counted by the minute unless `step_minutes` says otherwise.

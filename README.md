@@ -67,6 +67,10 @@ Enter each wing of an L-shaped house with a pitched roof as a separate building.
 The ground is taken to be level, the sky clear, and buildings and fences solid from the ground up. If the extension
 is already built, leave it out of `buildings`, or its shade will count as already there.
 
+Gardens may overlap, and each is counted by itself. Even where two only share a boundary, their squares can cover
+the same ground. All three of a day's plans then show the square of the garden with the fewest squares, or of the
+first listed on a tie.
+
 ## Demolition and new fences
 A building or fence with `"demolish": true` stands before the works, and is gone after. If only a part comes
 down, enter that part as a building or fence of its own. [This example](examples/garage.json) demolishes a garage:
@@ -163,7 +167,8 @@ Only tested:
 - **`whole_percentages`,** by comparing each file with and without it. The printed table, the summary and a day's
   sheet must have the same whole figures.
 - **The plans,** by reading them back: each square's colour against the key, the printed scale and the scale
-  bar against a garden's width, and the north arrow against a noon shadow. A building's name must hide no
+  bar against a garden's width, and the north arrow against a noon shadow. Where gardens' squares overlap, a
+  day's three plans must show the same one. A building's name must hide no
   ground, and one garden's number mustn't hide another's. The dashed line must be over whatever takes its place,
   and the words of the key, table and notes must be apart, by Helvetica's widths.
 - **A long title,** which must be whole and inside the margins by Helvetica's widths for capitals, with the rest

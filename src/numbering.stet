@@ -2,7 +2,7 @@
 import ./frame { Frame }
 import ./geometry { Bounds, Point }
 import ./grid { Grid }
-import ./site { Garden }
+import ./site { Site }
 
 // The radius of a number's disc, in millimetres of paper.
 pub const radius = 2.6
@@ -26,8 +26,10 @@ fn under_disc(view: Frame, centre: Point) -> Bounds {
 
 // Returns a point in each garden. Where there's room, a number hides no other, and is off any
 // smaller garden, such as a patio inside this one. Smaller gardens choose first, having less room.
-pub fn places(gardens: [Garden], view: Frame) -> List<Point> {
-  order = List.filled_by(gardens.size, i => i).sorted_by(i => gardens[i].grid.size)
+pub fn places(site: Site) -> List<Point> {
+  view = Frame.of(site)
+  gardens = site.gardens
+  order = site.gardens_by_size()
   var placed = gardens.map(garden => choices(garden.grid)[0]), taken = List<Bounds>()
   for turn, i in order {
     free = choices(gardens[i].grid).filter(point => {

@@ -1,4 +1,5 @@
 // Draws the existing and proposed plans, and the difference between them.
+import arrays
 import markup
 import ./exposure { Exposure }
 import ./frame { Frame, number }
@@ -99,7 +100,7 @@ fn plan(site: Site, view: Frame, shading: [Html], stage: Stage) -> Html {
 
   // This goes over whatever takes its place, and over the garden's outline that a fence follows.
   gone: Html = if stage is :after and site.has_demolition() { demolished(site, view) } else { "" }
-  places = numbering.places(site.gardens, view)
+  places = numbering.places(site)
   numbers = List.filled_by(places.size, i => garden_number(view, places[i], i + 1))
   """
     <rect width="{frame.panel_width}" height="{frame.panel_height}" fill="{ground}"/>
@@ -187,36 +188,33 @@ pub fn hour_plan(site: Site, day: Day, hour: Hour) -> Text {
   }.svg(site, view)
 }
 
-// Colours the sample squares that are of any of these kinds over the day.
-fn squares(site: Site, view: Frame, day: Day, kinds: [Exposure], colour: Str) -> Html {
-  var patches = List<Polygon>()
-  for i, garden in site.gardens {
-    patches.append(garden.grid.patches(square => kinds.has(day.gardens[i].squares[square])))
+// A square's colour on each of a day's three plans.
+table day_colours(kind: Exposure) -> [Str; 3] {
+  :sunny        => [sunlit, sunlit, sunlit]
+  :newly_shaded => [sunlit, shade, new_shade]
+  :still_shaded => [shade, shade, old_shade]
+  :newly_sunny  => [shade, sunlit, new_sun]
+}
+
+// Colours the sample squares on one of a day's plans. Each garden is painted whole, over the larger
+// ones, so where their squares overlap, the same one is on top in all three plans.
+fn squares(site: Site, view: Frame, day: Day, panel: Int) -> List<Html> {
+  var layers = List<Html>()
+  for i in site.gardens_by_size().reversed() {
+    found = day.gardens[i].squares
+    for colour, kinds in Exposure.all.group_by(kind => Text(day_colours(kind)[panel])) {
+      patches = site.gardens[i].grid.patches(square => kinds.has(found[square]))
+      if not patches.is_empty() { layers.push(fill(view, patches, colour)) }
+    }
   }
 
-  fill(view, patches, colour)
+  layers
 }
 
 // Shows the very squares that the table counts.
 pub fn day_plan(site: Site, day: Day) -> Text {
   view = Frame.of(site)
-  existing: List<Html> = [
-    squares(site, view, day, [:sunny, :newly_shaded], sunlit),
-    squares(site, view, day, [:still_shaded, :newly_sunny], shade),
-  ]
-  proposed: List<Html> = [
-    squares(site, view, day, [:sunny, :newly_sunny], sunlit),
-    squares(site, view, day, [:still_shaded, :newly_shaded], shade),
-  ]
-  var difference: List<Html> = [
-    squares(site, view, day, [:sunny], sunlit),
-    squares(site, view, day, [:still_shaded], old_shade),
-    squares(site, view, day, [:newly_shaded], new_shade),
-  ]
-  if site.has_demolition() {
-    difference.push(squares(site, view, day, [:newly_sunny], new_sun))
-  }
-
+  [existing, proposed, difference] = arrays.map([0, 1, 2], panel => squares(site, view, day, panel))
   key: List<Swatch> = [
     Swatch { colour: sunlit, label: "At least {wording.sun_hours(site)}" },
     Swatch { colour: shade, label: "Less than {wording.sun_hours(site)}" },

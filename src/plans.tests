@@ -59,8 +59,9 @@ test "many gardens lengthen the sheet, and don't change the scale" {
 
 // Reads the shapes of one colour off a panel of the example, and scales them back up to the ground.
 fn painted(panel: Str, colour: Str) -> List<Polygon> {
-  line = panel.lines().first_where(text => text.contains(colour)) else panic("no such colour")
-  line.split('M').list()[1..].map(shape => {
+  lines = panel.lines().filter(text => text.contains(colour))
+  expect not lines.is_empty()
+  lines.join("").split('M').list()[1..].map(shape => {
     corners = shape.cut('Z').0.split('L').map(corner => {
       [x, y] =
         corner.words().filter_map(word => word.to_float()) else panic("a corner is two numbers")

@@ -82,6 +82,12 @@ pub fn Site.has_demolition(self) -> Bool {
   @buildings.any(building => building.is_demolished) or @fences.any(fence => fence.is_demolished)
 }
 
+// The gardens' positions in their list, from the fewest squares to the most. On a tie, the first
+// listed comes first.
+pub fn Site.gardens_by_size(self) -> List<Int> {
+  List.filled_by(@gardens.size, i => i).sorted_by(i => @gardens[i].grid.size)
+}
+
 // An outline that was entered in millimetres would otherwise use up the machine's memory.
 const max_squares = 10_000_000
 
