@@ -1003,3 +1003,16 @@ test "gardens that share a boundary are each counted by themselves" with scenari
     ]
   })
 }
+
+test "whole percentages don't show a small loss as a gain" with scenarios {
+  with_tool(() => {
+    source = garage_in_march()
+      .replace(`"square": 0.5`, `"square": 0.25, "whole_percentages": true`)
+      .replace(`50, "percent_of_former": 80`, "53.1")
+      .replace(`"eaves": 3.6`, `"eaves": 2.95`)
+    row = "No. 12 66.00 1056 483 493 80 78 54 54 100 2.0 2.7 not flagged"
+    expect studied_rows(source)[0] == row
+    expect svg.table_rows(saved("study/2027-03-21-day.svg"))[1].join(" ") == "(1) {row}"
+    expect saved_rows("study/daily.csv")[1].contains("|53.3|53.1|99.6|")
+  })
+}
