@@ -186,6 +186,17 @@ pub proof fn shares_agree_with_flag(counts: Counts, threshold: Threshold) {
       }))
 }
 
+// Neither kind of rounding shows a loss as a gain.
+pub proof fn loss_never_reads_as_gain(counts: Counts, threshold: Threshold?) {
+  require shrinks(counts)
+
+  claim whole_shares(counts, threshold).after <= whole_shares(counts, threshold).before
+  claim whole_shares(counts, threshold).of_former is some(kept) and kept <= 100
+  claim share(counts.sunny_after(), counts.total())
+    <= share(counts.formerly_sunny(), counts.total())
+  claim share(counts.sunny_after(), counts.formerly_sunny()) < 100
+}
+
 // No threshold but 0 lets an extension off for leaving a hundredth of the sunny area, or less.
 pub proof fn near_total_loss_is_flagged(counts: Counts, threshold: Threshold) {
   require counts.newly_shaded > 0
