@@ -1,10 +1,7 @@
 # Notes
 
 ## Open questions about the spec
-1. With `whole_percentages`, what should a row show when the nearest whole number would contradict its result? Against
-   a threshold of 50, a garden that keeps 49.6% would read "50 … FLAGGED". The ticket asks for the nearest, but rule 4
-   forbids that, and the rule was kept: the row shows 49. So quote the table, since rounding `daily.csv` by hand gives
-   50. The other choices are to show 49.6 in just those rows, or to drop rule 4 for whole percentages.
+None.
 
 ## Rules that must always hold
 1. Ground that was already shaded is never counted as newly shaded.
@@ -12,7 +9,7 @@
    Newly sunny squares are a part of the already shaded.
 3. A garden is flagged only against the threshold that I supplied, and only if its own sunny area shrinks overall.
    A fraction is never taken for a percentage: a threshold above 0 and at most 1 is refused.
-4. A percentage in the table never disagrees with the flag beside it.
+4. A percentage in the table never disagrees with the flag beside it, or shows a loss as a gain.
 5. Shadows fall where the real sun would put them, at the time on the clock.
 6. All the plans of a site have the same scale and position, and the scale that's printed on them is true.
 7. A mistake in my site file is refused and named, and none of my files is ever overwritten.
@@ -45,8 +42,8 @@
   `sun_hours` and `square` may have two. Other lengths are rounded to the millimetre.
 - A whole percentage is the nearest, with a half going up, unless the row would then break rule 4. In a FLAGGED row,
   a figure goes down if it would reach its threshold, or make "% of former" 100. In a "not flagged" row where no figure
-  would reach its threshold, those that really do go up. "% sunny before" is always the nearest, so in such a row it
-  can be 1 below "% sunny after", though the garden lost a little.
+  would reach its threshold, those that really do go up. If "% sunny after" would then be above
+  "% sunny before", that goes up too.
 - `"whole_percentages": null` is refused.
 - A ridge may end up to 5 cm outside its walls, and a pitched building's corner may be 5 cm out of line.
 - Dates run from 1900 to 2100, heights up to 1,000 m, and coordinates to 1,300 km from the origin. The box

@@ -112,6 +112,9 @@ the figure at fault is rounded the other way:
 | 33.4% of the garden | 33.3% of the garden | not flagged | 34, since 33 is under it |
 | 99.7% of former | 50% of the garden, which isn't met | FLAGGED | 99, since 100 would show no loss |
 
+If that would show a loss as a gain, "% sunny before" is rounded up too. So a garden that goes from 53.3% to 53.1%,
+against a threshold of 53.1%, reads 54 and 54.
+
 ## What's proved and what's tested
 The proofs cover every run that finishes. They don't show that it can't crash.
 
@@ -138,9 +141,11 @@ shadow covers:
 Proved of the rounding:
 - Rounding to tenths never puts "% sunny after" or "% of former" on the wrong side of your threshold.
 - As whole percentages, those two figures never contradict the result when you hold them against your threshold.
-  But they can hide a very small loss: a row can read 58 before, 59 after and 100 of former.
+- A garden whose sunny area shrinks never reads higher after than before, or over 100 of former, in tenths or in
+  whole percentages. But whole ones can hide a very small loss: a row can read 54 before, 54 after and 100 of former.
 - Each whole percentage is less than one point from the exact figure. All three are the nearest, with a half going
-  up, unless the row would then contradict its result. That just the figure at fault is then changed is only tested.
+  up, unless the row would then contradict its result. "% sunny before" is then changed only if it would show a loss
+  as a gain. That just the one at fault is changed, of the other two, is only tested.
 
 Also proved:
 - The threshold, `sun_hours`, dates and marks for demolition are used just as they were read from the site file.

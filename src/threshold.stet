@@ -111,14 +111,21 @@ spec fn bear_out(after: Int, of_former: Int, verdict: Verdict, threshold: Thresh
 }
 
 // Each share is the nearest whole percentage, unless the row would then contradict its verdict. In
-// that case, a share that rounding took across its threshold is rounded the other way.
+// that case, a share that rounding took across its threshold is rounded the other way. If that
+// would show a loss as a gain, the share before is rounded up too.
 pub fn whole_shares(counts: Counts, threshold: Threshold?) -> WholeShares {
   require counts.total() > 0
 
-  claim result.before == nearest_percent(counts.formerly_sunny(), counts.total())
+  claim if shrinks(counts) {
+    result.before == max(nearest_percent(counts.formerly_sunny(), counts.total()), result.after)
+  } else {
+    result.before == nearest_percent(counts.formerly_sunny(), counts.total())
+  }
+
   claim (result.of_former is none) == (counts.formerly_sunny() == 0)
 
   // The figures never contradict the verdict, and are never a whole point from the truth.
+  claim is_within_one(result.before, counts.formerly_sunny(), counts.total())
   claim is_within_one(result.after, counts.sunny_after(), counts.total())
   claim if result.of_former is some(kept) {
     is_within_one(kept, counts.sunny_after(), counts.formerly_sunny())
@@ -139,7 +146,7 @@ pub fn whole_shares(counts: Counts, threshold: Threshold?) -> WholeShares {
   garden = counts.total()
   former = counts.formerly_sunny()
   sunny = counts.sunny_after()
-  before = nearest_percent(former, garden)
+  var before = nearest_percent(former, garden)
   var after = nearest_percent(sunny, garden)
   if former == 0 { return WholeShares { before, after, of_former: none } }
 
@@ -157,6 +164,9 @@ pub fn whole_shares(counts: Counts, threshold: Threshold?) -> WholeShares {
     :not_flagged if not after_reaches and not former_reaches => {
       if meets(sunny, garden, given.percent_of_garden) { after += 1 }
       if meets(sunny, former, given.percent_of_former) { of_former += 1 }
+
+      // This garden has shrunk too, so it mustn't read higher after than before.
+      if before < after { before += 1 }
     }
     else => {}
   }

@@ -97,3 +97,11 @@ test "a whole share that crosses the threshold stays the nearest if the result s
   expect whole_row(shrunk(800, 799), both) == (80, 80, 100, :not_flagged)
   expect whole_row(shrunk(496, 496), half) == (50, 50, 100, :no_area_lost)
 }
+
+test "the share before goes up only if the share after would pass it" {
+  threshold = Threshold { percent_of_garden: 53.1 }
+  expect whole_row(shrunk(each(532, 534, 535, 544), 531), threshold).0 == 54
+  expect whole_row(shrunk(533, 530), threshold) == (53, 53, 99, :flagged)
+  expect whole_row(shrunk(533, 533), threshold) == (53, 53, 100, :no_area_lost)
+  expect whole_row(shrunk(533, 531), half) == (53, 53, 100, :not_flagged)
+}
