@@ -1016,3 +1016,15 @@ test "whole percentages don't show a small loss as a gain" with scenarios {
     expect saved_rows("study/daily.csv")[1].contains("|53.3|53.1|99.6|")
   })
 }
+
+test "a name that's too long for the extension is left off, and changes no figure" with scenarios {
+  with_tool(() => {
+    source =
+      garage_in_march().replace(`"Extension"`, `"PROPOSED GARDEN ROOM"`).replace("[11, ", "[14.2, ")
+    expect studied_rows(source) == [
+      "No. 12 66.00 264 111 123 30 17 53.4 48.4 90.7 2.0 2.4 not flagged",
+      "No. 12 patio 30.00 120 39 53 28 0 55.8 32.5 58.2 1.6 1.5 FLAGGED",
+    ]
+    expect not saved("study/2027-03-21-1000.svg").contains("PROPOSED GARDEN ROOM")
+  })
+}

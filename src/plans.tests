@@ -613,3 +613,39 @@ test "a day's three plans all show the square of the smallest garden there, or t
     expect svg.colours_at(panel, spots(shown, bare)).all(colour => colour == lawn or colour == "")
   }
 }
+
+test "a name in capitals is left off a roof that's too short for it" {
+  // It's 43.6 mm long, and the roofs are 40 mm and 60 mm.
+  name = "PROPOSED GARDEN ROOM"
+  expect not words(panel_with(shapes.rectangle(0, 0, 8, 4), name)).has(name)
+  expect words(panel_with(shapes.rectangle(0, 0, 12, 4), name)).has(name)
+}
+
+// Each name or number on a panel, and where it is.
+fn labels_on(panel: Str) -> List<Text> {
+  tags = svg.tags(panel)
+  var found = List<Text>()
+  for at, tag in tags {
+    if tag.name != "text" { continue }
+    centre = tags[at - 2].offset()
+    found.push("{tag.text} at {centre.x},{centre.y}")
+  }
+
+  found
+}
+
+test "the examples have all their names and numbers in the usual places" {
+  (source, expected) = each(
+    (
+      example,
+      "No. 12 at 29,125|No. 14 at 59,125|No. 16 at 97.75,125|Shed at 106.5,41.25|1 at 29,87.25|2 at 95.75,69.75|Extension at 57,91.25",
+    ),
+    (
+      garage,
+      "No. 12 at 49,117.5|No. 14 at 79,117.5|Garage at 73,57.5|1 at 49,68.75|2 at 49,83.75|Extension at 77,86.25",
+    ),
+  )
+  for page in all_plans(surveyed(source)) {
+    expect Set.of(panels(page).flat_map(panel => labels_on(panel))).keys().join("|") == expected
+  }
+}
