@@ -649,3 +649,47 @@ test "the examples have all their names and numbers in the usual places" {
     expect Set.of(panels(page).flat_map(panel => labels_on(panel))).keys().join("|") == expected
   }
 }
+
+// Tries a name on roofs of every length, whose ends lean in by this many metres.
+fn expect_inside_or_left_off(name: Str, lean: Int = 0) {
+  view = Frame { centre: shapes.at(10, 2), scale: 200 }
+  half = svg.name_width(name) / 2.0
+  var was_shown = false
+  for step in 1..=120 {
+    length = 2 * lean * geometry.metre + step * 200_000
+    footprint: Polygon = [
+      shapes.at(0, 0),
+      Point { x: length, y: 0 },
+      Point { x: length - lean * geometry.metre, y: 4 * geometry.metre },
+      shapes.at(lean, 4),
+    ]
+    tags = svg.tags(building(view, Building { name, footprint, eaves: 3000 }, roof).xml())
+    at = tags.find_where(tag => tag.name == "text") else continue
+    was_shown = true
+
+    // It's neither shrunk nor squeezed, and the patch behind it keeps a ridge off every letter.
+    expect tags[at].attributes == Map.of_pairs([("y", "1.1"), ("text-anchor", "middle")])
+    expect tags[at - 1].number("width") >= 2.0 * half
+    centre = tags[at - 2].offset()
+    for (across, down) in [(-half, -1.8), (half, -1.8), (half, 1.8), (-half, 1.8)] {
+      expect svg.is_filled(tags[0].shapes(), Spot { x: centre.x + across, y: centre.y + down })
+    }
+  }
+
+  expect was_shown
+}
+
+const alphabet: Str = "ABCDEFGHIJKLMNOPQRSTUVWXYZabcdefghijklmnopqrstuvwxyz0123456789 .,-()@&%"
+
+test "a name that's all one letter is wholly inside its roof, or left off" {
+  for letter in alphabet.chars {
+    for count in [1, 7, 30] { expect_inside_or_left_off("{letter}".repeat(count)) }
+  }
+}
+
+type Spelling = List<u8> where 1 <= it.size <= 30
+
+test "any name is wholly inside its roof, or left off" (spelling: Spelling, lean: Depth) {
+  letters = spelling.map(choice => "{Char(alphabet[Int(choice) % alphabet.size])}")
+  expect_inside_or_left_off(letters.join(""), lean)
+}

@@ -193,6 +193,26 @@ pub fn Tag.extent(self) -> (F64, F64) {
   (left, left + width)
 }
 
+// The widths of a to z in plain type.
+const small_widths = [
+  556, 556, 500, 556, 556, 278, 556, 556, 222, 222, 500, 222, 833, 556, 556, 556, 556, 333, 500,
+  278, 556, 500, 722, 500, 500, 500,
+]
+
+// How long a building's name is on the paper.
+pub fn name_width(name: Str) -> F64 {
+  thousandths = name.char_list().sum(letter => match letter {
+    'a'..='z' => small_widths[Int(letter) - 'a']
+    'A'..='Z' => capital_widths[Int(letter) - 'A']
+    '0'..='9' => 556
+    ' ' | '.' | ',' => 278
+    '-' | '(' | ')' => 333
+    else => 1015
+  })
+
+  F64(thousandths) * 3.2 / 1000.0
+}
+
 // Every tag from a sheet's heading on, as it would be if all of that were moved up the paper.
 pub fn below_title(svg: Str, raised_by: F64 = 0.0) -> List<Tag> {
   all = tags(svg)
