@@ -53,8 +53,7 @@ None.
 - Plans use the largest standard scale that fits. If showing every building and fence would take them below
   1:250, they are centred on the gardens, the extension, the new fences and what's demolished, at 1:250 or whatever
   smaller scale those need. What's off the plan still casts its shadow.
-- A building's name is left off the plans unless it fits across the middle of its roof. A garden's number is
-  moved clear of other numbers and of smaller gardens, if there's room.
+- A garden's number is moved clear of other numbers and of smaller gardens, if there's room.
 - In a title, a letter and its accents count as one character. In one of over 100, a run of spaces counts as one,
   and a no-break space is part of a word. The printed table and the summary have it on one line, as it was typed.
 - A title's line has room for ordinary English in capitals. One that's full of characters as wide as a W, or wider,

@@ -64,6 +64,11 @@ ridge runs from the middle of one gable to the middle of the other. For a hip, a
 centre or another shape, give the ridge's two ends as `ridge_line`.
 Enter each wing of an L-shaped house with a pitched roof as a separate building.
 
+A building's name is shown only if it fits across the middle of its roof, with 2 mm of paper to spare at each end.
+Its length is taken from its letters' widths in Helvetica or Arial, rounded up, and is at least 1.8 mm a character.
+That's enough for any English letters, even all W's. Any other character is given at most 3.3 mm, so a name that's
+full of wider ones, such as emoji, or that's shown in a wider font, can still cross a wall.
+
 The ground is taken to be level, the sky clear, and buildings and fences solid from the ground up. If the extension
 is already built, leave it out of `buildings`, or its shade will count as already there.
 
@@ -173,8 +178,8 @@ Only tested:
   sheet must have the same whole figures.
 - **The plans,** by reading them back: each square's colour against the key, the printed scale and the scale
   bar against a garden's width, and the north arrow against a noon shadow. Where gardens' squares overlap, a
-  day's three plans must show the same one. A building's name must hide no
-  ground, and one garden's number mustn't hide another's. The dashed line must be over whatever takes its place,
+  day's three plans must show the same one. A building's name must be inside its roof by Helvetica's widths, and
+  hide no ground, and one garden's number mustn't hide another's. The dashed line must be over whatever takes its place,
   and the words of the key, table and notes must be apart, by Helvetica's widths.
 - **A long title,** which must be whole and inside the margins by Helvetica's widths for capitals, with the rest
   of the sheet moved down to clear it.

@@ -43,6 +43,22 @@ fn building(view: Frame, shown: Building, colour: Str) -> Html {
     """
 }
 
+// In tenths of a millimetre. Each is the widest of its group in Helvetica and Arial, rounded up.
+table letter_width(letter: Char) -> Int {
+  ' ' or '.' or 'f' or 'i' or 'j' or 'l' or 'r' or 't' or 'I' => 11
+  'm' or 'w' or 'M' or 'W' => 33
+  'a'..='z' or '0'..='9'   => 18
+  'A'..='Z'                => 25
+  else                     => 33
+}
+
+// In millimetres of paper. Narrow letters can make up for wide ones, but no name gets less room
+// than ordinary small letters would, in case the viewer has a wider font.
+fn name_width(name: Str) -> F64 {
+  tenths = name.char_list().sum(letter => letter_width(letter))
+  F64(max(tenths, name.char_count() * letter_width('n'))) / 10.0
+}
+
 // The name is left out if there's no room for it on the roof, where it can't hide a shadow.
 fn building_name(view: Frame, shown: Building, colour: Str) -> Html {
   y = Bounds.around(shown.footprint).centre().y
@@ -55,7 +71,7 @@ fn building_name(view: Frame, shown: Building, colour: Str) -> Html {
   })
 
   centre = Point { x: (left + right) / 2, y }
-  text_width = F64(shown.name.char_count()) * 1.8
+  text_width = name_width(shown.name)
   has_room = geometry.encloses(shown.footprint, view.under(centre, text_width + 4.0, 6.0))
   if shown.name.is_empty() or not has_room { return "" }
   """
