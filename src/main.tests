@@ -1028,3 +1028,13 @@ test "a name that's too long for the extension is left off, and changes no figur
     expect not saved("study/2027-03-21-1000.svg").contains("PROPOSED GARDEN ROOM")
   })
 }
+
+test "a patio that takes up most of its garden is counted by itself" with scenarios {
+  with_tool(() => {
+    patio = "[[0, 8], [6, 8], [6, 17.4], [0, 17.4]]"
+    expect studied_rows(garage_in_march().replace(patio_outline, patio)) == [
+      "No. 12 66.00 264 111 123 30 17 53.4 48.4 90.7 2.0 2.4 not flagged",
+      "No. 12 patio 57.00 228 92 106 30 12 53.5 45.6 85.2 1.9 2.3 not flagged",
+    ]
+  })
+}

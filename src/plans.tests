@@ -693,3 +693,12 @@ test "any name is wholly inside its roof, or left off" (spelling: Spelling, lean
   letters = spelling.map(choice => "{Char(alphabet[Int(choice) % alphabet.size])}")
   expect_inside_or_left_off(letters.join(""), lean)
 }
+
+test "a garden's number goes in the strip beyond its patio" {
+  shown =
+    garage_with("[[0, 8], [6, 8], [6, 19], [0, 19]]", "[[0, 8], [6, 8], [6, 17.4], [0, 17.4]]")
+  number = numbers_on(shown)[0]
+
+  // On paper, the strip runs from 34 to 64 mm across, and from 42.5 to 50.5 mm down.
+  expect 36.7 <= number.x <= 61.3 and 45.2 <= number.y <= 47.8
+}
