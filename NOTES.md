@@ -53,7 +53,8 @@ None.
 - Plans use the largest standard scale that fits. If showing every building and fence would take them below
   1:250, they are centred on the gardens, the extension, the new fences and what's demolished, at 1:250 or whatever
   smaller scale those need. What's off the plan still casts its shadow.
-- A garden's number is moved clear of other numbers and of smaller gardens, if there's room.
+- For placing numbers, a smaller garden is one with fewer squares. Of two with as many, the second's number keeps off
+  the first if there's room.
 - In a title, a letter and its accents count as one character. In one of over 100, a run of spaces counts as one,
   and a no-break space is part of a word. The printed table and the summary have it on one line, as it was typed.
 - A title's line has room for ordinary English in capitals. One that's full of characters as wide as a W, or wider,

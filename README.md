@@ -76,6 +76,9 @@ Gardens may overlap, and each is counted by itself. Even where two only share a 
 the same ground. All three of a day's plans then show the square of the garden with the fewest squares, or of the
 first listed on a tie.
 
+If a garden has an upright 7 mm square of paper that's clear of smaller gardens and other numbers, its number is
+wholly inside it and clear of them. With less room, the number's middle is still inside it.
+
 ## Demolition and new fences
 A building or fence with `"demolish": true` stands before the works, and is gone after. If only a part comes
 down, enter that part as a building or fence of its own. [This example](examples/garage.json) demolishes a garage:
@@ -179,7 +182,8 @@ Only tested:
 - **The plans,** by reading them back: each square's colour against the key, the printed scale and the scale
   bar against a garden's width, and the north arrow against a noon shadow. Where gardens' squares overlap, a
   day's three plans must show the same one. A building's name must be inside its roof by Helvetica's widths, and
-  hide no ground, and one garden's number mustn't hide another's. The dashed line must be over whatever takes its place,
+  hide no ground, and a garden's number must be clear wherever it has a 7 mm square.
+  The dashed line must be over whatever takes its place,
   and the words of the key, table and notes must be apart, by Helvetica's widths.
 - **A long title,** which must be whole and inside the margins by Helvetica's widths for capitals, with the rest
   of the sheet moved down to clear it.

@@ -96,7 +96,8 @@ pub fn Frame.under(self, centre: Point, width: F64, height: F64) -> Bounds {
   }
 }
 
-fn Frame.ground_length(self, millimetres: F64) -> Int {
+// Converts millimetres of paper to a length on the ground.
+pub fn Frame.ground_length(self, millimetres: F64) -> Int {
   (millimetres * F64(@scale * millimetre)).round().to_int() else panic("it's the size of a label")
 }
 

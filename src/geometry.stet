@@ -122,7 +122,7 @@ fn is_behind(point: Point, a: Point, b: Point) -> Bool {
   i128(b.x - a.x) * i128(point.x - a.x) + i128(b.y - a.y) * i128(point.y - a.y) < 0
 }
 
-fn distance(a: Point, b: Point) -> F64 { F64(b.x - a.x).hypot(F64(b.y - a.y)) }
+pub fn distance(a: Point, b: Point) -> F64 { F64(b.x - a.x).hypot(F64(b.y - a.y)) }
 
 fn is_on_segment(point: Point, a: Point, b: Point) -> Bool {
   turn(a, b, point) == 0 and Bounds.around([a, b]).overlaps(Bounds.around([point]))

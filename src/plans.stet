@@ -82,7 +82,7 @@ fn building_name(view: Frame, shown: Building, colour: Str) -> Html {
 
 fn garden_number(view: Frame, centre: Point, count: Int) -> Html {
   """
-    <g transform="translate({number(view.x(centre))} {number(view.y(centre))})"><circle r="{number(numbering.radius)}" fill="#fff" fill-opacity="0.6" stroke="{ink}" stroke-width="0.2"/><text y="1.1" text-anchor="middle" font-weight="bold">{count}</text></g>
+    <g transform="translate({number(view.x(centre))} {number(view.y(centre))})"><circle r="{number(numbering.radius)}" fill="#fff" fill-opacity="0.6" stroke="{ink}" stroke-width="{number(numbering.rim_width)}"/><text y="1.1" text-anchor="middle" font-weight="bold">{count}</text></g>
 
     """
 }
