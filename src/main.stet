@@ -5,6 +5,7 @@
 import cli
 import io
 import system
+import ./numbering
 import ./plans
 import ./site { Site }
 import ./study { Day }
@@ -71,11 +72,14 @@ fn save_study(folder: Path, surveyed: Site, days: [Day]) {
   // Every study starts with the same name. So if another run has taken the folder since it was
   // checked, this one stops here, before it has put any plans among that run's.
   io.save_new("{folder}/hourly.csv", tables.hourly_csv(surveyed, days))
+
+  // This can take a long search, so every sheet shares it.
+  places = numbering.places(surveyed)
   for day in days {
-    io.save_new("{folder}/{day.date}-day.svg", plans.day_plan(surveyed, day))
+    io.save_new("{folder}/{day.date}-day.svg", plans.day_plan(surveyed, places, day))
     for hour in day.hours {
       time = wording.clock("%H%M", hour.scene.moment)
-      io.save_new("{folder}/{day.date}-{time}.svg", plans.hour_plan(surveyed, day, hour))
+      io.save_new("{folder}/{day.date}-{time}.svg", plans.hour_plan(surveyed, places, day, hour))
     }
   }
 

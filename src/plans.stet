@@ -106,7 +106,7 @@ fn demolished(site: Site, view: Frame) -> Html {
 type Stage = before | after
 
 // Draws the site around `shading`, which lies on the ground under everything that's built.
-fn plan(site: Site, view: Frame, shading: [Html], stage: Stage) -> Html {
+fn plan(site: Site, view: Frame, places: [Point], shading: [Html], stage: Stage) -> Html {
   gardens = garden_outlines(site)
   built: List<Html> = match stage {
     :before => [standing(view, site.buildings, site.fences)]
@@ -116,7 +116,6 @@ fn plan(site: Site, view: Frame, shading: [Html], stage: Stage) -> Html {
 
   // This goes over whatever takes its place, and over the garden's outline that a fence follows.
   gone: Html = if stage is :after and site.has_demolition() { demolished(site, view) } else { "" }
-  places = numbering.places(site)
   numbers = List.filled_by(places.size, i => garden_number(view, places[i], i + 1))
   """
     <rect width="{frame.panel_width}" height="{frame.panel_height}" fill="{ground}"/>
@@ -174,12 +173,13 @@ fn new_shade_layers(site: Site, view: Frame, scene: study.Scene) -> List<Html> {
   layers
 }
 
-pub fn hour_plan(site: Site, day: Day, hour: Hour) -> Text {
+// `places` is where the gardens' numbers go, here and on a day's sheet.
+pub fn hour_plan(site: Site, places: [Point], day: Day, hour: Hour) -> Text {
   view = Frame.of(site)
   scene = hour.scene
-  existing = plan(site, view, [fill(view, scene.kept + scene.demolished, shade)], :before)
-  proposed = plan(site, view, [fill(view, scene.kept + scene.extension, shade)], :after)
-  difference = plan(site, view, new_shade_layers(site, view, scene), :after)
+  existing = plan(site, view, places, [fill(view, scene.kept + scene.demolished, shade)], :before)
+  proposed = plan(site, view, places, [fill(view, scene.kept + scene.extension, shade)], :after)
+  difference = plan(site, view, places, new_shade_layers(site, view, scene), :after)
   key: List<Swatch> = [
     Swatch { colour: lawn, label: "Garden in sun" },
     Swatch { colour: shade, label: "Shadow" },
@@ -228,7 +228,7 @@ fn squares(site: Site, view: Frame, day: Day, panel: Int) -> List<Html> {
 }
 
 // Shows the very squares that the table counts.
-pub fn day_plan(site: Site, day: Day) -> Text {
+pub fn day_plan(site: Site, places: [Point], day: Day) -> Text {
   view = Frame.of(site)
   [existing, proposed, difference] = arrays.map([0, 1, 2], panel => squares(site, view, day, panel))
   key: List<Swatch> = [
@@ -242,9 +242,9 @@ pub fn day_plan(site: Site, day: Day) -> Text {
     heading: "Gardens with {wording.sun_hours(site)}, {wording.date(day.date)}",
     detail: "Over the whole day",
     panels: [
-      Panel { heading: "Existing", drawing: plan(site, view, existing, :before) },
-      Panel { heading: "Proposed", drawing: plan(site, view, proposed, :after) },
-      Panel { heading: "New shade", drawing: plan(site, view, difference, :after) },
+      Panel { heading: "Existing", drawing: plan(site, view, places, existing, :before) },
+      Panel { heading: "Proposed", drawing: plan(site, view, places, proposed, :after) },
+      Panel { heading: "New shade", drawing: plan(site, view, places, difference, :after) },
     ],
     key: key + site_key(site),
     columns: columns.map(column => Text("{column.group} {column.heading}".trim())),

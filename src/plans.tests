@@ -9,11 +9,12 @@ fn surveyed(source: Str = example) -> Site { Site { ..site.read(source), step_mi
 
 fn hour_plans(shown: Site) -> List<Text> {
   day = study.examine(shown, shown.dates[0])
-  day.hours.map(hour => hour_plan(shown, day, hour))
+  day.hours.map(hour => hour_plan(shown, numbering.places(shown), day, hour))
 }
 
 fn all_plans(shown: Site) -> List<Text> {
-  hour_plans(shown) + [day_plan(shown, study.examine(shown, shown.dates[0]))]
+  hour_plans(shown)
+    + [day_plan(shown, numbering.places(shown), study.examine(shown, shown.dates[0]))]
 }
 
 test "every panel of every plan draws a house in the same place, at the printed scale" {
@@ -91,7 +92,7 @@ test "each hour's plan shades as many squares as its table counts" {
   for hour in day.hours {
     already = hour.gardens.sum(counts => counts.already_shaded)
     newly = hour.gardens.sum(counts => counts.newly_shaded)
-    page = hour_plan(shown, day, hour)
+    page = hour_plan(shown, numbering.places(shown), day, hour)
     [existing, proposed, difference] = panels(page) else panic("there are three panels")
     expect squares_painted(existing, shade) == already
     expect squares_painted(proposed, shade) == already + newly
@@ -107,7 +108,7 @@ test "the day's plan paints as many squares as its table counts" {
   newly = day.gardens.sum(finding => finding.counts.newly_shaded)
   expect min(sunny, min(already, newly)) > 0
 
-  page = day_plan(shown, day)
+  page = day_plan(shown, numbering.places(shown), day)
   [existing, proposed, difference] = panels(page) else panic("there are three panels")
   expect [sunlit, shade].map(colour => squares_painted(existing, colour))
     == [sunny + newly, already]
@@ -161,7 +162,7 @@ test "at each hour, a viewer shows every square in the key's colour for what it'
   day = study.examine(shown, shown.dates[0])
   var kinds = Set<Exposure>()
   for hour in day.hours {
-    page = hour_plan(shown, day, hour)
+    page = hour_plan(shown, numbering.places(shown), day, hour)
     for i, garden in shown.gardens {
       counted = exposure.subtract(
         garden.grid.covered_by(hour.scene.kept),
@@ -194,7 +195,7 @@ table day_labels(kind: Exposure) -> [Str; 3] {
 test "over the day, a viewer shows every square in the key's colour for what it's counted as" {
   (shown, varied, kind_count) = each((site.read(awkward), 0, 3), (cleared(), 2, 4))
   day = study.examine(shown, shown.dates[0])
-  page = day_plan(shown, day)
+  page = day_plan(shown, numbering.places(shown), day)
   expect Set.of(day.gardens[varied].squares).size == kind_count
   for i, garden in shown.gardens {
     expect_seen(
@@ -277,11 +278,11 @@ test "a sheet names its site and its own date, and says how its figures were rea
   method =
     "Level ground, sampled in 0.1 m squares every 60 minutes. Sun below 10° isn&#39;t counted."
 
-  whole_day = words(day_plan(shown, june))
+  whole_day = words(day_plan(shown, numbering.places(shown), june))
   expect whole_day[..2] == [title, "Gardens with 2 hours of sun, 21 June 2027"]
   expect whole_day.last_items(2) == [wording.rule(shown), method]
 
-  morning = words(hour_plan(shown, june, june.hours[3]))
+  morning = words(hour_plan(shown, numbering.places(shown), june, june.hours[3]))
   expect morning[..3] == [
     title,
     "Shadows at 10:00 BST, 21 June 2027",
@@ -545,7 +546,7 @@ test "a day's sheet doesn't show old shade as new where gardens overlap or share
     ("[[0, 8], [3.3, 8], [3.3, 19], [0, 19]]", "[[3.3, 8], [6, 8], [6, 19], [3.3, 19]]"),
   )
   shown = garage_with(garden, patio)
-  page = day_plan(shown, study.examine(shown, shown.dates[0]))
+  page = day_plan(shown, numbering.places(shown), study.examine(shown, shown.dates[0]))
   around = spots(shown, shapes.centres(Grid.new(shapes.rectangle(0, 8, 6, 19), 250_000)))
   before = svg.colours_at(panels(page)[0], around)
   change = svg.colours_at(panels(page)[2], around)
@@ -607,7 +608,7 @@ test "a day's three plans all show the square of the smallest garden there, or t
     }
   }
 
-  page = day_plan(shown, day)
+  page = day_plan(shown, numbering.places(shown), day)
   expect_seen(page, spots(shown, covered), kinds.map(day_labels))
   for panel in panels(page) {
     expect svg.colours_at(panel, spots(shown, bare)).all(colour => colour == lawn or colour == "")

@@ -1,4 +1,5 @@
 // Measures finished sheets, as the officer would with a ruler and a protractor.
+import ./numbering
 import ./plans
 import ./shadow { Fence }
 import ./shapes { at }
@@ -26,7 +27,10 @@ fn sheets(metres: Int, north: Int = 0, name: Str = "Lawn") -> List<Text> {
 fn sheets_of(shown: Site) -> List<Text> {
   day = study.examine(shown, shown.dates[0])
   [noon] = day.hours else panic("the sun is that high only at noon")
-  [plans.hour_plan(shown, day, noon), plans.day_plan(shown, day)]
+  [
+    plans.hour_plan(shown, numbering.places(shown), day, noon),
+    plans.day_plan(shown, numbering.places(shown), day),
+  ]
 }
 
 fn is_near(a: F64, b: F64, margin: F64) -> Bool { (a - b).abs() <= margin }
