@@ -1,5 +1,4 @@
 // Draws the existing and proposed plans, and the difference between them.
-import arrays
 import markup
 import ./exposure { Exposure }
 import ./frame { Frame, number }
@@ -230,7 +229,9 @@ fn squares(site: Site, view: Frame, day: Day, panel: Int) -> List<Html> {
 // Shows the very squares that the table counts.
 pub fn day_plan(site: Site, places: [Point], day: Day) -> Text {
   view = Frame.of(site)
-  [existing, proposed, difference] = arrays.map([0, 1, 2], panel => squares(site, view, day, panel))
+  existing = squares(site, view, day, panel: 0)
+  proposed = squares(site, view, day, panel: 1)
+  difference = squares(site, view, day, panel: 2)
   key: List<Swatch> = [
     Swatch { colour: sunlit, label: "At least {wording.sun_hours(site)}" },
     Swatch { colour: shade, label: "Less than {wording.sun_hours(site)}" },
