@@ -34,7 +34,6 @@ None.
 - A square belongs to a garden if its centre is inside the outline, and is shaded if its centre is. A garden's
   area in the tables is that of its squares, so it can differ slightly from the outline's.
 - Ground under a building is shaded. To leave a shed out of a garden, draw the outline around it.
-- Gardens may overlap, such as a patio inside a whole garden. Each is counted by itself.
 - The hours of sun needn't be in one stretch. Exactly the hours, or exactly the threshold, is enough.
 - The sun counts once its whole disc is above the horizon. Refraction is ignored.
 - Times are on the UK's clocks, in GMT or BST (or BDST, in the double summer time of the 1940s).

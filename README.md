@@ -181,10 +181,10 @@ Only tested:
   sheet must have the same whole figures.
 - **The plans,** by reading them back: each square's colour against the key, the printed scale and the scale
   bar against a garden's width, and the north arrow against a noon shadow. Where gardens' squares overlap, a
-  day's three plans must show the same one. A building's name must be inside its roof by Helvetica's widths, and
-  hide no ground, and a garden's number must be clear wherever it has a 7 mm square.
-  The dashed line must be over whatever takes its place,
-  and the words of the key, table and notes must be apart, by Helvetica's widths.
+  day's three plans must show the same one. The dashed line must be over whatever takes its place, and the words of
+  the key, table and notes must be apart, by Helvetica's widths.
+- **Names and numbers on the plans.** A building's name must be inside its roof by Helvetica's widths, and hide no
+  ground. A garden's number must be inside it and clear, wherever it has a 7 mm square.
 - **A long title,** which must be whole and inside the margins by Helvetica's widths for capitals, with the rest
   of the sheet moved down to clear it.
 - **Clock times,** in file names, headings and `hourly.csv`.
