@@ -1,9 +1,7 @@
 // These tests run the real main on a simulated machine.
 import csv
-import sim
-import server/scenarios {
-  main_host, CommandResult, read_file, run_command, start_command, write_file,
-}
+import server/scenarios { CommandResult, read_file, run_command, start_command, write_file }
+import ./command/harness { files_in }
 import ./shapes { moved }
 import ./svg
 
@@ -32,7 +30,7 @@ const lawn_summary = """
 
   """
 
-fn with_tool(scene: fn()) {
+pub fn with_tool(scene: fn()) {
   scenarios.run(main, autostart: false, files: [("site", lawn)], scene)
 }
 
@@ -68,25 +66,11 @@ test "a garden that never had the hours has no former area to take a share of" w
   })
 }
 
-test "mistakes are named" with scenarios {
+test "a wrong command line or a missing file exits with 2" with scenarios {
   with_tool(() => {
-    expect run_changed("1.2", "-1") == CommandResult {
-      exit_code: 1,
-      stderr: "shadows: fences[0].height must be above 0 and at most 1,000 metres\n",
-    }
-
-    expect run_changed("51.5,", "51.5").stderr
-      == "shadows: the site file must be JSON, but has a syntax error at line 2, column 44\n"
     expect run_command("x")
       == CommandResult { exit_code: 2, stderr: "shadows: \"x\": no such file or folder\n" }
     expect run_command("").exit_code == 2
-  })
-}
-
-test "a site with a mistake saves nothing" with scenarios {
-  with_tool(() => {
-    expect run_changed("1.2", "-1", "--out study").exit_code == 1
-    expect files_in("study").is_empty()
   })
 }
 
@@ -254,108 +238,6 @@ test "each sheet has the figures that the CSV files have for its date and hour" 
   })
 }
 
-test "a folder that's in use is left alone" with scenarios {
-  with_tool(() => {
-    expect run_command("site --out study").exit_code == 0
-    expect run_changed("3.2", "9", "--out study") == CommandResult {
-      exit_code: 2,
-      stderr: "shadows: the --out folder isn't empty; name a new one\n",
-    }
-
-    expect saved("study/summary.txt") == lawn_summary
-    expect run_command("site --out site").exit_code == 2
-    expect saved("site") == lawn
-
-    write_file("papers/letter.txt", "Dear officer")
-    expect run_command("site --out papers").exit_code == 2
-    expect files_in("papers") == Map.of_pairs([("letter.txt", "Dear officer")])
-  })
-}
-
-test "a full disk is reported, and leaves no summary" with scenarios {
-  with_tool(() => {
-    main_host().edit_disk(disk => disk.free_bytes = 600)
-    result = run_command("site --out study")
-    expect result.exit_code == 3 and result.stdout == ""
-    expect result.stderr.starts_with("shadows: the output is incomplete: ")
-    expect read_file("study/summary.txt") is none
-  })
-}
-
-test "two runs into one folder never mix their files" with scenarios {
-  with_tool(() => {
-    write_file("taller", lawn.replace("3.2", "9"))
-    first = start_command("site --out study")
-    second = start_command("taller --out study")
-    codes = [first.wait_for_exit(1m), second.wait_for_exit(1m)]
-    expect codes.count(code => code == 0) == 1
-    newly_shaded = if codes[0] == 0 { "240" } else { "432" }
-    for name in ["hourly.csv", "daily.csv", "summary.txt"] {
-      expect saved("study/{name}").contains(newly_shaded)
-    }
-
-    for hour in 10..=14 {
-      expect saved("study/2027-03-20-{hour}00.svg").contains(">{newly_shaded}<")
-    }
-  })
-}
-
-// The files in a folder, by name. A save that was cut short may leave a hidden one, which isn't
-// listed.
-fn files_in(folder: Str) -> Map<Text, Text> {
-  var found = Map<Text, Text>()
-  main_host().edit_disk(disk => {
-    for path, contents in disk.files {
-      name = path.strip_prefix("{folder}/") else continue
-      if not name.starts_with(".") { found[name] = contents.utf8_lossy() }
-    }
-  })
-
-  found
-}
-
-// The lawn at noon alone, which makes five files.
-fn noon_on(date: Str) -> Text {
-  lawn.replace("2027-03-20", date).replace(`"lowest_sun": 30`, `"lowest_sun": 38`)
-}
-
-test "two runs for different dates never share a folder, wherever one overtakes the other"
-    with scenarios {
-  with_tool(() => {
-    write_file("first", noon_on("2027-03-20"))
-    write_file("second", noon_on("2027-03-21"))
-    operation = each(1..=80)
-    (first, second) = sim.pause_at_file_operation(
-      operation,
-      1m,
-      () => run_command("first --out study"),
-      _ => run_command("second --out study"),
-    )
-
-    if operation == 80 { expect second is none }  // So no operation was left out.
-    expect (first.exit_code == 0) != (second?.exit_code == 0)
-
-    winner = if first.exit_code == 0 { "first" } else { "second" }
-    expect run_command("{winner} --out alone").exit_code == 0
-    expect files_in("alone").size == 5
-    expect files_in("study") == files_in("alone")
-  })
-}
-
-test "whatever fails, a folder that has a summary is complete" with scenarios {
-  with_tool(() => {
-    write_file("noon", noon_on("2027-03-20"))
-    expect run_command("noon --out whole").exit_code == 0
-    result = simulate(() => run_command("noon --out study"))
-
-    whole = files_in("whole")
-    study = files_in("study")
-    expect study.all((name, contents) => whole.get(name) == contents)
-    if result.exit_code == 0 or study.has("summary.txt") { expect study == whole }
-    expect saved("noon") == noon_on("2027-03-20")
-  })
-}
-
 // The site of the next few tests. Its garden keeps a sixth of its sunny area.
 const darkened = """
   \{
@@ -388,31 +270,6 @@ fn darkened_summary(title: Str, rule: Str, verdict: Str) -> Text {
     No. 12  36.00      144     24        0     120    100.0     16.6    16.6     9.8     2.0  {verdict}
 
     """
-}
-
-test "a threshold that's written as a fraction is refused, and nothing is made" with scenarios {
-  with_tool(() => {
-    (shares, field) = each(
-      (`"percent_of_garden": 50, "percent_of_former": 0.8`, "percent_of_former"),
-      (`"percent_of_garden": 0.5, "percent_of_former": 80`, "percent_of_garden"),
-      (`"percent_of_former": 1`, "percent_of_former"),
-    )
-    expect run_darkened(shares, each("", "--out study")) == CommandResult {
-      exit_code: 1,
-      stderr: "shadows: threshold.{field} must be a percentage (0, or 1.1 to 100), such as 80 for 0.8 times\n",
-    }
-
-    // There isn't even an empty folder.
-    expect run_command("study").stderr == "shadows: \"study\": no such file or folder\n"
-  })
-}
-
-test "a fraction with two decimal places is refused too" with scenarios {
-  with_tool(() => {
-    result = run_darkened(`"percent_of_former": 0.85`)
-    expect result.exit_code == 1 and result.stdout == ""
-    expect result.stderr.starts_with("shadows: threshold.percent_of_former ")
-  })
 }
 
 test "thresholds of 0 and 1.1 are percentages" with scenarios {
@@ -685,18 +542,6 @@ test "with anything demolished, every table has the newly sunny, even if there a
   })
 }
 
-test "a proposed building or fence can't be demolished, and nothing is made" with scenarios {
-  with_tool(() => {
-    (before, after, list) = each(
-      ("3.2", `3.2, "demolish": true`, "extension"),
-      (`"fences": [{`, `"new_fences": [{ "demolish": true,`, "new_fences"),
-    )
-    result = run_changed(before, after, "--out study")
-    expect result.exit_code == 1 and result.stdout == "" and files_in("study").is_empty()
-    expect result.stderr.starts_with("shadows: {list}[0].demolish ")
-  })
-}
-
 // Runs a site file, with `whole_percentages` set to this value.
 fn run_whole(source: Str, value: Str = "true", options: Str = "") -> CommandResult {
   write_file("whole", source.replace(`"gardens"`, "\"whole_percentages\": {value}, \"gardens\""))
@@ -766,14 +611,6 @@ test "whole_percentages set to false is the same as leaving it out" with scenari
     expect run_whole(garage, "false", "--out study") == run_command("garage --out plain")
     expect files_in("study") == files_in("plain")
     expect saved("study/summary.txt").contains(" 53.4     48.4    90.7 ")
-  })
-}
-
-test "any other whole_percentages is refused by name, and nothing is made" with scenarios {
-  with_tool(() => {
-    result = run_whole(garage, `"yes"`, "--out study")
-    expect result.exit_code == 1 and result.stdout == "" and files_in("study").is_empty()
-    expect result.stderr.starts_with("shadows: whole_percentages ")
   })
 }
 
@@ -931,23 +768,6 @@ const garage_heading = """
 
 fn garage_with_fence(line: Str) -> Text {
   garage_in_march().replace("1.8 }", "1.8 }, \{ \"line\": {line}, \"height\": 1 }")
-}
-
-test "a site with mixed origins is refused, and nothing is made" with scenarios {
-  with_tool(() => {
-    (houses, some(rest)) = acacia_road.cut_text(`"extension"`) else panic("it has an extension")
-    (source, entry) = each(
-      (moved(houses, 470_000, 173_000) + `"extension"` + rest, "buildings[0]"),
-      (garage_with_fence("[[0, -9000], [0, -9992.001]]"), "fences[1]"),
-    )
-    write_file("mixed", source)
-    expect run_command("mixed --out study") == CommandResult {
-      exit_code: 1,
-      stderr: "shadows: {entry} has a point over 10,000 metres in x or y from the first garden's first corner; measure everything from one origin\n",
-    }
-
-    expect run_command("study").stderr == "shadows: \"study\": no such file or folder\n"
-  })
 }
 
 test "a site that's wholly on the National Grid may reach 10,000 m each way" with scenarios {

@@ -1,0 +1,101 @@
+// Site files for tests, as records whose fields a test can change by name. They have none of the
+// program's types or limits, so a draft can hold a mistake.
+import json { Json }
+import ./shapes
+
+pub type Points = List<(F64, F64)>
+
+pub data Building {
+  name: Text = "",
+  footprint: Points,
+  eaves: F64,
+  ridge: F64? = none,
+  ridge_line: Points = [],
+  demolish: Bool? = none,
+}
+
+pub data Fence { line: Points, height: F64, demolish: Bool? = none }
+pub data Garden { name: Text, outline: Points }
+pub data Threshold { percent_of_garden: F64? = none, percent_of_former: F64? = none }
+
+// A field that has its default is left out of the file.
+pub data Draft {
+  title: Text? = none,
+  latitude: F64,
+  longitude: F64,
+  north: F64? = none,
+  dates: List<Text>,
+  sun_hours: F64,
+  threshold: Threshold? = none,
+  lowest_sun: F64? = none,
+  square: F64? = none,
+  step_minutes: Int? = none,
+  whole_percentages: Bool? = none,
+  buildings: List<Building> = [],
+  extension: List<Building>,
+  fences: List<Fence> = [],
+  new_fences: List<Fence> = [],
+  gardens: List<Garden>,
+}
+
+Building is Json { omits_defaults = true }
+Fence is Json
+Garden is Json
+Threshold is Json
+Draft is Json { omits_defaults = true }
+
+pub fn Draft.text(self) -> Text { json.encode(self) }
+
+fn parse(source: Str) -> Draft {
+  json.decode_strict<Draft>(source) catch _ { panic("it has the form of a site file") }
+}
+
+pub fn Draft.moved(self, east: Int, north: Int) -> Draft {
+  parse(shapes.moved(@text(), east, north))
+}
+
+pub fn rectangle(left: F64, bottom: F64, right: F64, top: F64) -> Points {
+  [(left, bottom), (right, bottom), (right, top), (left, top)]
+}
+
+const acacia_road_file: Str = embed "../examples/acacia-road.json"
+const garage_file: Str = embed "../examples/garage.json"
+
+pub fn acacia_road() -> Draft { parse(acacia_road_file) }
+pub fn garage() -> Draft { parse(garage_file) }
+pub fn garage_in_march() -> Draft { Draft { ..garage(), dates: ["2027-03-21"] } }
+
+// At the equinox, the fence shades the nearest 6 of the lawn's 24 rows, and the extension 16. The
+// sun is high enough from 10:00 to 14:00.
+pub fn long_wall() -> Draft {
+  Draft {
+    title: "A long wall",
+    latitude: 51.5,
+    longitude: 0,
+    dates: ["2027-03-20"],
+    sun_hours: 2,
+    threshold: Threshold { percent_of_garden: 50 },
+    lowest_sun: 30,
+    square: 0.25,
+    step_minutes: 60,
+    extension: [Building { footprint: rectangle(-20, -3, 20, 0), eaves: 3.2 }],
+    fences: [Fence { line: [(-20, 0), (20, 0)], height: 1.2 }],
+    gardens: [Garden { name: "Lawn", outline: rectangle(0, 0, 6, 6) }],
+  }
+}
+
+// A garden in Reading, in March. The extension to its south leaves a sixth of its sunny area.
+pub fn number_12() -> Draft {
+  Draft {
+    latitude: 51.45,
+    longitude: -0.97,
+    dates: ["2027-03-21"],
+    sun_hours: 2,
+    threshold: Threshold { percent_of_garden: 50, percent_of_former: 80 },
+    lowest_sun: 10,
+    square: 0.5,
+    step_minutes: 10,
+    extension: [Building { footprint: rectangle(-9, -4, 15, 0), eaves: 4 }],
+    gardens: [Garden { name: "No. 12", outline: rectangle(0, 0, 6, 6) }],
+  }
+}
