@@ -84,6 +84,14 @@ pub fn long_wall() -> Draft {
   }
 }
 
+// The wall's lawn, a garden that's too far away to be harmed, and a bed that overlaps the lawn.
+pub fn three_gardens() -> Draft {
+  var site = long_wall()
+  site.gardens.push(Garden { name: "Orchard", outline: rectangle(0, 9, 4, 12) })
+  site.gardens.push(Garden { name: "Bed", outline: rectangle(5, 0, 8, 3) })
+  site
+}
+
 // A garden in Reading, in March. The extension to its south leaves a sixth of its sunny area.
 pub fn number_12() -> Draft {
   Draft {

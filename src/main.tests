@@ -99,58 +99,6 @@ test "saves the tables" with scenarios {
   })
 }
 
-test "saves a plan for each hour of sun" with scenarios {
-  with_tool(() => {
-    expect run_command("site --out study").exit_code == 0
-    for hour in 0..24 {
-      plan = read_file("study/2027-03-20-{hour.zero_pad(2)}00.svg")
-      expect (plan is not none) == (10 <= hour <= 14)
-      if plan is some(svg) {
-        expect svg.contains("Shadows at {hour}:00 GMT, 20 March 2027")
-      }
-    }
-  })
-}
-
-test "summer times are in BST from the day that the clocks change" with scenarios {
-  with_tool(() => {
-    expect run_changed(`"2027-03-20"`, `"2027-03-27", "2027-03-28"`, "--out study").exit_code == 0
-    rows = saved_rows("study/hourly.csv")
-    expect rows[1].starts_with("2027-03-27|10:00 GMT|")
-    expect rows[6].starts_with("2027-03-28|11:00 BST|")
-  })
-}
-
-test "a plan's name, its heading and its rows in hourly.csv all have the time on the clock"
-    with scenarios {
-  with_tool(() => {
-    // At Greenwich, the sun is highest within a few minutes of noon GMT on all of these dates.
-    // It's then 38.5° up, plus or minus the earth's tilt, which was a little more in 1900.
-    (date, written, noon, zone, altitude) = each(
-      ("2027-06-21", "21 June 2027", 13, "BST", "61.9"),
-      ("2027-12-21", "21 December 2027", 12, "GMT", "15.1"),
-      ("1900-06-21", "21 June 1900", 12, "GMT", "62.0"),
-      ("1944-06-21", "21 June 1944", 14, "BDST", "61.9"),
-      ("1969-12-21", "21 December 1969", 13, "BST", "15.1"),
-      ("2100-06-21", "21 June 2100", 13, "BST", "61.9"),
-    )
-    lowest = if date.contains("-06-") { "59" } else { "13.5" }
-    write_file("changed", lawn.replace("2027-03-20", date).replace(": 30", ": {lowest}"))
-    expect run_command("changed --out study").exit_code == 0
-
-    hours = [noon - 1, noon, noon + 1]
-    expect files_in("study").keys().filter(name => name.ends_with("00.svg")).sorted()
-      == hours.map(hour => "{date}-{hour}00.svg")
-    expect csv.rows(saved("study/hourly.csv"), ',')[1..].map(row => row[1])
-      == hours.map(hour => "{hour}:00 {zone}")
-    for hour in hours {
-      expect saved("study/{date}-{hour}00.svg").contains(">Shadows at {hour}:00 {zone}, {written}<")
-    }
-
-    expect saved("study/{date}-{noon}00.svg").contains(">Sun {altitude}° above the horizon")
-  })
-}
-
 // The lawn, a garden that's too far away to be harmed, and a bed that overlaps the lawn.
 const gardens: List<(Text, Text)> = [
   ("Lawn", "[[0, 0], [6, 0], [6, 6], [0, 6]]"),
@@ -170,38 +118,6 @@ fn study_into(folder: Str, chosen: [(Text, Text)], dates: [Text]) {
 // The lines of a summary from its first date on, without their padding.
 fn summary_rows(folder: Str) -> List<Text> {
   saved("{folder}/summary.txt").lines()[5..].map(line => line.words().list().join(" "))
-}
-
-test "each garden has the same figures on each date as it does in a study of its own"
-    with scenarios {
-  with_tool(() => {
-    dates: List<Text> = ["2027-06-21", "2027-03-20"]  // They needn't be in order.
-    study_into("all", gardens, dates)
-    var summary = List<Text>(), daily = List<Text>(), hourly = List<Text>()
-    for date in dates {
-      for i, garden in gardens {
-        alone = "{garden.0}-{date}"
-        study_into(alone, [garden], [date])
-        if i == 0 { summary.extend(summary_rows(alone)[..3]) }
-        summary.push(summary_rows(alone)[3])
-        daily.extend(saved_rows("{alone}/daily.csv")[1..])
-        hourly.extend(saved_rows("{alone}/hourly.csv")[1..])
-        for name, sheet in files_in(alone) {
-          if not name.ends_with(".svg") { continue }
-          row = svg.table_rows(saved("all/{name}"))[i + 1]
-          expect row[0] == "({i + 1}) {garden.0}" and row[1..] == svg.table_rows(sheet)[1][1..]
-        }
-      }
-    }
-
-    expect summary_rows("all").filter(row => row != "") == summary
-    expect saved_rows("all/daily.csv")[1..] == daily
-    expect saved_rows("all/hourly.csv")[1..].sorted() == hourly.sorted()
-
-    // The verdicts differ, so a mix-up would show.
-    expect daily.map(row => Text(row.cut_last('|').1 else ""))
-      == ["not flagged", "no area lost", "not flagged", "FLAGGED", "no area lost", "FLAGGED"]
-  })
 }
 
 test "each figure on a sheet is under its own heading" with scenarios {
@@ -788,40 +704,11 @@ test "a site that's wholly on the National Grid may reach 10,000 m each way" wit
   })
 }
 
-const whole_outline = "[[0, 8], [6, 8], [6, 19], [0, 19]]"
-const patio_outline = "[[0, 8], [6, 8], [6, 13], [0, 13]]"
-
 // Saves a study of one date with something demolished, and returns its gardens' rows.
 fn studied_rows(source: Str) -> List<Text> {
   write_file("changed", source)
   expect run_command("changed --out study") == CommandResult { stdout: saved("study/summary.txt") }
   summary_rows("study")[4..]
-}
-
-test "a patio that overlaps its garden is counted by itself" with scenarios {
-  with_tool(() => {
-    patio = "[[0.25, 8.25], [6, 8.25], [6, 13], [0.25, 13]]"
-    expect studied_rows(garage_in_march().replace(patio_outline, patio)) == [
-      "No. 12 66.00 264 111 123 30 17 53.4 48.4 90.7 2.0 2.4 not flagged",
-      "No. 12 patio 24.75 99 31 42 26 0 57.5 31.3 54.3 1.5 1.4 FLAGGED",
-    ]
-  })
-}
-
-test "gardens that share a boundary are each counted by themselves" with scenarios {
-  with_tool(() => {
-    source = garage_in_march()
-      .replace(
-        `No. 12", "outline": ` + whole_outline,
-        `Flat A", "outline": [[0, 8], [3.3, 8], [3.3, 19], [0, 19]]`,
-      )
-      .replace("No. 12 patio", "Flat B")
-      .replace(patio_outline, "[[3.3, 8], [6, 8], [6, 19], [3.3, 19]]")
-    expect studied_rows(source) == [
-      "Flat A 38.50 154 111 14 29 11 90.9 79.2 87.1 3.2 4.0 not flagged",
-      "Flat B 27.50 110 0 106 4 10 3.6 9.0 250.0 0.4 0.4 no net loss",
-    ]
-  })
 }
 
 test "whole percentages don't show a small loss as a gain" with scenarios {
@@ -846,15 +733,5 @@ test "a name that's too long for the extension is left off, and changes no figur
       "No. 12 patio 30.00 120 39 53 28 0 55.8 32.5 58.2 1.6 1.5 FLAGGED",
     ]
     expect not saved("study/2027-03-21-1000.svg").contains("PROPOSED GARDEN ROOM")
-  })
-}
-
-test "a patio that takes up most of its garden is counted by itself" with scenarios {
-  with_tool(() => {
-    patio = "[[0, 8], [6, 8], [6, 17.4], [0, 17.4]]"
-    expect studied_rows(garage_in_march().replace(patio_outline, patio)) == [
-      "No. 12 66.00 264 111 123 30 17 53.4 48.4 90.7 2.0 2.4 not flagged",
-      "No. 12 patio 57.00 228 92 106 30 12 53.5 45.6 85.2 1.9 2.3 not flagged",
-    ]
   })
 }

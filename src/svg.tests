@@ -1,4 +1,5 @@
 // Reads a sheet back, for tests. It shares no code with what draws one.
+import ./printed { Table }
 
 // An opening or closing tag, and the text that follows it. A closing tag's name starts with /.
 pub data Tag { name: Text, attributes: Map<Text, Text>, text: Text }
@@ -41,6 +42,8 @@ pub fn table_rows(svg: Str) -> List<List<Text>> {
 
   rows.map(row => row.map(cell => cell.text))
 }
+
+pub fn sheet_table(svg: Str) -> Table { Table.of(table_rows(svg)) }
 
 // The drawings in a sheet's three panels.
 pub fn panels(svg: Str) -> List<Str> {

@@ -1,6 +1,7 @@
 // Runs a site through the command. Call these inside `with_tool`.
 import server/scenarios { CommandResult, main_host, run_command, write_file }
 import ../drafts { Draft }
+import ../printed
 
 pub fn run_text(source: Str, options: Str = "") -> CommandResult {
   write_file("site.json", source)
@@ -29,4 +30,11 @@ pub fn files_in(folder: Str) -> Map<Text, Text> {
   })
 
   found
+}
+
+// The gardens' rows in the summary of a study that's just of 21 March 2027.
+pub fn march_rows(files: Map<Text, Text>) -> List<Text> {
+  tables = printed.summary_tables(files["summary.txt"])
+  expect tables.size == 1
+  tables["21 March 2027"].lines()
 }
