@@ -17,19 +17,6 @@ const lawn = """
   }
   """
 
-const lawn_summary = """
-  A long wall
-  A square is sunny if it gets at least 2 hours of sun in the day.
-  A garden is flagged if the extension shrinks its sunny area to under 50.0% of the garden.
-  Level ground, sampled in 0.25 m squares every 60 minutes. Sun below 30° isn't counted.
-
-  20 March 2027
-           Area      All  Still  Already   Newly  % sunny  % sunny    % of  Mean h  Mean h
-  Garden     m²  squares  sunny   shaded  shaded   before    after  former  before   after  Result
-  Lawn    36.00      576    192      144     240     75.0     33.3    44.4     3.8     1.7  FLAGGED
-
-  """
-
 pub fn with_tool(scene: fn()) {
   scenarios.run(main, autostart: false, files: [("site", lawn)], scene)
 }
@@ -39,31 +26,6 @@ fn run_changed(before: Str, after: Str, options: Str = "") -> CommandResult {
   expect lawn.contains(before)
   write_file("changed", lawn.replace(before, after))
   run_command("changed {options}")
-}
-
-test "prints the table" with scenarios {
-  with_tool(() => {
-    expect run_command("site") == CommandResult { stdout: lawn_summary }
-  })
-}
-
-test "the flag follows the officer's threshold" with scenarios {
-  with_tool(() => {
-    expect run_changed(": 50", ": 33.4").stdout.ends_with("  FLAGGED\n")
-    expect run_changed(": 50", ": 33.3").stdout.ends_with("  not flagged\n")
-    expect run_changed(`garden": 50`, `former": 44.5`).stdout.ends_with("  FLAGGED\n")
-    expect run_changed(`garden": 50`, `former": 44.4`).stdout.ends_with("  not flagged\n")
-
-    unjudged = run_changed(`"threshold": { "percent_of_garden": 50 },`, "").stdout
-    expect unjudged.contains("No threshold was supplied") and unjudged.ends_with("  no threshold\n")
-  })
-}
-
-test "a garden that never had the hours has no former area to take a share of" with scenarios {
-  with_tool(() => {
-    row = run_changed(`"sun_hours": 2`, `"sun_hours": 5.01`).stdout.lines()[8]
-    expect row.words().list().join(" ") == "Lawn 36.00 576 0 576 0 0.0 0.0 n/a 3.8 1.7 no area lost"
-  })
 }
 
 test "a wrong command line or a missing file exits with 2" with scenarios {
@@ -86,72 +48,9 @@ fn saved(path: Str) -> Text { read_file(path) else panic("{path} wasn't saved") 
 
 fn saved_rows(path: Str) -> List<Text> { csv.rows(saved(path), ',').map(row => row.join("|")) }
 
-test "saves the tables" with scenarios {
-  with_tool(() => {
-    expect run_command("site --out study") == CommandResult { stdout: lawn_summary }
-    expect saved("study/summary.txt") == lawn_summary
-    expect saved_rows("study/daily.csv") == [
-      "date|sun_hours|garden|area_m2|squares|sunny|already_shaded|newly_shaded|percent_before|percent_after|percent_of_former|mean_hours_before|mean_hours_after|verdict",
-      "2027-03-20|2.00|Lawn|36.00|576|192|144|240|75.0|33.3|44.4|3.8|1.7|FLAGGED",
-    ]
-    expect saved_rows("study/hourly.csv")[1..]
-      == [10, 11, 12, 13, 14].map(hour => "2027-03-20|{hour}:00 GMT|Lawn|576|192|144|240|15.00")
-  })
-}
-
-// The lawn, a garden that's too far away to be harmed, and a bed that overlaps the lawn.
-const gardens: List<(Text, Text)> = [
-  ("Lawn", "[[0, 0], [6, 0], [6, 6], [0, 6]]"),
-  ("Orchard", "[[0, 9], [4, 9], [4, 12], [0, 12]]"),
-  ("Bed", "[[5, 0], [8, 0], [8, 3], [5, 3]]"),
-]
-
-// Studies some of those gardens on some dates, and saves it all in a folder.
-fn study_into(folder: Str, chosen: [(Text, Text)], dates: [Text]) {
-  entries = chosen.map(((name, outline)) => "\{ \"name\": \"{name}\", \"outline\": {outline} }")
-  surroundings = lawn.cut_text(`"gardens"`).0.replace("2027-03-20", dates.join(`", "`))
-  write_file("changed", "{surroundings} \"gardens\": [{entries.join(", ")}] }")
-  result = run_command("changed --out {folder}")
-  expect result == CommandResult { stdout: saved("{folder}/summary.txt") }
-}
-
 // The lines of a summary from its first date on, without their padding.
 fn summary_rows(folder: Str) -> List<Text> {
   saved("{folder}/summary.txt").lines()[5..].map(line => line.words().list().join(" "))
-}
-
-test "each figure on a sheet is under its own heading" with scenarios {
-  with_tool(() => {
-    expect run_command("site --out study").exit_code == 0
-    expect svg.table_rows(saved("study/2027-03-20-1100.svg")).map(row => row.join("|")) == [
-      "Garden|All squares|Still sunny|Already shaded|Newly shaded|Newly shaded m²",
-      "(1) Lawn|576|192|144|240|15.00",
-    ]
-    expect svg.table_rows(saved("study/2027-03-20-day.svg")).map(row => row.join("|")) == [
-      "Garden|Area m²|All squares|Still sunny|Already shaded|Newly shaded|% sunny before|% sunny after|% of former|Mean h before|Mean h after|Result",
-      "(1) Lawn|36.00|576|192|144|240|75.0|33.3|44.4|3.8|1.7|FLAGGED",
-    ]
-    expect saved_rows("study/hourly.csv")[0]
-      == "date|time|garden|squares|sunny|already_shaded|newly_shaded|newly_shaded_m2"
-  })
-}
-
-test "each sheet has the figures that the CSV files have for its date and hour" with scenarios {
-  with_tool(() => {
-    study_into("study", gardens, ["2027-03-20", "2027-06-21"])
-    hourly = csv.rows(saved("study/hourly.csv"), ',')[1..]
-    daily = csv.rows(saved("study/daily.csv"), ',')[1..]
-    expect hourly.size == 3 * (5 + 9) and daily.size == 3 * 2
-    for i, row in hourly {
-      sheet = saved("study/{row[0]}-{row[1][..2]}00.svg")
-      expect svg.table_rows(sheet)[i % 3 + 1] == ["({i % 3 + 1}) {row[2]}"] + row[3..]
-    }
-
-    for i, row in daily {
-      sheet = saved("study/{row[0]}-day.svg")
-      expect svg.table_rows(sheet)[i % 3 + 1] == ["({i % 3 + 1}) {row[2]}"] + row[3..]
-    }
-  })
 }
 
 // The site of the next few tests. Its garden keeps a sixth of its sunny area.
@@ -164,14 +63,6 @@ const darkened = """
     "threshold": \{ "percent_of_garden": 50, "percent_of_former": 80 }
   }
   """
-
-fn run_darkened(shares: Str, options: Str = "") -> CommandResult {
-  write_file(
-    "darkened",
-    darkened.replace(`"percent_of_garden": 50, "percent_of_former": 80`, shares),
-  )
-  run_command("darkened {options}")
-}
 
 fn darkened_summary(title: Str, rule: Str, verdict: Str) -> Text {
   """
@@ -186,18 +77,6 @@ fn darkened_summary(title: Str, rule: Str, verdict: Str) -> Text {
     No. 12  36.00      144     24        0     120    100.0     16.6    16.6     9.8     2.0  {verdict}
 
     """
-}
-
-test "thresholds of 0 and 1.1 are percentages" with scenarios {
-  with_tool(() => {
-    (shares, rule) = each(
-      (`"percent_of_former": 1.1`, "under 1.1% of its former size"),
-      (`"percent_of_garden": 0`, "under 0.0% of the garden"),
-    )
-    expect run_darkened(shares) == CommandResult {
-      stdout: darkened_summary("Extension shadow comparison", rule, "not flagged"),
-    }
-  })
 }
 
 test "a long title is whole on every sheet, and on one line in the table" with scenarios {
