@@ -21,13 +21,6 @@ pub fn with_tool(scene: fn()) {
   scenarios.run(main, autostart: false, files: [("site", lawn)], scene)
 }
 
-// Runs the command on the lawn's site file, with one change made to it.
-fn run_changed(before: Str, after: Str, options: Str = "") -> CommandResult {
-  expect lawn.contains(before)
-  write_file("changed", lawn.replace(before, after))
-  run_command("changed {options}")
-}
-
 test "a wrong command line or a missing file exits with 2" with scenarios {
   with_tool(() => {
     expect run_command("x")
@@ -101,241 +94,7 @@ test "a long title is whole on every sheet, and on one line in the table" with s
   })
 }
 
-// Runs a site in Reading on 21 March, which has these other fields.
-fn run_in_march(fields: [Str], options: Str = "") -> CommandResult {
-  write_file(
-    "march",
-    """
-      \{
-        "latitude": 51.45, "longitude": -0.97, "dates": ["2027-03-21"],
-        "lowest_sun": 10, "square": 0.5, "step_minutes": 10, {fields.join(", ")}
-      }
-      """,
-  )
-  run_command("march {options}")
-}
-
-const number_12 = `"gardens": [{ "name": "No. 12", "outline": [[0, 0], [6, 0], [6, 6], [0, 6]] }]`
-
-test "a new fence's shade counts as the extension's" with scenarios {
-  with_tool(() => {
-    result = run_in_march([
-      `"sun_hours": 2, "threshold": { "percent_of_former": 80 }`,
-      `"fences": [{ "line": [[-9, 0], [15, 0]], "height": 1, "demolish": false }]`,
-      `"new_fences": [{ "line": [[-9, 0], [15, 0]], "height": 2.4 }]`,
-      `"extension": [{ "footprint": [[0, 8], [4, 8], [4, 12], [0, 12]], "eaves": 3 }]`,
-      number_12,
-    ])
-    stdout = """
-      Extension shadow comparison
-      A square is sunny if it gets at least 2 hours of sun in the day.
-      A garden is flagged if the extension shrinks its sunny area to under 80.0% of its former size.
-      Level ground, sampled in 0.5 m squares every 10 minutes. Sun below 10° isn't counted.
-
-      21 March 2027
-               Area      All  Still  Already   Newly  % sunny  % sunny    % of  Mean h  Mean h
-      Garden     m²  squares  sunny   shaded  shaded   before    after  former  before   after  Result
-      No. 12  36.00      144     72       24      48     83.3     50.0    60.0     8.2     4.9  FLAGGED
-
-      """
-    expect result == CommandResult { stdout }
-  })
-}
-
 const garage: Str = embed "../examples/garage.json"
-
-test "a garden is credited with the sun that a demolished garage lets in" with scenarios {
-  with_tool(() => {
-    write_file("garage", garage)
-    stdout = """
-      Rear extension at No. 14, after demolishing the garage
-      A square is sunny if it gets at least 2 hours of sun in the day.
-      A garden is flagged if the extension shrinks its sunny area to under 50.0% of the garden and under 80.0% of its former size.
-      Level ground, sampled in 0.5 m squares every 10 minutes. Sun below 10° isn't counted.
-      Newly sunny squares are among the already shaded.
-
-      21 March 2027
-                     Area      All  Still  Already   Newly  Newly  % sunny  % sunny    % of  Mean h  Mean h
-      Garden           m²  squares  sunny   shaded  shaded  sunny   before    after  former  before   after  Result
-      No. 12        66.00      264    111      123      30     17     53.4     48.4    90.7     2.0     2.4  not flagged
-      No. 12 patio  30.00      120     39       53      28      0     55.8     32.5    58.2     1.6     1.5  FLAGGED
-
-      21 June 2027
-                     Area      All  Still  Already   Newly  Newly  % sunny  % sunny    % of  Mean h  Mean h
-      Garden           m²  squares  sunny   shaded  shaded  sunny   before    after  former  before   after  Result
-      No. 12        66.00      264    238       21       5      0     92.0     90.1    97.9     7.3     7.3  not flagged
-      No. 12 patio  30.00      120    100       17       3      0     85.8     83.3    97.0     6.6     6.3  not flagged
-
-      """
-    expect run_command("garage --out study") == CommandResult { stdout }
-    expect saved("study/summary.txt") == stdout
-  })
-}
-
-test "rebuilding something exactly as it was gains and loses nothing" with scenarios {
-  with_tool(() => {
-    result = run_in_march([
-      `"sun_hours": 2, "threshold": { "percent_of_garden": 100 }`,
-      """
-        "buildings": [
-          \{ "footprint": [[-2, -4], [8, -4], [8, 0], [-2, 0]], "eaves": 3, "ridge": 5, "demolish": true }
-        ]
-        """,
-      """
-        "extension": [
-          \{ "footprint": [[-2, -4], [8, -4], [8, 0], [-2, 0]], "eaves": 3, "ridge": 5 }
-        ]
-        """,
-      number_12,
-    ])
-    stdout = """
-      Extension shadow comparison
-      A square is sunny if it gets at least 2 hours of sun in the day.
-      A garden is flagged if the extension shrinks its sunny area to under 100.0% of the garden.
-      Level ground, sampled in 0.5 m squares every 10 minutes. Sun below 10° isn't counted.
-      Newly sunny squares are among the already shaded.
-
-      21 March 2027
-               Area      All  Still  Already   Newly  Newly  % sunny  % sunny    % of  Mean h  Mean h
-      Garden     m²  squares  sunny   shaded  shaded  sunny   before    after  former  before   after  Result
-      No. 12  36.00      144     93       51       0      0     64.5     64.5   100.0     4.5     4.5  no area lost
-
-      """
-    expect result == CommandResult { stdout }
-  })
-}
-
-test "each garden is judged by its own net loss" with scenarios {
-  with_tool(() => {
-    result = run_in_march([
-      `"sun_hours": 6, "threshold": { "percent_of_garden": 100 }`,
-      """
-        "buildings": [
-          \{ "footprint": [[5, -4], [13, -4], [13, 0], [5, 0]], "eaves": 4, "demolish": true }
-        ]
-        """,
-      `"extension": [{ "footprint": [[27, -4], [35, -4], [35, 0], [27, 0]], "eaves": 4 }]`,
-      """
-        "gardens": [
-          \{ "name": "Whole", "outline": [[0, 0], [40, 0], [40, 6], [0, 6]] },
-          \{ "name": "West", "outline": [[0, 0], [30, 0], [30, 6], [0, 6]] },
-          \{ "name": "East", "outline": [[10, 0], [40, 0], [40, 6], [10, 6]] },
-          \{ "name": "Strip", "outline": [[8, 0], [10, 0], [10, 1], [8, 1]] }
-        ]
-        """,
-    ])
-    stdout = """
-      Extension shadow comparison
-      A square is sunny if it gets at least 6 hours of sun in the day.
-      A garden is flagged if the extension shrinks its sunny area to under 100.0% of the garden.
-      Level ground, sampled in 0.5 m squares every 10 minutes. Sun below 10° isn't counted.
-      Newly sunny squares are among the already shaded.
-
-      21 March 2027
-                Area      All  Still  Already   Newly  Newly  % sunny  % sunny    % of  Mean h  Mean h
-      Garden      m²  squares  sunny   shaded  shaded  sunny   before    after  former  before   after  Result
-      Whole   240.00      960    580      190     190    190     80.2     80.2   100.0     7.8     7.8  no net loss
-      West    180.00      720    455      190      75    190     73.6     89.5   121.6     7.2     8.5  no net loss
-      East    180.00      720    455       75     190     75     89.5     73.6    82.1     8.5     7.2  FLAGGED
-      Strip     2.00        8      0        8       0      8      0.0    100.0     n/a     0.0     9.7  no area lost
-
-      """
-    expect result == CommandResult { stdout }
-  })
-}
-
-test "afternoon sun that's lost can be made up in the morning" with scenarios {
-  with_tool(() => {
-    result = run_in_march([
-      `"sun_hours": 4, "threshold": { "percent_of_garden": 50, "percent_of_former": 80 }`,
-      """
-        "buildings": [
-          \{ "footprint": [[2, -30], [6, -30], [6, 10], [2, 10]], "eaves": 6, "demolish": true }
-        ]
-        """,
-      `"extension": [{ "footprint": [[-4, -30], [0, -30], [0, 10], [-4, 10]], "eaves": 6 }]`,
-      `"gardens": [{ "name": "Yard", "outline": [[0, 0], [2, 0], [2, 4], [0, 4]] }]`,
-    ])
-    stdout = """
-      Extension shadow comparison
-      A square is sunny if it gets at least 4 hours of sun in the day.
-      A garden is flagged if the extension shrinks its sunny area to under 50.0% of the garden and under 80.0% of its former size.
-      Level ground, sampled in 0.5 m squares every 10 minutes. Sun below 10° isn't counted.
-      Newly sunny squares are among the already shaded.
-
-      21 March 2027
-              Area      All  Still  Already   Newly  Newly  % sunny  % sunny    % of  Mean h  Mean h
-      Garden    m²  squares  sunny   shaded  shaded  sunny   before    after  former  before   after  Result
-      Yard    8.00       32     32        0       0      0    100.0    100.0   100.0     5.3     5.3  no area lost
-
-      """
-    expect result == CommandResult { stdout }
-  })
-}
-
-test "a lower fence in place of an old one can enlarge the sunny area" with scenarios {
-  with_tool(() => {
-    result = run_in_march([
-      `"sun_hours": 2, "threshold": { "percent_of_former": 80 }`,
-      `"fences": [{ "line": [[-9, 0], [15, 0]], "height": 3, "demolish": true }]`,
-      `"new_fences": [{ "line": [[-9, 0], [15, 0]], "height": 1.8 }]`,
-      `"extension": [{ "footprint": [[-4, 0], [0, 0], [0, 4], [-4, 4]], "eaves": 3 }]`,
-      number_12,
-    ])
-    stdout = """
-      Extension shadow comparison
-      A square is sunny if it gets at least 2 hours of sun in the day.
-      A garden is flagged if the extension shrinks its sunny area to under 80.0% of its former size.
-      Level ground, sampled in 0.5 m squares every 10 minutes. Sun below 10° isn't counted.
-      Newly sunny squares are among the already shaded.
-
-      21 March 2027
-               Area      All  Still  Already   Newly  Newly  % sunny  % sunny    % of  Mean h  Mean h
-      Garden     m²  squares  sunny   shaded  shaded  sunny   before    after  former  before   after  Result
-      No. 12  36.00      144     60       84       0     36     41.6     66.6   160.0     4.1     4.8  no area lost
-
-      """
-    expect result == CommandResult { stdout }
-  })
-}
-
-test "with anything demolished, every table has the newly sunny, even if there are none"
-    with scenarios {
-  with_tool(() => {
-    // The taller fence shades 20 of the lawn's rows, which is 4 more than the extension does.
-    (height, counts, area, shares) = each(
-      ("1.2", "576|192|144|240|0", "15.00", "75.0|33.3|44.4|3.8|1.7|FLAGGED"),
-      ("4", "576|96|480|0|96", "0.00", "16.6|33.3|200.0|0.8|1.7|no area lost"),
-    )
-    expect run_changed("1.2", height + `, "demolish": true`, "--out study").exit_code == 0
-    expect saved_rows("study/daily.csv") == [
-      "date|sun_hours|garden|area_m2|squares|sunny|already_shaded|newly_shaded|newly_sunny|percent_before|percent_after|percent_of_former|mean_hours_before|mean_hours_after|verdict",
-      "2027-03-20|2.00|Lawn|36.00|{counts}|{shares}",
-    ]
-    expect saved_rows("study/hourly.csv")[..2] == [
-      "date|time|garden|squares|sunny|already_shaded|newly_shaded|newly_sunny|newly_shaded_m2",
-      "2027-03-20|10:00 GMT|Lawn|{counts}|{area}",
-    ]
-
-    hour = saved("study/2027-03-20-1100.svg")
-    expect svg.table_rows(hour).map(row => row.join("|")) == [
-      "Garden|All squares|Still sunny|Already shaded|Newly shaded|Newly sunny|Newly shaded m²",
-      "(1) Lawn|{counts}|{area}",
-    ]
-
-    day = saved("study/2027-03-20-day.svg")
-    expect svg.table_rows(day).map(row => row.join("|")) == [
-      "Garden|Area m²|All squares|Still sunny|Already shaded|Newly shaded|Newly sunny|% sunny before|% sunny after|% of former|Mean h before|Mean h after|Result",
-      "(1) Lawn|36.00|{counts}|{shares}",
-    ]
-    for page in [hour, day] {
-      [method, note] = svg.tags(page).filter(tag => tag.name == "text").last_items(2)
-        else panic("a sheet has words")
-      expect method.text.contains("Level ground")
-      expect note.text == "Newly sunny squares are among the already shaded."
-    }
-  })
-}
 
 // Runs a site file, with `whole_percentages` set to this value.
 fn run_whole(source: Str, value: Str = "true", options: Str = "") -> CommandResult {

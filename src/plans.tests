@@ -1,7 +1,7 @@
 import random
 import ./grid { Grid }
 import ./shapes { moved }
-import ./svg { Spot, panels }
+import ./svg { Spot, panels, words }
 
 const example: Str = embed "../examples/acacia-road.json"
 
@@ -265,10 +265,6 @@ test "a site has the same plan in every 100 km square of the National Grid" {
   for inset in [0, 99_980] {
     expect hour_plans(site.read(moved(open_lawn, east + inset, north + inset))) == home
   }
-}
-
-fn words(page: Str) -> List<Text> {
-  svg.tags(page).filter(tag => tag.name == "text").map(tag => tag.text)
 }
 
 test "a sheet names its site and its own date, and says how its figures were reached" {

@@ -22,6 +22,11 @@ pub fn Tag.attribute(self, name: Str) -> Text { @attributes.get(name) else "" }
 
 pub fn Tag.number(self, name: Str) -> F64 { @attribute(name).to_float() else panic("no {name}") }
 
+// All that's written on a sheet or a panel.
+pub fn words(svg: Str) -> List<Text> {
+  tags(svg).filter(tag => tag.name == "text").map(tag => tag.text)
+}
+
 // The cells of the table, from its headings down. Each row is on a line of its own. On the paper,
 // it has to be below the one before, with each cell under its heading.
 pub fn table_rows(svg: Str) -> List<List<Text>> {
