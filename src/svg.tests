@@ -27,11 +27,13 @@ pub fn words(svg: Str) -> List<Text> {
   tags(svg).filter(tag => tag.name == "text").map(tag => tag.text)
 }
 
+fn is_table_row(line: Str) -> Bool { line.contains("text-anchor='end'") }
+
 // The cells of the table, from its headings down. Each row is on a line of its own. On the paper,
 // it has to be below the one before, with each cell under its heading.
 pub fn table_rows(svg: Str) -> List<List<Text>> {
   rows = svg.lines()
-    .filter(line => line.contains("text-anchor='end'"))
+    .filter(line => is_table_row(line))
     .map(line => tags(line).filter(tag => tag.name == "text"))
   for i, row in rows {
     lefts = row.map(cell => cell.number("x"))
@@ -49,6 +51,20 @@ pub fn table_rows(svg: Str) -> List<List<Text>> {
 }
 
 pub fn sheet_table(svg: Str) -> Table { Table.of(table_rows(svg)) }
+
+// A sheet's lines, with the gardens' figures cut from the columns that have these headings.
+pub fn without_figures(svg: Str, headings: [Str]) -> List<Text> {
+  columns = sheet_table(svg).headings
+  svg.lines().map(line => {
+    if not is_table_row(line) or words(line) == columns { return Text(line) }
+    var cells = line.split_text("</text>").map(cell => Text(cell))
+    for i, column in columns {
+      if headings.has(column) { cells[i] = "" }
+    }
+
+    cells.join("</text>")
+  })
+}
 
 // The drawings in a sheet's three panels.
 pub fn panels(svg: Str) -> List<Str> {
