@@ -107,3 +107,22 @@ pub fn number_12() -> Draft {
     gardens: [Garden { name: "No. 12", outline: rectangle(0, 0, 6, 6) }],
   }
 }
+
+// At the equinox, a wall shades the nearest 4 m of two gardens. That's just half of the first.
+pub fn two_depths() -> Draft {
+  Draft {
+    latitude: 51.5,
+    longitude: 0,
+    dates: ["2027-03-20"],
+    sun_hours: 1,
+    threshold: Threshold { percent_of_garden: 50 },
+    lowest_sun: 30,
+    square: 0.5,
+    step_minutes: 60,
+    extension: [Building { footprint: rectangle(-40, -3, 40, 0), eaves: 3.2 }],
+    gardens: [
+      Garden { name: "Half", outline: rectangle(0, 0, 4, 8) },
+      Garden { name: "Under half", outline: rectangle(4, 0, 8, 7.5) },
+    ],
+  }
+}

@@ -1,9 +1,9 @@
 // There's a plan for each hour of sun, and every time is the one on the UK's clocks.
 import server/scenarios
-import ../drafts { Draft, long_wall }
+import ../drafts { Draft, garage, long_wall }
 import ../main { with_tool }
 import ../printed { csv_table }
-import ./harness { study }
+import ./harness { printed_tables, study }
 
 test "saves a plan for each hour of sun" with scenarios {
   with_tool(() => {
@@ -55,5 +55,27 @@ test "a plan's name, its heading and its rows in hourly.csv all have the time on
     }
 
     expect files["{date}-{noon}00.svg"].contains(">Sun {altitude}° above the horizon")
+  })
+}
+
+test "a date on which no sun counts has a day's sheet, and no hourly ones" with scenarios {
+  with_tool(() => {
+    site = Draft {
+      ..garage(),
+      title: "Midwinter in Aberdeen",
+      latitude: 57.15,
+      longitude: -2.1,
+      dates: ["2027-12-21"],
+    }
+
+    expect printed_tables(site) == """
+      21 December 2027
+                     Area      All  Still  Already   Newly  Newly  % sunny  % sunny    % of  Mean h  Mean h
+      Garden           m²  squares  sunny   shaded  shaded  sunny   before    after  former  before   after  Result
+      No. 12        66.00      264      0      264       0      0      0.0      0.0     n/a     0.0     0.0  no area lost
+      No. 12 patio  30.00      120      0      120       0      0      0.0      0.0     n/a     0.0     0.0  no area lost
+      """
+    expect study(site).keys().sorted()
+      == ["2027-12-21-day.svg", "daily.csv", "hourly.csv", "summary.txt"]
   })
 }

@@ -1,6 +1,6 @@
 // A garden is flagged only against the threshold that the officer supplied.
 import server/scenarios
-import ../drafts { Draft, Threshold, long_wall, number_12 }
+import ../drafts { Draft, Threshold, long_wall, number_12, two_depths }
 import ../main { with_tool }
 import ./harness { printed_tables, run }
 
@@ -14,6 +14,18 @@ test "the flag follows the officer's threshold" with scenarios {
       (Threshold { percent_of_former: 44.4 }, "not flagged"),
     )
     expect run(Draft { ..long_wall(), threshold }).stdout.ends_with("  {result}\n")
+  })
+}
+
+test "a garden that's exactly on the threshold isn't flagged" with scenarios {
+  with_tool(() => {
+    expect printed_tables(two_depths()) == """
+      20 March 2027
+                   Area      All  Still  Already   Newly  % sunny  % sunny    % of  Mean h  Mean h
+      Garden         m²  squares  sunny   shaded  shaded   before    after  former  before   after  Result
+      Half        32.00      128     64        0      64    100.0     50.0    50.0     5.0     2.5  not flagged
+      Under half  30.00      120     56        0      64    100.0     46.6    46.6     5.0     2.3  FLAGGED
+      """
   })
 }
 

@@ -1,7 +1,8 @@
 // A mistake in the site file is refused and named, and nothing is made.
 import server/scenarios { CommandResult, run_command }
 import ../drafts {
-  Draft, Fence, Threshold, acacia_road, garage, garage_in_march, long_wall, number_12,
+  Building, Draft, Fence, Threshold, acacia_road, garage, garage_in_march, long_wall, number_12,
+  rectangle, two_depths,
 }
 import ../main { with_tool }
 import ./harness { run_text }
@@ -57,6 +58,20 @@ test "a fraction with two decimal places is refused too" with scenarios {
   })
 }
 
+test "one ridge can't roof an L-shaped building" with scenarios {
+  with_tool(() => {
+    building = Building {
+      footprint: [(0, -6), (6, -6), (6, -3), (3, -3), (3, 0), (0, 0)],
+      eaves: 2.4,
+      ridge: 4,
+      ridge_line: [(1.5, -6), (1.5, 0)],
+    }
+
+    expect refusal(Draft { ..two_depths(), extension: [building] }.text())
+      == "shadows: extension[0].footprint has an inward corner, so one ridge can't roof it; enter each wing as a building\n"
+  })
+}
+
 test "a proposed building or fence can't be demolished" with scenarios {
   with_tool(() => {
     var building = long_wall()
@@ -90,5 +105,16 @@ test "a site with mixed origins is refused" with scenarios {
     (site, entry) = each((houses_on_grid, "buildings[0]"), (far_fence, "fences[1]"))
     expect refusal(site.text())
       == "shadows: {entry} has a point over 10,000 metres in x or y from the first garden's first corner; measure everything from one origin\n"
+  })
+}
+
+test "a garden's repeated name is refused before mixed origins are" with scenarios {
+  with_tool(() => {
+    var site = two_depths()
+    for edit garden in site.gardens { garden.name = "Lawn" }
+    site.buildings = [
+      Building { footprint: rectangle(470_000, 173_000, 470_006, 173_008), eaves: 5 },
+    ]
+    expect refusal(site.text()) == "shadows: gardens[1].name is used twice\n"
   })
 }

@@ -3,7 +3,7 @@ import sim
 import server/scenarios {
   CommandResult, main_host, read_file, run_command, start_command, write_file,
 }
-import ../drafts { Draft, long_wall }
+import ../drafts { Draft, long_wall, two_depths }
 import ../main { with_tool }
 import ./harness { files_in, run, study }
 
@@ -17,20 +17,29 @@ fn taller_wall() -> Draft {
 // The sun is this high only at noon, so the study has five files.
 fn noon_on(date: Str) -> Draft { Draft { ..long_wall(), dates: [date], lowest_sun: 38 } }
 
+test "-o is short for --out" with scenarios {
+  with_tool(() => {
+    files = study(long_wall())
+    expect run(long_wall(), "-o short") == CommandResult { stdout: files["summary.txt"] }
+    expect files_in("short") == files
+  })
+}
+
 test "a folder that's in use is left alone" with scenarios {
   with_tool(() => {
-    earlier = study(long_wall())
-    expect run(taller_wall(), "--out study") == CommandResult {
+    in_use = CommandResult {
       exit_code: 2,
       stderr: "shadows: the --out folder isn't empty; name a new one\n",
     }
 
+    earlier = study(long_wall())
+    expect run(taller_wall(), "--out study") == in_use
     expect files_in("study") == earlier
     expect run(long_wall(), "--out site.json").exit_code == 2
     expect read_file("site.json") == long_wall().text()
 
     write_file("papers/letter.txt", "Dear officer")
-    expect run(long_wall(), "--out papers").exit_code == 2
+    expect run(two_depths(), "--out papers") == in_use
     expect files_in("papers") == Map.of_pairs([("letter.txt", "Dear officer")])
   })
 }

@@ -2,6 +2,7 @@
 import server/scenarios
 import ../drafts {
   Building, Draft, Fence, Garden, Threshold, acacia_road, garage, garage_in_march, rectangle,
+  two_depths,
 }
 import ../main { with_tool }
 import ../printed { csv_table, summary_tables }
@@ -172,6 +173,27 @@ test "no table has a whole percentage that contradicts its flag" with scenarios 
     expect summary_tables(files["summary.txt"])["21 March 2027"].lines()[0] == row
     expect sheet_table(files["2027-03-21-day.svg"]).lines()[0] == "(1) {row}"
     expect csv_table(files["daily.csv"]).lines()[0].contains("|53.4|48.4|90.7|")
+  })
+}
+
+test "a garden that's flagged for losing one square doesn't read 50% or 100%" with scenarios {
+  with_tool(() => {
+    // The fence already shades half of the lawn, and the extension covers one more square.
+    site = Draft {
+      ..two_depths(),
+      square: 1,
+      whole_percentages: true,
+      extension: [Building { footprint: rectangle(10, 7, 11, 8), eaves: 0.1 }],
+      fences: [Fence { line: [(-90, 0), (90, 0)], height: 3.2 }],
+      gardens: [Garden { name: "Lawn", outline: rectangle(0, 0, 60, 8) }],
+    }
+
+    expect printed_tables(site) == """
+      20 March 2027
+                Area      All  Still  Already   Newly  % sunny  % sunny    % of  Mean h  Mean h
+      Garden      m²  squares  sunny   shaded  shaded   before    after  former  before   after  Result
+      Lawn    480.00      480    239      240       1       50       49      99     2.5     2.5  FLAGGED
+      """
   })
 }
 
