@@ -58,32 +58,11 @@ test "many gardens lengthen the sheet, and don't change the scale" {
     and page.contains("Scale 1:200")
 }
 
-// Reads the shapes of one colour off a panel of the example, and scales them back up to the ground.
-fn painted(panel: Str, colour: Str) -> List<Polygon> {
-  lines = panel.lines().filter(text => text.contains(colour))
-  expect not lines.is_empty()
-  lines.join("").split('M').list()[1..].map(shape => {
-    corners = shape.cut('Z').0.split('L').map(corner => {
-      [x, y] =
-        corner.words().filter_map(word => word.to_float()) else panic("a corner is two numbers")
-      Point { x: on_ground(x - 14.0), y: on_ground(145.0 - y) }
-    })
-
-    Polygon.of(corners) else panic("a shape has three corners")
-  })
-}
-
-fn on_ground(millimetres: F64) -> Int {
-  (millimetres * 200_000.0).round().to_int() else panic("it's small")
-}
-
-// How many of the gardens' sample squares show this colour, once `cover` is painted on top.
-fn squares_painted(panel: Str, colour: Str, cover: Str? = none) -> Int {
-  surveyed().gardens.sum(garden => {
-    below = garden.grid.covered_by(painted(panel, colour))
-    above = garden.grid.covered_by(if cover is some(top) { painted(panel, top) } else { [] })
-    List.filled_by(below.size, i => below[i] and not above[i]).count(shows => shows)
-  })
+// How many of the gardens' sample squares a viewer shows in each of these colours.
+fn squares_in(shown: Site, panel: Str, colours: [Str]) -> List<Int> {
+  centres = shown.gardens.flat_map(garden => shapes.centres(garden.grid))
+  seen = svg.colours_at(panel, spots(shown, centres))
+  colours.map(colour => seen.count(other => other == colour))
 }
 
 test "each hour's plan shades as many squares as its table counts" {
@@ -94,9 +73,9 @@ test "each hour's plan shades as many squares as its table counts" {
     newly = hour.gardens.sum(counts => counts.newly_shaded)
     page = hour_plan(shown, numbering.places(shown), day, hour)
     [existing, proposed, difference] = panels(page) else panic("there are three panels")
-    expect squares_painted(existing, shade) == already
-    expect squares_painted(proposed, shade) == already + newly
-    expect squares_painted(difference, new_shade, cover: old_shade) == newly
+    expect squares_in(shown, existing, [shade]) == [already]
+    expect squares_in(shown, proposed, [shade]) == [already + newly]
+    expect squares_in(shown, difference, [old_shade, new_shade]) == [already, newly]
   }
 }
 
@@ -110,12 +89,9 @@ test "the day's plan paints as many squares as its table counts" {
 
   page = day_plan(shown, numbering.places(shown), day)
   [existing, proposed, difference] = panels(page) else panic("there are three panels")
-  expect [sunlit, shade].map(colour => squares_painted(existing, colour))
-    == [sunny + newly, already]
-  expect [sunlit, shade].map(colour => squares_painted(proposed, colour))
-    == [sunny, already + newly]
-  expect [sunlit, old_shade, new_shade].map(colour => squares_painted(difference, colour))
-    == [sunny, already, newly]
+  expect squares_in(shown, existing, [sunlit, shade]) == [sunny + newly, already]
+  expect squares_in(shown, proposed, [sunlit, shade]) == [sunny, already + newly]
+  expect squares_in(shown, difference, [sunlit, old_shade, new_shade]) == [sunny, already, newly]
   expect page.contains(">FLAGGED<")
 }
 
@@ -237,10 +213,8 @@ test "new shade that's on nobody's garden has its own colour" {
 test "each garden's number on the plan is inside that garden" {
   shown = site.read(awkward)
   for panel in all_plans(shown).flat_map(page => panels(page).map(panel => Text(panel))) {
-    tags = svg.tags(panel)
     for i, garden in shown.gardens {
-      at = tags.find_where(tag => tag.text == "{i + 1}") else panic("a garden has no number")
-      expect svg.is_filled([spots(shown, garden.outline)], tags[at - 2].offset())
+      expect svg.is_filled([spots(shown, garden.outline)], number_on(panel, i))
     }
   }
 }
@@ -360,13 +334,17 @@ fn divided_into(outlines: [Polygon]) -> Site {
   Site { ..site.read(open_lawn), gardens }
 }
 
+// Where a panel has the number of the garden at this position in the list.
+fn number_on(panel: Str, garden: Int) -> Spot {
+  labels = svg.labels(panel)
+  labels.first_where(label => label.letters.text == "{garden + 1}")?.centre
+    else panic("a garden has no number")
+}
+
 // Where each garden's number is written.
 fn numbers_on(shown: Site) -> List<Spot> {
-  tags = svg.tags(panels(hour_plans(shown)[0])[0])
-  List.filled_by(shown.gardens.size, i => {
-    at = tags.find_where(tag => tag.text == "{i + 1}") else panic("a garden has no number")
-    tags[at - 2].offset()
-  })
+  page = hour_plans(shown)[0]
+  List.filled_by(shown.gardens.size, i => number_on(panels(page)[0], i))
 }
 
 // A number's disc is 5.2 mm across.
@@ -416,11 +394,6 @@ test "gardens that are too small to keep their numbers apart still have them" {
   for number in numbers_on(shown)[1..] { expect svg.is_filled([spots(shown, bed)], number) }
 }
 
-// The paths that are drawn as lines of this colour.
-fn lines_in(panel: Str, colour: Str) -> List<svg.Tag> {
-  svg.tags(panel).filter(tag => tag.name == "path" and tag.attribute("stroke") == colour)
-}
-
 test "a new fence has its own colour, and is drawn only once it's proposed" {
   line: List<Point> = [shapes.at(8, 0), shapes.at(8, 8), shapes.at(12, 8)]
   shown = Site { ..site.read(awkward), new_fences: [Fence { line, height: 2400 }] }
@@ -430,7 +403,7 @@ test "a new fence has its own colour, and is drawn only once it's proposed" {
     expect not without[i].contains(colour) and not without[i].contains("New fence")
     expect panels(page)[0] == panels(without[i])[0]
     for panel in panels(page)[1..] {
-      expect lines_in(panel, colour).flat_map(tag => tag.shapes()) == [spots(shown, line)]
+      expect svg.lines_in(panel, colour).flat_map(tag => tag.shapes()) == [spots(shown, line)]
     }
   }
 }
@@ -475,19 +448,19 @@ test "afterwards, what's demolished is only a dashed line, over whatever takes i
     colour = svg.key_mark(page, "Demolished").attribute("stroke")
     expect not panels(page)[0].contains(colour)
     for panel in panels(page)[1..] {
-      [line] = lines_in(panel, colour) else panic("nothing else has that colour")
+      [line] = svg.lines_in(panel, colour) else panic("nothing else has that colour")
       expect line.shapes() == outlines.map(corners => spots(shown, shapes.outline(corners)))
       expect line.attribute("fill") == "none"
 
       dashes = line.attribute("stroke-dasharray")
       expect dashes != ""
         and dashes == svg.key_mark(page, "Demolished").attribute("stroke-dasharray")
-      expect dashes != lines_in(panel, "#1d7a2e")[0].attribute("stroke-dasharray")
+      expect dashes != svg.lines_in(panel, "#1d7a2e")[0].attribute("stroke-dasharray")
 
       above = panel.cut_text(colour).1 else panic("it's there")
       expect not above.contains("<path") and not above.contains("<rect")
       expect svg.colours_at(panel, spots(shown, [shapes.at(10, 6)])) != [roof]
-      expect not words(panel).has("Shed") and lines_in(panel, timber)[0].shapes().is_empty()
+      expect not words(panel).has("Shed") and svg.lines_in(panel, timber)[0].shapes().is_empty()
     }
   }
 }
@@ -618,19 +591,6 @@ test "a name in capitals is left off a roof that's too short for it" {
   expect words(panel_with(shapes.rectangle(0, 0, 12, 4), name)).has(name)
 }
 
-// Each name or number on a panel, and where it is.
-fn labels_on(panel: Str) -> List<Text> {
-  tags = svg.tags(panel)
-  var found = List<Text>()
-  for at, tag in tags {
-    if tag.name != "text" { continue }
-    centre = tags[at - 2].offset()
-    found.push("{tag.text} at {centre.x},{centre.y}")
-  }
-
-  found
-}
-
 test "the examples have all their names and numbers in the usual places" {
   (source, expected) = each(
     (
@@ -643,14 +603,16 @@ test "the examples have all their names and numbers in the usual places" {
     ),
   )
   for page in all_plans(surveyed(source)) {
-    expect Set.of(panels(page).flat_map(panel => labels_on(panel))).keys().join("|") == expected
+    places = panels(page)
+      .flat_map(panel => svg.labels(panel))
+      .map(label => "{label.letters.text} at {label.centre.x},{label.centre.y}")
+    expect Set.of(places).keys().join("|") == expected
   }
 }
 
 // Tries a name on roofs of every length, whose ends lean in by this many metres.
 fn expect_inside_or_left_off(name: Str, lean: Int = 0) {
   view = Frame { centre: shapes.at(10, 2), scale: 200 }
-  half = svg.name_width(name) / 2.0
   var was_shown = false
   for step in 1..=120 {
     length = 2 * lean * geometry.metre + step * 200_000
@@ -660,16 +622,19 @@ fn expect_inside_or_left_off(name: Str, lean: Int = 0) {
       Point { x: length - lean * geometry.metre, y: 4 * geometry.metre },
       shapes.at(lean, 4),
     ]
-    tags = svg.tags(building(view, Building { name, footprint, eaves: 3000 }, roof).xml())
-    at = tags.find_where(tag => tag.name == "text") else continue
+    drawing = building(view, Building { name, footprint, eaves: 3000 }, roof).xml()
+    [label, ..] = svg.labels(drawing) else continue
+    expect label.letters.text == name.replace("&", "&amp;")
     was_shown = true
 
     // It's neither shrunk nor squeezed, and the patch behind it keeps a ridge off every letter.
-    expect tags[at].attributes == Map.of_pairs([("y", "1.1"), ("text-anchor", "middle")])
-    expect tags[at - 1].number("width") >= 2.0 * half
-    centre = tags[at - 2].offset()
+    expect label.letters.attributes == Map.of_pairs([("y", "1.1"), ("text-anchor", "middle")])
+    half = label.letters.text_width(:plain) / 2.0
+    expect label.patch.number("width") >= 2.0 * half
+
+    walls = svg.path(drawing, roof).shapes()
     for (across, down) in [(-half, -1.8), (half, -1.8), (half, 1.8), (-half, 1.8)] {
-      expect svg.is_filled(tags[0].shapes(), Spot { x: centre.x + across, y: centre.y + down })
+      expect svg.is_filled(walls, Spot { x: label.centre.x + across, y: label.centre.y + down })
     }
   }
 

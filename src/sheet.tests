@@ -183,7 +183,7 @@ test "any title is shown whole, inside the margins" (words: List<Word>) {
     lines = svg.title_lines(page)
     for i, line in lines {
       expect line.number("font-size") == 4.2
-      expect line.number("x") == 12.0 and line.right_edge() <= 420.0 - 12.0
+      expect line.number("x") == 12.0 and line.extent(:capitals).right <= 420.0 - 12.0
 
       // A line of Helvetica is 1.15 times as deep as its size.
       if i == 0 { expect line.number("y") == 16.0 }
@@ -266,13 +266,14 @@ test "the words of the key, the table and the notes are well apart, and on the s
     below_plans = page.split_text("</svg>").list()[3]
     texts = svg.tags(below_plans).filter(tag => tag.name == "text" and tag.text != "N")
     for i, text in texts {
-      (from, to) = text.extent()
+      own = text.extent(:bold)
       y = text.number("y")
-      expect 12.0 <= from and to <= 408.001
+      expect 12.0 <= own.left and own.right <= 408.001
       expect panel.number("y") + 184.0 <= y <= paper.number("height") - 12.0
       for other in texts[..i] {
         if (other.number("y") - y).abs() >= 4.0 { continue }
-        expect other.extent().1 + 2.0 <= from or to + 2.0 <= other.extent().0
+        beside = other.extent(:bold)
+        expect beside.right + 2.0 <= own.left or own.right + 2.0 <= beside.left
       }
     }
   }

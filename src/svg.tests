@@ -1,4 +1,5 @@
 // Reads a sheet back, for tests. It shares no code with what draws one.
+import ./helvetica { Lettering }
 import ./printed { Table }
 
 // An opening or closing tag, and the text that follows it. A closing tag's name starts with /.
@@ -93,6 +94,27 @@ pub fn Tag.offset(self) -> Spot {
   Spot { x, y }
 }
 
+// A building's name or a garden's number. `patch` is the rectangle or disc behind its letters.
+pub data Label { centre: Spot, patch: Tag, letters: Tag }
+
+// All that's written on a panel. Each is a group that's moved into place.
+pub fn labels(panel: Str) -> List<Label> {
+  all = tags(panel)
+  var found = List<Label>()
+  for at, letters in all {
+    if letters.name != "text" { continue }
+    [.., group, patch] = all[..at] else panic("a label is a group that starts with a patch")
+    found.push(Label { centre: group.offset(), patch, letters })
+  }
+
+  found
+}
+
+// The paths that are drawn as lines of this colour.
+pub fn lines_in(panel: Str, colour: Str) -> List<Tag> {
+  tags(panel).filter(tag => tag.name == "path" and tag.attribute("stroke") == colour)
+}
+
 // The first path that's filled with this colour.
 pub fn path(svg: Str, colour: Str) -> Tag {
   tags(svg).first_where(tag => tag.name == "path" and tag.attribute("fill") == colour)
@@ -174,67 +196,26 @@ pub fn title_lines(svg: Str) -> List<Tag> {
   copy texts[..heading]
 }
 
-// The widths of A to Z in Helvetica and Arial, in thousandths of the font's size.
-const capital_widths = [
-  667, 667, 722, 722, 667, 611, 778, 722, 278, 500, 667, 556, 833, 722, 778, 667, 778, 722, 667,
-  611, 722, 667, 944, 667, 667, 611,
-]
+// The size of a text that doesn't give its own.
+const font_size = 3.2
 
-// Where a line of capitals ends on the paper. A digit or a sign is taken to be as wide as an A.
-pub fn Tag.right_edge(self) -> F64 {
-  thousandths = @text.replace("&amp;", "&").bytes.sum(letter => match letter {
-    'A'..='Z' => capital_widths[letter - 'A']
-    ' ' => 278
-    else => 667
-  })
+pub data Extent { left: F64, right: F64 }
 
-  @number("x") + F64(thousandths) * @number("font-size") / 1000.0
+pub fn Tag.text_width(self, lettering: Lettering) -> F64 {
+  size = if @attributes.has("font-size") { @number("font-size") } else { font_size }
+  helvetica.width(@text.replace("&amp;", "&"), lettering, size)
 }
 
-// The widths of a to z in bold, which is never narrower than plain type.
-const bold_widths = [
-  556, 611, 556, 611, 556, 333, 611, 611, 278, 278, 556, 278, 889, 611, 611, 611, 611, 389, 556,
-  333, 611, 556, 778, 556, 556, 500,
-]
-
-// The furthest that a text in the key, the table or the notes can reach, to the left and right.
-pub fn Tag.extent(self) -> (F64, F64) {
-  thousandths = @text.char_list().sum(letter => match letter {
-    'a'..='z' => bold_widths[Int(letter) - 'a']
-    'A'..='Z' => capital_widths[Int(letter) - 'A'] + 56
-    '0'..='9' => 556
-    ' ' | '.' | '(' | ')' => 333
-    else => 1000
-  })
-
-  width = F64(thousandths) * 3.2 / 1000.0
+// The furthest that a text that has an x can reach on the paper.
+pub fn Tag.extent(self, lettering: Lettering) -> Extent {
+  width = @text_width(lettering)
   left = match @attribute("text-anchor") {
     "end" => @number("x") - width
     "middle" => @number("x") - width / 2.0
     else => @number("x")
   }
 
-  (left, left + width)
-}
-
-// The widths of a to z in plain type.
-const small_widths = [
-  556, 556, 500, 556, 556, 278, 556, 556, 222, 222, 500, 222, 833, 556, 556, 556, 556, 333, 500,
-  278, 556, 500, 722, 500, 500, 500,
-]
-
-// How long a building's name is on the paper.
-pub fn name_width(name: Str) -> F64 {
-  thousandths = name.char_list().sum(letter => match letter {
-    'a'..='z' => small_widths[Int(letter) - 'a']
-    'A'..='Z' => capital_widths[Int(letter) - 'A']
-    '0'..='9' => 556
-    ' ' | '.' | ',' => 278
-    '-' | '(' | ')' => 333
-    else => 1015
-  })
-
-  F64(thousandths) * 3.2 / 1000.0
+  Extent { left, right: left + width }
 }
 
 // Every tag from a sheet's heading on, as it would be if all of that were moved up the paper.

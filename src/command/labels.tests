@@ -25,7 +25,7 @@ test "a long title is whole on every sheet, and on one line in the table" with s
     for name in sheets {
       lines = svg.title_lines(files[name])
       expect lines.map(line => line.text).join(" ") == title.replace("&", "&amp;")
-      for line in lines { expect line.right_edge() <= 420.0 - 12.0 }
+      for line in lines { expect line.extent(:capitals).right <= 420.0 - 12.0 }
     }
   })
 }
