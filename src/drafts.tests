@@ -2,6 +2,7 @@
 // program's types or limits, so a draft can hold a mistake.
 import json { Json }
 import ./shapes
+import ./site { Site }
 
 pub type Points = List<(F64, F64)>
 
@@ -46,6 +47,9 @@ Draft is Json { omits_defaults = true }
 
 pub fn Draft.text(self) -> Text { json.encode(self) }
 
+// The site as the program reads it.
+pub fn Draft.surveyed(self) -> Site { site.read(@text()) }
+
 fn parse(source: Str) -> Draft {
   json.decode_strict<Draft>(source) catch _ { panic("it has the form of a site file") }
 }
@@ -86,10 +90,10 @@ pub fn long_wall() -> Draft {
 
 // The wall's lawn, a garden that's too far away to be harmed, and a bed that overlaps the lawn.
 pub fn three_gardens() -> Draft {
-  var site = long_wall()
-  site.gardens.push(Garden { name: "Orchard", outline: rectangle(0, 9, 4, 12) })
-  site.gardens.push(Garden { name: "Bed", outline: rectangle(5, 0, 8, 3) })
-  site
+  var draft = long_wall()
+  draft.gardens.push(Garden { name: "Orchard", outline: rectangle(0, 9, 4, 12) })
+  draft.gardens.push(Garden { name: "Bed", outline: rectangle(5, 0, 8, 3) })
+  draft
 }
 
 // A garden in Reading, in March. The extension to its south leaves a sixth of its sunny area.
@@ -125,4 +129,63 @@ pub fn two_depths() -> Draft {
       Garden { name: "Under half", outline: rectangle(4, 0, 8, 7.5) },
     ],
   }
+}
+
+// A lawn that's 20 m square, which is drawn at 1:200. The sun is high enough only at noon.
+pub fn open_lawn() -> Draft {
+  Draft {
+    latitude: 51.5,
+    longitude: 0,
+    dates: ["2027-03-20"],
+    sun_hours: 1,
+    lowest_sun: 38,
+    square: 0.25,
+    step_minutes: 60,
+    extension: [Building { footprint: rectangle(0, 0, 2, 2), eaves: 3 }],
+    gardens: [Garden { name: "Lawn", outline: rectangle(0, 0, 20, 20) }],
+  }
+}
+
+// Overlapping shapes leave a hole in SVG if they run opposite ways round. So some of these outlines
+// are clockwise, the patio is inside the lawn, and the extension's shadow overlaps the house's.
+pub fn awkward() -> Draft {
+  Draft {
+    latitude: 54,
+    longitude: -2,
+    north: 20,
+    dates: ["2027-04-10"],
+    sun_hours: 6,
+    lowest_sun: 15,
+    square: 0.5,
+    step_minutes: 60,
+    buildings: [
+      Building { footprint: [(0, -4), (0, 0), (5, 0), (5, -4)], eaves: 3.1, ridge: 5.3 },
+      Building { footprint: [(9, 5), (9, 7), (11, 7), (11, 5)], eaves: 2.3 },
+    ],
+    extension: [
+      Building { footprint: [(5, -3), (5, 0), (10, 0), (10, -1), (7, -1), (7, -3)], eaves: 4.7 },
+      Building { footprint: rectangle(-2, 1, 0, 3), eaves: 2.9 },
+    ],
+    fences: [Fence { line: [(8, 0), (8, 8), (0, 8)], height: 1.7 }],
+    gardens: [
+      Garden { name: "Lawn", outline: rectangle(0, 0, 8, 8) },
+      Garden { name: "Patio", outline: [(3, 0), (3, 4), (7, 4), (7, 0)] },
+      Garden {
+        name: "Yard",
+        outline: [(8, 0), (8, 9), (12, 9), (12, 8), (9, 8), (9, 4), (12, 4), (12, 0)],
+      },
+    ],
+  }
+}
+
+// The awkward site without its shed. The small extension replaces an outhouse, and a lower fence
+// replaces the old one.
+pub fn cleared() -> Draft {
+  var draft = awkward()
+  draft.buildings[1].name = "Shed"
+  draft.buildings[1].demolish = true
+  draft.buildings.push(Building { ..draft.extension[1], eaves: 2, ridge: 4.1, demolish: true })
+  draft.fences[0].demolish = true
+  draft.new_fences.push(Fence { line: [(8, 0), (8, 8)], height: 0.9 })
+  draft
 }

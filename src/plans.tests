@@ -1,15 +1,21 @@
 import random
+import ./drafts { Draft, Points, acacia_road, awkward, cleared, garage, open_lawn }
 import ./grid { Grid }
-import ./shapes { moved }
+import ./shapes
 import ./svg { Spot, panels, words }
 
-const example: Str = embed "../examples/acacia-road.json"
-
-fn surveyed(source: Str = example) -> Site { Site { ..site.read(source), step_minutes: 60 } }
+// The Acacia Road example, sampled by the hour to be quick.
+fn example() -> Draft { Draft { ..acacia_road(), step_minutes: 60 } }
 
 fn hour_plans(shown: Site) -> List<Text> {
   day = study.examine(shown, shown.dates[0])
   day.hours.map(hour => hour_plan(shown, numbering.places(shown), day, hour))
+}
+
+// The sheet for 13:00 on the first date.
+fn sheet_at_one(draft: Draft) -> Text {
+  pages = hour_plans(draft.surveyed())
+  pages.first_where(page => page.contains(">Shadows at 13:00 ")) else panic("the sun is up")
 }
 
 fn all_plans(shown: Site) -> List<Text> {
@@ -18,7 +24,7 @@ fn all_plans(shown: Site) -> List<Text> {
 }
 
 test "every panel of every plan draws a house in the same place, at the printed scale" {
-  for page in all_plans(surveyed()) {
+  for page in all_plans(example().surveyed()) {
     expect page.contains(`width="420mm" height="297mm" viewBox="0 0 420 297"`)
     expect page.contains("Scale 1:200")
 
@@ -31,28 +37,31 @@ test "every panel of every plan draws a house in the same place, at the printed 
 }
 
 test "the existing plan has no trace of the extension" {
-  shown = surveyed()
-  taller = surveyed(example.replace(`"ridge": 7.2`, `"ridge": 12`))
-  before = hour_plans(shown)[5]
-  after = hour_plans(taller)[5]
+  var taller = example()
+  taller.extension[0].ridge = 12
+  before = sheet_at_one(example())
+  after = sheet_at_one(taller)
   expect panels(before)[0] == panels(after)[0] and not panels(before)[0].contains(new_roof)
   expect panels(before)[1] != panels(after)[1]
 }
 
 test "existing shade is painted over new shade" {
-  page = hour_plans(surveyed())[5]
+  page = sheet_at_one(example())
   (below, some(above)) = panels(page)[2].cut_text(old_shade) else panic("it has existing shade")
   expect below.contains(new_shade) and below.contains(new_shade_elsewhere)
   expect not above.contains(new_shade) and not above.contains(new_shade_elsewhere)
 }
 
 test "names can't break the drawing" {
-  page = hour_plans(surveyed(example.replace("Acacia", "<b>&")))[0]
+  var draft = Draft { ..example(), title: "Rear extension at 14 <b>& Road, Reading" }
+  draft.gardens[0].name = "12 <b>& Road"
+  draft.gardens[1].name = "16 <b>& Road"
+  page = hour_plans(draft.surveyed())[0]
   expect page.contains("12 &lt;b&gt;&amp; Road") and not page.contains("<b>")
 }
 
 test "many gardens lengthen the sheet, and don't change the scale" {
-  shown = surveyed()
+  shown = example().surveyed()
   page = hour_plans(Site { ..shown, gardens: List.filled(20, shown.gardens[0]) })[0]
   expect page.contains(`width="420mm" height="359mm" viewBox="0 0 420 359"`)
     and page.contains("Scale 1:200")
@@ -66,7 +75,7 @@ fn squares_in(shown: Site, panel: Str, colours: [Str]) -> List<Int> {
 }
 
 test "each hour's plan shades as many squares as its table counts" {
-  shown = surveyed()
+  shown = example().surveyed()
   day = study.examine(shown, shown.dates[0])
   for hour in day.hours {
     already = hour.gardens.sum(counts => counts.already_shaded)
@@ -80,7 +89,7 @@ test "each hour's plan shades as many squares as its table counts" {
 }
 
 test "the day's plan paints as many squares as its table counts" {
-  shown = surveyed()
+  shown = example().surveyed()
   day = study.examine(shown, shown.dates[0])
   sunny = day.gardens.sum(finding => finding.counts.sunny)
   already = day.gardens.sum(finding => finding.counts.already_shaded)
@@ -94,29 +103,6 @@ test "the day's plan paints as many squares as its table counts" {
   expect squares_in(shown, difference, [sunlit, old_shade, new_shade]) == [sunny, already, newly]
   expect page.contains(">FLAGGED<")
 }
-
-// Overlapping shapes leave a hole in SVG if they run opposite ways round. So some of these outlines
-// are clockwise, the patio is inside the lawn, and the extension's shadow overlaps the house's.
-const awkward = """
-  \{
-    "latitude": 54, "longitude": -2, "north": 20, "dates": ["2027-04-10"], "sun_hours": 6,
-    "lowest_sun": 15, "square": 0.5, "step_minutes": 60,
-    "buildings": [
-      \{ "footprint": [[0, -4], [0, 0], [5, 0], [5, -4]], "eaves": 3.1, "ridge": 5.3 },
-      \{ "footprint": [[9, 5], [9, 7], [11, 7], [11, 5]], "eaves": 2.3 }
-    ],
-    "extension": [
-      \{ "footprint": [[5, -3], [5, 0], [10, 0], [10, -1], [7, -1], [7, -3]], "eaves": 4.7 },
-      \{ "footprint": [[-2, 1], [0, 1], [0, 3], [-2, 3]], "eaves": 2.9 }
-    ],
-    "fences": [\{ "line": [[8, 0], [8, 8], [0, 8]], "height": 1.7 }],
-    "gardens": [
-      \{ "name": "Lawn", "outline": [[0, 0], [8, 0], [8, 8], [0, 8]] },
-      \{ "name": "Patio", "outline": [[3, 0], [3, 4], [7, 4], [7, 0]] },
-      \{ "name": "Yard", "outline": [[8, 0], [8, 9], [12, 9], [12, 8], [9, 8], [9, 4], [12, 4], [12, 0]] }
-    ]
-  }
-  """
 
 fn spots(shown: Site, points: [Point]) -> List<Spot> {
   view = Frame.of(shown)
@@ -134,7 +120,7 @@ fn expect_seen(page: Str, at: [Spot], labels: [[Str; 3]]) {
 }
 
 test "at each hour, a viewer shows every square in the key's colour for what it's counted as" {
-  (shown, kind_count) = each((site.read(awkward), 3), (cleared(), 4))
+  (shown, kind_count) = each((awkward().surveyed(), 3), (cleared().surveyed(), 4))
   day = study.examine(shown, shown.dates[0])
   var kinds = Set<Exposure>()
   for hour in day.hours {
@@ -169,7 +155,7 @@ table day_labels(kind: Exposure) -> [Str; 3] {
 }
 
 test "over the day, a viewer shows every square in the key's colour for what it's counted as" {
-  (shown, varied, kind_count) = each((site.read(awkward), 0, 3), (cleared(), 2, 4))
+  (shown, varied, kind_count) = each((awkward().surveyed(), 0, 3), (cleared().surveyed(), 2, 4))
   day = study.examine(shown, shown.dates[0])
   page = day_plan(shown, numbering.places(shown), day)
   expect Set.of(day.gardens[varied].squares).size == kind_count
@@ -183,7 +169,7 @@ test "over the day, a viewer shows every square in the key's colour for what it'
 }
 
 test "what's built is drawn where it stands, and the extension only once it's proposed" {
-  shown = site.read(awkward)
+  shown = awkward().surveyed()
   roofs = spots(shown, [shapes.at(2, -1), shapes.at(10, 6), shapes.at(6, -2), shapes.at(-1, 2)])
   for page in all_plans(shown) {
     standing = svg.key_colour(page, "Existing building")
@@ -203,15 +189,14 @@ test "what's built is drawn where it stands, and the extension only once it's pr
 
 test "new shade that's on nobody's garden has its own colour" {
   // At noon, only the small extension shades the ground a metre north of it.
-  shown = site.read(awkward)
-  page =
-    hour_plans(shown).first_where(plan => plan.contains("13:00 BST")) else panic("the sun is up")
+  shown = awkward().surveyed()
+  page = sheet_at_one(awkward())
   expect svg.colours_at(panels(page)[2], spots(shown, [shapes.at(-1, 4)]))
     == [svg.key_colour(page, "Other newly shaded ground")]
 }
 
 test "each garden's number on the plan is inside that garden" {
-  shown = site.read(awkward)
+  shown = awkward().surveyed()
   for panel in all_plans(shown).flat_map(page => panels(page).map(panel => Text(panel))) {
     for i, garden in shown.gardens {
       expect svg.is_filled([spots(shown, garden.outline)], number_on(panel, i))
@@ -221,28 +206,28 @@ test "each garden's number on the plan is inside that garden" {
 
 test "the origin makes no difference to any sheet, even on the National Grid" {
   (east, north) = each((471_003, 173_001), (-999_987, -999_991))
-  far = site.read(moved(awkward, east, north))
+  far = awkward().moved(east, north).surveyed()
   expect far.gardens[0].outline[0] == shapes.at(east, north)
-  expect all_plans(far) == all_plans(site.read(awkward))
+  expect all_plans(far) == all_plans(awkward().surveyed())
 }
 
 test "a site in Lerwick can be given in National Grid coordinates" {
-  far = site.read(moved(awkward, 447_500, 1_141_300))
+  far = awkward().moved(447_500, 1_141_300).surveyed()
   expect far.gardens[0].outline[0] == shapes.at(447_500, 1_141_300)
 }
 
 // The Grid is 700 km from west to east, and 1,300 km from south to north.
 test "a site has the same plan in every 100 km square of the National Grid" {
-  home = hour_plans(site.read(open_lawn))
+  home = hour_plans(open_lawn().surveyed())
   east = each(0..7) * 100_000
   north = each(0..13) * 100_000
   for inset in [0, 99_980] {
-    expect hour_plans(site.read(moved(open_lawn, east + inset, north + inset))) == home
+    expect hour_plans(open_lawn().moved(east + inset, north + inset).surveyed()) == home
   }
 }
 
 test "a sheet names its site and its own date, and says how its figures were reached" {
-  shown = surveyed()
+  shown = example().surveyed()
   june = study.examine(shown, shown.dates[1])
   title = "Rear extension at 14 Acacia Road, Reading"
   method =
@@ -262,7 +247,7 @@ test "a sheet names its site and its own date, and says how its figures were rea
 }
 
 test "every panel shows a house's name and ridge, and the gardens' outlines" {
-  for page in all_plans(surveyed()) {
+  for page in all_plans(example().surveyed()) {
     for panel in panels(page) {
       expect words(panel).has("No. 12")
       lines =
@@ -274,24 +259,14 @@ test "every panel shows a house's name and ridge, and the gardens' outlines" {
 }
 
 test "a name isn't written across the inner wall of an L" {
-  shown = surveyed(
-    example.replace(
-      `"Extension", "footprint": [[6.2, 8], [6.2, 13.5], [11, 13.5], [11, 8]], "eaves": 5.2, "ridge": 7.2`,
-      `"Garden room", "footprint": [[6, 9], [12, 9], [12, 11.05], [7.5, 11.05], [7.5, 13], [6, 13]], "eaves": 3`,
-    )
-  )
-  expect not words(hour_plans(shown)[5]).has("Garden room")
-}
-
-// A lawn that's 20 m square, which is drawn at 1:200. The sun is high enough only at noon.
-const open_lawn = """
-  \{
-    "latitude": 51.5, "longitude": 0, "dates": ["2027-03-20"], "sun_hours": 1,
-    "lowest_sun": 38, "square": 0.25, "step_minutes": 60,
-    "extension": [\{ "footprint": [[0, 0], [2, 0], [2, 2], [0, 2]], "eaves": 3 }],
-    "gardens": [\{ "name": "Lawn", "outline": [[0, 0], [20, 0], [20, 20], [0, 20]] }]
+  garden_room = drafts.Building {
+    name: "Garden room",
+    footprint: [(6, 9), (12, 9), (12, 11.05), (7.5, 11.05), (7.5, 13), (6, 13)],
+    eaves: 3,
   }
-  """
+
+  expect not words(sheet_at_one(Draft { ..example(), extension: [garden_room] })).has("Garden room")
+}
 
 type Depth = Int where 0 <= it <= 5
 type Letters = Int where 1 <= it <= 24
@@ -299,7 +274,7 @@ type Letters = Int where 1 <= it <= 24
 // The "New shade" panel at noon, with this extension on the lawn.
 fn panel_with(footprint: Polygon, name: Str) -> Text {
   extension = Building { name, footprint, eaves: 3000 }
-  panels(hour_plans(Site { ..site.read(open_lawn), extension: [extension] })[0])[2]
+  panels(hour_plans(Site { ..open_lawn().surveyed(), extension: [extension] })[0])[2]
 }
 
 test "naming a building of any shape changes the colour of no ground" (
@@ -311,7 +286,7 @@ test "naming a building of any shape changes the colour of no ground" (
   front = List.filled_by(4, i => (4 * i, Int(near[i])))
   back = List.filled_by(4, i => (4 * i, near[i] + 1 + deep[i]))
   footprint = shapes.outline(front + back.reversed())
-  shown = site.read(open_lawn)
+  shown = open_lawn().surveyed()
   around = spots(shown, shapes.centres(Grid.new(shapes.rectangle(0, 0, 12, 11), 230_000)))
   named = svg.colours_at(panel_with(footprint, "n".repeat(letters)), around)
   unnamed = svg.colours_at(panel_with(footprint, ""), around)
@@ -331,7 +306,7 @@ test "a name is shown on a roof of any shape that has room for it" {
 fn divided_into(outlines: [Polygon]) -> Site {
   gardens =
     outlines.map(outline => site.Garden { name: "Plot", outline, grid: Grid.new(outline, 250_000) })
-  Site { ..site.read(open_lawn), gardens }
+  Site { ..open_lawn().surveyed(), gardens }
 }
 
 // Where a panel has the number of the garden at this position in the list.
@@ -396,8 +371,8 @@ test "gardens that are too small to keep their numbers apart still have them" {
 
 test "a new fence has its own colour, and is drawn only once it's proposed" {
   line: List<Point> = [shapes.at(8, 0), shapes.at(8, 8), shapes.at(12, 8)]
-  shown = Site { ..site.read(awkward), new_fences: [Fence { line, height: 2400 }] }
-  without = all_plans(site.read(awkward))
+  shown = Site { ..awkward().surveyed(), new_fences: [Fence { line, height: 2400 }] }
+  without = all_plans(awkward().surveyed())
   for i, page in all_plans(shown) {
     colour = svg.key_colour(page, "New fence")
     expect not without[i].contains(colour) and not without[i].contains("New fence")
@@ -408,24 +383,8 @@ test "a new fence has its own colour, and is drawn only once it's proposed" {
   }
 }
 
-// The awkward site without its shed. The small extension replaces an
-// outhouse, and a lower fence replaces the old one.
-fn cleared() -> Site {
-  site.read(
-    awkward
-      .replace(
-        "2.3 }",
-        `2.3, "name": "Shed", "demolish": true }, { "footprint": [[-2, 1], [0, 1], [0, 3], [-2, 3]], "eaves": 2, "ridge": 4.1, "demolish": true }`,
-      )
-      .replace(
-        "1.7 }]",
-        `1.7, "demolish": true }], "new_fences": [{ "line": [[8, 0], [8, 8]], "height": 0.9 }]`,
-      )
-  )
-}
-
 test "the existing plan is the same whatever is proposed" {
-  shown = cleared()
+  shown = cleared().surveyed()
   unchanged = Site {
     ..shown,
     buildings: shown.buildings.map(standing => Building { ..standing, is_demolished: false }),
@@ -438,7 +397,7 @@ test "the existing plan is the same whatever is proposed" {
 }
 
 test "afterwards, what's demolished is only a dashed line, over whatever takes its place" {
-  shown = cleared()
+  shown = cleared().surveyed()
   outlines: List<List<(Int, Int)>> = [
     [(9, 5), (9, 7), (11, 7), (11, 5), (9, 5)],
     [(-2, 1), (0, 1), (0, 3), (-2, 3), (-2, 1)],
@@ -468,7 +427,7 @@ test "afterwards, what's demolished is only a dashed line, over whatever takes i
 test "the ground where a shed stood is newly sunny, if it's in a garden" {
   footprint = shapes.rectangle(10, 18, 14, 22)
   shown = Site {
-    ..site.read(open_lawn),
+    ..open_lawn().surveyed(),
     buildings: [Building { footprint, eaves: 2000, is_demolished: true }],
   }
 
@@ -483,7 +442,7 @@ test "the ground where a shed stood is newly sunny, if it's in a garden" {
 test "the key names just the new marks that a site calls for, each in a colour of its own" {
   (is_demolished, has_new_fence) = (each(false, true), each(false, true))
   fence = Fence { line: [shapes.at(0, 20), shapes.at(20, 20)], height: 2000 }
-  var shown = Site { ..site.read(open_lawn), fences: [Fence { ..fence, is_demolished }] }
+  var shown = Site { ..open_lawn().surveyed(), fences: [Fence { ..fence, is_demolished }] }
   if has_new_fence { shown.new_fences.push(fence) }
   for page in all_plans(shown) {
     below_plans = page.split_text("</svg>").list()[3]
@@ -498,21 +457,18 @@ test "the key names just the new marks that a site calls for, each in a colour o
   }
 }
 
-const garage: Str = embed "../examples/garage.json"
-
 // The garage example, with other outlines for its garden and its patio.
-fn garage_with(garden: Str, patio: Str) -> Site {
-  site.read(
-    garage
-      .replace("[[0, 8], [6, 8], [6, 19], [0, 19]]", garden)
-      .replace("[[0, 8], [6, 8], [6, 13], [0, 13]]", patio)
-  )
+fn garage_with(garden: Points, patio: Points) -> Site {
+  var draft = garage()
+  draft.gardens[0].outline = garden
+  draft.gardens[1].outline = patio
+  draft.surveyed()
 }
 
 test "a day's sheet doesn't show old shade as new where gardens overlap or share a boundary" {
   (garden, patio) = each(
-    ("[[0, 8], [6, 8], [6, 19], [0, 19]]", "[[0.25, 8.25], [6, 8.25], [6, 13], [0.25, 13]]"),
-    ("[[0, 8], [3.3, 8], [3.3, 19], [0, 19]]", "[[3.3, 8], [6, 8], [6, 19], [3.3, 19]]"),
+    (drafts.rectangle(0, 8, 6, 19), drafts.rectangle(0.25, 8.25, 6, 13)),
+    (drafts.rectangle(0, 8, 3.3, 19), drafts.rectangle(3.3, 8, 6, 19)),
   )
   shown = garage_with(garden, patio)
   page = day_plan(shown, numbering.places(shown), study.examine(shown, shown.dates[0]))
@@ -544,7 +500,7 @@ test "a day's three plans all show the square of the smallest garden there, or t
   seed: u32,
 ) {
   shown = Site {
-    ..site.read(open_lawn),
+    ..open_lawn().surveyed(),
     sun_hours: 6,
     fences: [Fence { line: [shapes.at(0, 0), shapes.at(9, 0)], height: 1, is_demolished: true }],
     gardens: beds.map(bed => bed.garden()),
@@ -592,17 +548,17 @@ test "a name in capitals is left off a roof that's too short for it" {
 }
 
 test "the examples have all their names and numbers in the usual places" {
-  (source, expected) = each(
+  (draft, expected) = each(
     (
-      example,
+      example(),
       "No. 12 at 29,125|No. 14 at 59,125|No. 16 at 97.75,125|Shed at 106.5,41.25|1 at 29,87.25|2 at 95.75,69.75|Extension at 57,91.25",
     ),
     (
-      garage,
+      Draft { ..garage(), step_minutes: 60 },
       "No. 12 at 49,117.5|No. 14 at 79,117.5|Garage at 73,57.5|1 at 49,68.75|2 at 49,83.75|Extension at 77,86.25",
     ),
   )
-  for page in all_plans(surveyed(source)) {
+  for page in all_plans(draft.surveyed()) {
     places = panels(page)
       .flat_map(panel => svg.labels(panel))
       .map(label => "{label.letters.text} at {label.centre.x},{label.centre.y}")
@@ -657,8 +613,7 @@ test "any name is wholly inside its roof, or left off" (spelling: Spelling, lean
 }
 
 test "a garden's number goes in the strip beyond its patio" {
-  shown =
-    garage_with("[[0, 8], [6, 8], [6, 19], [0, 19]]", "[[0, 8], [6, 8], [6, 17.4], [0, 17.4]]")
+  shown = garage_with(drafts.rectangle(0, 8, 6, 19), drafts.rectangle(0, 8, 6, 17.4))
   number = numbers_on(shown)[0]
 
   // On paper, the strip runs from 34 to 64 mm across, and from 42.5 to 50.5 mm down.

@@ -1,10 +1,10 @@
-import ./geometry
+import ./drafts { acacia_road }
 import ./exposure { Counts }
+import ./geometry
 import ./grid { Grid }
+import ./printed { csv_table, summary_tables }
 import ./shapes { rectangle }
 import ./threshold { LeastShare, Percent, Threshold }
-
-const example: Str = embed "../examples/acacia-road.json"
 
 type Squares = Int where 0 <= it <= 400
 type Nudge = Int where -1 <= it <= 1
@@ -13,7 +13,7 @@ type Nudge = Int where -1 <= it <= 1
 fn strip(counts: Counts, given: Threshold) -> (Site, Day) {
   outline = rectangle(0, 0, counts.total(), 1)
   garden = Garden { name: "Strip", outline, grid: Grid.new(outline, geometry.metre) }
-  shown = Site { ..site.read(example), square: 1, threshold: given, gardens: [garden] }
+  shown = Site { ..acacia_road().surveyed(), square: 1, threshold: given, gardens: [garden] }
   verdict = threshold.judge(counts, given)
   finding = Finding { squares: [], counts, verdict, minutes_before: 0, minutes_after: 0 }
   (shown, Day { date: shown.dates[0], hours: [], gardens: [finding] })
@@ -89,18 +89,21 @@ test "with whole percentages, the summary says FLAGGED just when they're under t
   of_former = near(sunny, sunny + lost + 1, former_nudge)
   (shown, day) =
     strip(counts, Threshold { percent_of_garden: of_garden, percent_of_former: of_former })
-  printed = summary(Site { ..shown, whole_percentages: true }, [day])
-  cells = printed.lines()[8].words().list()
-  [after, kept] = cells[7..9].filter_map(cell => cell.to_int()) else panic("they're whole numbers")
+  text = summary(Site { ..shown, whole_percentages: true }, [day])
+  march = summary_tables(text)["21 March 2027"]
+  cells = march.column("% sunny after") + march.column("% of former")
+  [after, kept] = cells.filter_map(cell => cell.to_int()) else panic("they're whole numbers")
   is_under = after * 10 < of_garden.units and kept * 10 < of_former.units
-  expect printed.ends_with(if is_under { "  FLAGGED\n" } else { "  not flagged\n" })
+  expect text.ends_with(if is_under { "  FLAGGED\n" } else { "  not flagged\n" })
 }
 
 test "a name stays in its own cell, and a spreadsheet won't run it" {
-  shown = site.read(example.replace("12 Acacia Road", `=1+1, \"x\"`))
+  var draft = acacia_road()
+  draft.gardens[0].name = `=1+1, "x"`
+  shown = draft.surveyed()
   days = [study.examine(Site { ..shown, step_minutes: 60 }, shown.dates[0])]
   for file in [daily_csv(shown, days), hourly_csv(shown, days)] {
     expect file.starts_with("\u{feff}")
-    expect csv.rows(file, ',')[1][2] == `'=1+1, "x"`
+    expect csv_table(file).column("garden")[0] == `'=1+1, "x"`
   }
 }
