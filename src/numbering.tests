@@ -1,23 +1,20 @@
 import random
+import ./drafts { awkward, garage, open_lawn }
+import ./drawn { all_plans, hour_plans, spots }
 import ./geometry { Polygon, millimetre }
+import ./shadow { Fence }
+import ./shapes
 import ./site { Garden }
-import ./svg { Spot }
-
-// The length of the fence sets the scale.
-const bare_site = """
-  \{
-    "latitude": 51.5, "longitude": 0, "dates": ["2027-03-20"], "sun_hours": 1,
-    "extension": [\{ "footprint": [[0, 0], [1, 0], [0, 1]], "eaves": 3 }],
-    "new_fences": [\{ "line": [[0, 0], [20, 20]], "height": 1 }],
-    "gardens": [\{ "name": "Lawn", "outline": [[0, 0], [1, 0], [0, 1]] }]
-  }
-  """
+import ./svg { Spot, panels }
 
 // A site at this scale, whose gardens' corners are given in tenths of a millimetre of paper.
 fn drawn_as(outlines: [List<(Int, Int)>], scale: Int) -> Site {
   tenth = scale * millimetre / 10
-  var shown = site.read(bare_site)
-  shown.new_fences[0].line[1] = Point { x: 1100 * tenth, y: 1100 * tenth }
+  var shown = open_lawn().surveyed()
+
+  // A new fence is always shown whole, so its length sets the scale.
+  end = Point { x: 1100 * tenth, y: 1100 * tenth }
+  shown.new_fences.push(Fence { line: [shapes.at(0, 0), end], height: 1000 })
   shown.gardens = outlines.map(corners => {
     outline = Polygon.of(corners.map(((x, y)) => Point { x: x * tenth, y: y * tenth }))
       else panic("an outline has three corners")
@@ -132,4 +129,90 @@ test "of two gardens of one size, the second's number is off the first if there'
   first = Plot { left: 0, bottom: 0, right: 900, top: 900 }
   second = Plot { left: 70, bottom: 0, right: 970, top: 900 }
   expect Plot { ..second, left: 900 }.holds_disc(numbers_in([first.corners(), second.corners()])[1])
+}
+
+// The tests from here on read the numbers off finished sheets.
+
+// Where a panel has the number of the garden at this position in the list.
+fn number_on(panel: Str, garden: Int) -> Spot {
+  labels = svg.labels(panel)
+  labels.first_where(label => label.letters.text == "{garden + 1}")?.centre
+    else panic("a garden has no number")
+}
+
+// Where each garden's number is written.
+fn numbers_on(shown: Site) -> List<Spot> {
+  page = hour_plans(shown)[0]
+  List.filled_by(shown.gardens.size, i => number_on(panels(page)[0], i))
+}
+
+fn divided_into(outlines: [Polygon]) -> Site {
+  gardens =
+    outlines.map(outline => Garden { name: "Plot", outline, grid: Grid.new(outline, 250_000) })
+  Site { ..open_lawn().surveyed(), gardens }
+}
+
+// A number's disc is 5.2 mm across.
+fn are_apart(a: Spot, b: Spot) -> Bool { (a.x - b.x).hypot(a.y - b.y) >= 5.2 }
+
+fn expect_legible(shown: Site, numbers: [Spot]) {
+  for i, number in numbers {
+    expect svg.is_filled([spots(shown, shown.gardens[i].outline)], number)
+    expect numbers[..i].all(other => are_apart(number, other))
+  }
+}
+
+test "each garden's number on the plan is inside that garden" {
+  shown = awkward().surveyed()
+  for panel in all_plans(shown).flat_map(page => panels(page).map(panel => Text(panel))) {
+    for i, garden in shown.gardens {
+      expect svg.is_filled([spots(shown, garden.outline)], number_on(panel, i))
+    }
+  }
+}
+
+test "a patio in the middle of a garden doesn't hide the garden's number" {
+  numbers =
+    numbers_on(divided_into([shapes.rectangle(0, 0, 20, 20), shapes.rectangle(8, 8, 12, 12)]))
+  expect are_apart(numbers[0], numbers[1])
+}
+
+test "a garden's number goes in the strip beyond its patio" {
+  var draft = garage()
+  draft.gardens[1].outline = drafts.rectangle(0, 8, 6, 17.4)
+  number = numbers_on(draft.surveyed())[0]
+
+  // On paper, the strip runs from 34 to 64 mm across, and from 42.5 to 50.5 mm down.
+  expect 36.7 <= number.x <= 61.3 and 45.2 <= number.y <= 47.8
+}
+
+type Offset = Int where 5 <= it <= 11
+type Span = Int where 3 <= it <= 6
+type Plots = List<(Offset, Offset, Span, Span)> where 1 <= it.size <= 3
+
+test "a garden's number is clear of the plots inside it, and no number hides another" (
+  plots: Plots,
+  place: u8,
+) {
+  inner = plots.map(((x, y, width, depth)) => shapes.rectangle(x, y, x + width, y + depth))
+  whole = Int(place) % (inner.size + 1)
+  var outlines = copy inner
+  outlines.insert(whole, shapes.rectangle(0, 0, 20, 20))
+  shown = divided_into(outlines)
+  numbers = numbers_on(shown)
+  expect_legible(shown, numbers)
+  expect not svg.is_filled(inner.map(outline => spots(shown, outline)), numbers[whole])
+}
+
+test "a terrace's numbers don't hide each other, though its gardens are narrower than they are" {
+  width = each(3, 4, 5)
+  shown = divided_into(List.filled_by(24, i => shapes.rectangle(i * width, 0, (i + 1) * width, 30)))
+  expect Frame.of(shown).scale == 1000
+  expect_legible(shown, numbers_on(shown))
+}
+
+test "gardens that are too small to keep their numbers apart still have them" {
+  bed = shapes.rectangle(1, 1, 2, 2)
+  shown = divided_into([shapes.rectangle(0, 0, 100, 100), bed, bed])
+  for number in numbers_on(shown)[1..] { expect svg.is_filled([spots(shown, bed)], number) }
 }

@@ -1,5 +1,6 @@
 import random
 import ./drafts { Draft, Points, acacia_road, awkward, cleared, garage, open_lawn }
+import ./drawn { all_plans, hour_plans, spots }
 import ./grid { Grid }
 import ./shapes
 import ./svg { Spot, panels, words }
@@ -7,20 +8,10 @@ import ./svg { Spot, panels, words }
 // The Acacia Road example, sampled by the hour to be quick.
 fn example() -> Draft { Draft { ..acacia_road(), step_minutes: 60 } }
 
-fn hour_plans(shown: Site) -> List<Text> {
-  day = study.examine(shown, shown.dates[0])
-  day.hours.map(hour => hour_plan(shown, numbering.places(shown), day, hour))
-}
-
 // The sheet for 13:00 on the first date.
 fn sheet_at_one(draft: Draft) -> Text {
   pages = hour_plans(draft.surveyed())
   pages.first_where(page => page.contains(">Shadows at 13:00 ")) else panic("the sun is up")
-}
-
-fn all_plans(shown: Site) -> List<Text> {
-  hour_plans(shown)
-    + [day_plan(shown, numbering.places(shown), study.examine(shown, shown.dates[0]))]
 }
 
 test "every panel of every plan draws a house in the same place, at the printed scale" {
@@ -102,11 +93,6 @@ test "the day's plan paints as many squares as its table counts" {
   expect squares_in(shown, proposed, [sunlit, shade]) == [sunny, already + newly]
   expect squares_in(shown, difference, [sunlit, old_shade, new_shade]) == [sunny, already, newly]
   expect page.contains(">FLAGGED<")
-}
-
-fn spots(shown: Site, points: [Point]) -> List<Spot> {
-  view = Frame.of(shown)
-  points.map(point => Spot { x: view.x(point), y: view.y(point) })
 }
 
 // Expects each panel to show these points in the colours that the key gives their labels.
@@ -193,15 +179,6 @@ test "new shade that's on nobody's garden has its own colour" {
   page = sheet_at_one(awkward())
   expect svg.colours_at(panels(page)[2], spots(shown, [shapes.at(-1, 4)]))
     == [svg.key_colour(page, "Other newly shaded ground")]
-}
-
-test "each garden's number on the plan is inside that garden" {
-  shown = awkward().surveyed()
-  for panel in all_plans(shown).flat_map(page => panels(page).map(panel => Text(panel))) {
-    for i, garden in shown.gardens {
-      expect svg.is_filled([spots(shown, garden.outline)], number_on(panel, i))
-    }
-  }
 }
 
 test "the origin makes no difference to any sheet, even on the National Grid" {
@@ -301,72 +278,6 @@ test "a name is shown on a roof of any shape that has room for it" {
     )
   )
   expect words(panel_with(footprint, "Garden room")).has("Garden room")
-}
-
-fn divided_into(outlines: [Polygon]) -> Site {
-  gardens =
-    outlines.map(outline => site.Garden { name: "Plot", outline, grid: Grid.new(outline, 250_000) })
-  Site { ..open_lawn().surveyed(), gardens }
-}
-
-// Where a panel has the number of the garden at this position in the list.
-fn number_on(panel: Str, garden: Int) -> Spot {
-  labels = svg.labels(panel)
-  labels.first_where(label => label.letters.text == "{garden + 1}")?.centre
-    else panic("a garden has no number")
-}
-
-// Where each garden's number is written.
-fn numbers_on(shown: Site) -> List<Spot> {
-  page = hour_plans(shown)[0]
-  List.filled_by(shown.gardens.size, i => number_on(panels(page)[0], i))
-}
-
-// A number's disc is 5.2 mm across.
-fn are_apart(a: Spot, b: Spot) -> Bool { (a.x - b.x).hypot(a.y - b.y) >= 5.2 }
-
-test "a patio in the middle of a garden doesn't hide the garden's number" {
-  numbers =
-    numbers_on(divided_into([shapes.rectangle(0, 0, 20, 20), shapes.rectangle(8, 8, 12, 12)]))
-  expect are_apart(numbers[0], numbers[1])
-}
-
-fn expect_legible(shown: Site, numbers: [Spot]) {
-  for i, number in numbers {
-    expect svg.is_filled([spots(shown, shown.gardens[i].outline)], number)
-    expect numbers[..i].all(other => are_apart(number, other))
-  }
-}
-
-type Offset = Int where 5 <= it <= 11
-type Span = Int where 3 <= it <= 6
-type Plots = List<(Offset, Offset, Span, Span)> where 1 <= it.size <= 3
-
-test "a garden's number is clear of the plots inside it, and no number hides another" (
-  plots: Plots,
-  place: u8,
-) {
-  inner = plots.map(((x, y, width, depth)) => shapes.rectangle(x, y, x + width, y + depth))
-  whole = Int(place) % (inner.size + 1)
-  var outlines = copy inner
-  outlines.insert(whole, shapes.rectangle(0, 0, 20, 20))
-  shown = divided_into(outlines)
-  numbers = numbers_on(shown)
-  expect_legible(shown, numbers)
-  expect not svg.is_filled(inner.map(outline => spots(shown, outline)), numbers[whole])
-}
-
-test "a terrace's numbers don't hide each other, though its gardens are narrower than they are" {
-  width = each(3, 4, 5)
-  shown = divided_into(List.filled_by(24, i => shapes.rectangle(i * width, 0, (i + 1) * width, 30)))
-  expect Frame.of(shown).scale == 1000
-  expect_legible(shown, numbers_on(shown))
-}
-
-test "gardens that are too small to keep their numbers apart still have them" {
-  bed = shapes.rectangle(1, 1, 2, 2)
-  shown = divided_into([shapes.rectangle(0, 0, 100, 100), bed, bed])
-  for number in numbers_on(shown)[1..] { expect svg.is_filled([spots(shown, bed)], number) }
 }
 
 test "a new fence has its own colour, and is drawn only once it's proposed" {
@@ -610,12 +521,4 @@ type Spelling = List<u8> where 1 <= it.size <= 30
 test "any name is wholly inside its roof, or left off" (spelling: Spelling, lean: Depth) {
   letters = spelling.map(choice => "{Char(alphabet[Int(choice) % alphabet.size])}")
   expect_inside_or_left_off(letters.join(""), lean)
-}
-
-test "a garden's number goes in the strip beyond its patio" {
-  shown = garage_with(drafts.rectangle(0, 8, 6, 19), drafts.rectangle(0, 8, 6, 17.4))
-  number = numbers_on(shown)[0]
-
-  // On paper, the strip runs from 34 to 64 mm across, and from 42.5 to 50.5 mm down.
-  expect 36.7 <= number.x <= 61.3 and 45.2 <= number.y <= 47.8
 }

@@ -1,0 +1,24 @@
+// Draws the sheets of a site's first date, for tests.
+import ./frame { Frame }
+import ./geometry { Point }
+import ./numbering
+import ./plans { day_plan, hour_plan }
+import ./site { Site }
+import ./study
+import ./svg { Spot }
+
+pub fn hour_plans(shown: Site) -> List<Text> {
+  day = study.examine(shown, shown.dates[0])
+  day.hours.map(hour => hour_plan(shown, numbering.places(shown), day, hour))
+}
+
+pub fn all_plans(shown: Site) -> List<Text> {
+  hour_plans(shown)
+    + [day_plan(shown, numbering.places(shown), study.examine(shown, shown.dates[0]))]
+}
+
+// Where these points are on a panel.
+pub fn spots(shown: Site, points: [Point]) -> List<Spot> {
+  view = Frame.of(shown)
+  points.map(point => Spot { x: view.x(point), y: view.y(point) })
+}
