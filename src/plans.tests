@@ -1,3 +1,5 @@
+// What the plans show. numbering.tests has the gardens' numbers, and sheet.tests the layout around
+// the plans.
 import random
 import ./drafts { Draft, Points, acacia_road, awkward, cleared, garage, open_lawn }
 import ./drawn { all_plans, hour_plans, spots }
@@ -14,6 +16,8 @@ fn sheet_at_one(draft: Draft) -> Text {
   pages.first_where(page => page.contains(">Shadows at 13:00 ")) else panic("the sun is up")
 }
 
+// ---- Scale, position and wording
+
 test "every panel of every plan draws a house in the same place, at the printed scale" {
   for page in all_plans(example().surveyed()) {
     expect page.contains(`width="420mm" height="297mm" viewBox="0 0 420 297"`)
@@ -27,20 +31,53 @@ test "every panel of every plan draws a house in the same place, at the printed 
   }
 }
 
-test "the existing plan has no trace of the extension" {
-  var taller = example()
-  taller.extension[0].ridge = 12
-  before = sheet_at_one(example())
-  after = sheet_at_one(taller)
-  expect panels(before)[0] == panels(after)[0] and not panels(before)[0].contains(new_roof)
-  expect panels(before)[1] != panels(after)[1]
+test "many gardens lengthen the sheet, and don't change the scale" {
+  shown = example().surveyed()
+  page = hour_plans(Site { ..shown, gardens: List.filled(20, shown.gardens[0]) })[0]
+  expect page.contains(`width="420mm" height="359mm" viewBox="0 0 420 359"`)
+    and page.contains("Scale 1:200")
 }
 
-test "existing shade is painted over new shade" {
-  page = sheet_at_one(example())
-  (below, some(above)) = panels(page)[2].cut_text(old_shade) else panic("it has existing shade")
-  expect below.contains(new_shade) and below.contains(new_shade_elsewhere)
-  expect not above.contains(new_shade) and not above.contains(new_shade_elsewhere)
+test "the origin makes no difference to any sheet, even on the National Grid" {
+  (east, north) = each((471_003, 173_001), (-999_987, -999_991))
+  far = awkward().moved(east, north).surveyed()
+  expect far.gardens[0].outline[0] == shapes.at(east, north)
+  expect all_plans(far) == all_plans(awkward().surveyed())
+}
+
+test "a site in Lerwick can be given in National Grid coordinates" {
+  far = awkward().moved(447_500, 1_141_300).surveyed()
+  expect far.gardens[0].outline[0] == shapes.at(447_500, 1_141_300)
+}
+
+// The Grid is 700 km from west to east, and 1,300 km from south to north.
+test "a site has the same plan in every 100 km square of the National Grid" {
+  home = hour_plans(open_lawn().surveyed())
+  east = each(0..7) * 100_000
+  north = each(0..13) * 100_000
+  for inset in [0, 99_980] {
+    expect hour_plans(open_lawn().moved(east + inset, north + inset).surveyed()) == home
+  }
+}
+
+test "a sheet names its site and its own date, and says how its figures were reached" {
+  shown = example().surveyed()
+  june = study.examine(shown, shown.dates[1])
+  title = "Rear extension at 14 Acacia Road, Reading"
+  method =
+    "Level ground, sampled in 0.1 m squares every 60 minutes. Sun below 10° isn&#39;t counted."
+
+  whole_day = words(day_plan(shown, numbering.places(shown), june))
+  expect whole_day[..2] == [title, "Gardens with 2 hours of sun, 21 June 2027"]
+  expect whole_day.last_items(2) == [wording.rule(shown), method]
+
+  morning = words(hour_plan(shown, numbering.places(shown), june, june.hours[3]))
+  expect morning[..3] == [
+    title,
+    "Shadows at 10:00 BST, 21 June 2027",
+    "Sun 44.9° above the horizon, on a bearing of 110.4°",
+  ]
+  expect morning.last() == "The table counts sample squares at this moment. {method}"
 }
 
 test "names can't break the drawing" {
@@ -51,12 +88,122 @@ test "names can't break the drawing" {
   expect page.contains("12 &lt;b&gt;&amp; Road") and not page.contains("<b>")
 }
 
-test "many gardens lengthen the sheet, and don't change the scale" {
-  shown = example().surveyed()
-  page = hour_plans(Site { ..shown, gardens: List.filled(20, shown.gardens[0]) })[0]
-  expect page.contains(`width="420mm" height="359mm" viewBox="0 0 420 359"`)
-    and page.contains("Scale 1:200")
+// ---- What's built and what's demolished
+
+test "what's built is drawn where it stands, and the extension only once it's proposed" {
+  shown = awkward().surveyed()
+  roofs = spots(shown, [shapes.at(2, -1), shapes.at(10, 6), shapes.at(6, -2), shapes.at(-1, 2)])
+  for page in all_plans(shown) {
+    standing = svg.key_colour(page, "Existing building")
+    proposed = svg.key_colour(page, "Extension")
+    for i, panel in panels(page) {
+      seen = svg.colours_at(panel, roofs)
+      expect seen[..2] == [standing, standing]
+      expect seen[2..].all(colour => (colour == proposed) == (i > 0) and colour != standing)
+
+      fence = svg.tags(panel)
+          .first_where(tag => tag.attribute("stroke") == svg.key_colour(page, "Fence"))
+        else panic("no fence is drawn")
+      expect fence.shapes() == [spots(shown, [shapes.at(8, 0), shapes.at(8, 8), shapes.at(0, 8)])]
+    }
+  }
 }
+
+test "every panel shows a house's name and ridge, and the gardens' outlines" {
+  for page in all_plans(example().surveyed()) {
+    for panel in panels(page) {
+      expect words(panel).has("No. 12")
+      lines =
+        svg.tags(panel).filter(tag => tag.attributes.has("stroke")).map(tag => tag.attribute("d"))
+      expect lines.has("M14 125L44 125")
+      expect lines.any(line => line.starts_with("M14 105L44 105L44 70L14 70ZM77.75 105L114 105"))
+    }
+  }
+}
+
+test "the existing plan has no trace of the extension" {
+  var taller = example()
+  taller.extension[0].ridge = 12
+  before = sheet_at_one(example())
+  after = sheet_at_one(taller)
+  expect panels(before)[0] == panels(after)[0] and not panels(before)[0].contains(new_roof)
+  expect panels(before)[1] != panels(after)[1]
+}
+
+test "the existing plan is the same whatever is proposed" {
+  shown = cleared().surveyed()
+  unchanged = Site {
+    ..shown,
+    buildings: shown.buildings.map(standing => Building { ..standing, is_demolished: false }),
+    fences: shown.fences.map(fence => Fence { ..fence, is_demolished: false }),
+    new_fences: [],
+  }
+
+  expect hour_plans(shown).map(page => Text(panels(page)[0]))
+    == hour_plans(unchanged).map(page => Text(panels(page)[0]))
+}
+
+test "a new fence has its own colour, and is drawn only once it's proposed" {
+  line: List<Point> = [shapes.at(8, 0), shapes.at(8, 8), shapes.at(12, 8)]
+  shown = Site { ..awkward().surveyed(), new_fences: [Fence { line, height: 2400 }] }
+  without = all_plans(awkward().surveyed())
+  for i, page in all_plans(shown) {
+    colour = svg.key_colour(page, "New fence")
+    expect not without[i].contains(colour) and not without[i].contains("New fence")
+    expect panels(page)[0] == panels(without[i])[0]
+    for panel in panels(page)[1..] {
+      expect svg.lines_in(panel, colour).flat_map(tag => tag.shapes()) == [spots(shown, line)]
+    }
+  }
+}
+
+test "afterwards, what's demolished is only a dashed line, over whatever takes its place" {
+  shown = cleared().surveyed()
+  outlines: List<List<(Int, Int)>> = [
+    [(9, 5), (9, 7), (11, 7), (11, 5), (9, 5)],
+    [(-2, 1), (0, 1), (0, 3), (-2, 3), (-2, 1)],
+    [(8, 0), (8, 8), (0, 8)],
+  ]
+  for page in all_plans(shown) {
+    colour = svg.key_mark(page, "Demolished").attribute("stroke")
+    expect not panels(page)[0].contains(colour)
+    for panel in panels(page)[1..] {
+      [line] = svg.lines_in(panel, colour) else panic("nothing else has that colour")
+      expect line.shapes() == outlines.map(corners => spots(shown, shapes.outline(corners)))
+      expect line.attribute("fill") == "none"
+
+      dashes = line.attribute("stroke-dasharray")
+      expect dashes != ""
+        and dashes == svg.key_mark(page, "Demolished").attribute("stroke-dasharray")
+      expect dashes != svg.lines_in(panel, "#1d7a2e")[0].attribute("stroke-dasharray")
+
+      above = panel.cut_text(colour).1 else panic("it's there")
+      expect not above.contains("<path") and not above.contains("<rect")
+      expect svg.colours_at(panel, spots(shown, [shapes.at(10, 6)])) != [roof]
+      expect not words(panel).has("Shed") and svg.lines_in(panel, timber)[0].shapes().is_empty()
+    }
+  }
+}
+
+test "the key names just the new marks that a site calls for, each in a colour of its own" {
+  (is_demolished, has_new_fence) = (each(false, true), each(false, true))
+  fence = Fence { line: [shapes.at(0, 20), shapes.at(20, 20)], height: 2000 }
+  var shown = Site { ..open_lawn().surveyed(), fences: [Fence { ..fence, is_demolished }] }
+  if has_new_fence { shown.new_fences.push(fence) }
+  for page in all_plans(shown) {
+    below_plans = page.split_text("</svg>").list()[3]
+    for (label, colour, is_needed) in [
+      ("New fence", new_timber, has_new_fence),
+      ("Demolished", demolition, is_demolished),
+      ("Newly sunny garden", new_sun, is_demolished),
+    ] {
+      expect words(page).has(label) == is_needed
+      expect below_plans.count(colour) == if is_needed { 1 } else { 0 }
+    }
+  }
+}
+
+// ---- Sun and shade
 
 // How many of the gardens' sample squares a viewer shows in each of these colours.
 fn squares_in(shown: Site, panel: Str, colours: [Str]) -> List<Int> {
@@ -105,6 +252,13 @@ fn expect_seen(page: Str, at: [Spot], labels: [[Str; 3]]) {
   }
 }
 
+table hour_labels(kind: Exposure) -> [Str; 3] {
+  :sunny        => ["Garden in sun", "Garden in sun", "Garden in sun"]
+  :still_shaded => ["Shadow", "Shadow", "Already shaded"]
+  :newly_shaded => ["Garden in sun", "Shadow", "Newly shaded garden"]
+  :newly_sunny  => ["Shadow", "Garden in sun", "Newly sunny garden"]
+}
+
 test "at each hour, a viewer shows every square in the key's colour for what it's counted as" {
   (shown, kind_count) = each((awkward().surveyed(), 3), (cleared().surveyed(), 4))
   day = study.examine(shown, shown.dates[0])
@@ -124,13 +278,6 @@ test "at each hour, a viewer shows every square in the key's colour for what it'
   }
 
   expect kinds.size == kind_count
-}
-
-table hour_labels(kind: Exposure) -> [Str; 3] {
-  :sunny        => ["Garden in sun", "Garden in sun", "Garden in sun"]
-  :still_shaded => ["Shadow", "Shadow", "Already shaded"]
-  :newly_shaded => ["Garden in sun", "Shadow", "Newly shaded garden"]
-  :newly_sunny  => ["Shadow", "Garden in sun", "Newly sunny garden"]
 }
 
 table day_labels(kind: Exposure) -> [Str; 3] {
@@ -154,23 +301,11 @@ test "over the day, a viewer shows every square in the key's colour for what it'
   }
 }
 
-test "what's built is drawn where it stands, and the extension only once it's proposed" {
-  shown = awkward().surveyed()
-  roofs = spots(shown, [shapes.at(2, -1), shapes.at(10, 6), shapes.at(6, -2), shapes.at(-1, 2)])
-  for page in all_plans(shown) {
-    standing = svg.key_colour(page, "Existing building")
-    proposed = svg.key_colour(page, "Extension")
-    for i, panel in panels(page) {
-      seen = svg.colours_at(panel, roofs)
-      expect seen[..2] == [standing, standing]
-      expect seen[2..].all(colour => (colour == proposed) == (i > 0) and colour != standing)
-
-      fence = svg.tags(panel)
-          .first_where(tag => tag.attribute("stroke") == svg.key_colour(page, "Fence"))
-        else panic("no fence is drawn")
-      expect fence.shapes() == [spots(shown, [shapes.at(8, 0), shapes.at(8, 8), shapes.at(0, 8)])]
-    }
-  }
+test "existing shade is painted over new shade" {
+  page = sheet_at_one(example())
+  (below, some(above)) = panels(page)[2].cut_text(old_shade) else panic("it has existing shade")
+  expect below.contains(new_shade) and below.contains(new_shade_elsewhere)
+  expect not above.contains(new_shade) and not above.contains(new_shade_elsewhere)
 }
 
 test "new shade that's on nobody's garden has its own colour" {
@@ -179,160 +314,6 @@ test "new shade that's on nobody's garden has its own colour" {
   page = sheet_at_one(awkward())
   expect svg.colours_at(panels(page)[2], spots(shown, [shapes.at(-1, 4)]))
     == [svg.key_colour(page, "Other newly shaded ground")]
-}
-
-test "the origin makes no difference to any sheet, even on the National Grid" {
-  (east, north) = each((471_003, 173_001), (-999_987, -999_991))
-  far = awkward().moved(east, north).surveyed()
-  expect far.gardens[0].outline[0] == shapes.at(east, north)
-  expect all_plans(far) == all_plans(awkward().surveyed())
-}
-
-test "a site in Lerwick can be given in National Grid coordinates" {
-  far = awkward().moved(447_500, 1_141_300).surveyed()
-  expect far.gardens[0].outline[0] == shapes.at(447_500, 1_141_300)
-}
-
-// The Grid is 700 km from west to east, and 1,300 km from south to north.
-test "a site has the same plan in every 100 km square of the National Grid" {
-  home = hour_plans(open_lawn().surveyed())
-  east = each(0..7) * 100_000
-  north = each(0..13) * 100_000
-  for inset in [0, 99_980] {
-    expect hour_plans(open_lawn().moved(east + inset, north + inset).surveyed()) == home
-  }
-}
-
-test "a sheet names its site and its own date, and says how its figures were reached" {
-  shown = example().surveyed()
-  june = study.examine(shown, shown.dates[1])
-  title = "Rear extension at 14 Acacia Road, Reading"
-  method =
-    "Level ground, sampled in 0.1 m squares every 60 minutes. Sun below 10° isn&#39;t counted."
-
-  whole_day = words(day_plan(shown, numbering.places(shown), june))
-  expect whole_day[..2] == [title, "Gardens with 2 hours of sun, 21 June 2027"]
-  expect whole_day.last_items(2) == [wording.rule(shown), method]
-
-  morning = words(hour_plan(shown, numbering.places(shown), june, june.hours[3]))
-  expect morning[..3] == [
-    title,
-    "Shadows at 10:00 BST, 21 June 2027",
-    "Sun 44.9° above the horizon, on a bearing of 110.4°",
-  ]
-  expect morning.last() == "The table counts sample squares at this moment. {method}"
-}
-
-test "every panel shows a house's name and ridge, and the gardens' outlines" {
-  for page in all_plans(example().surveyed()) {
-    for panel in panels(page) {
-      expect words(panel).has("No. 12")
-      lines =
-        svg.tags(panel).filter(tag => tag.attributes.has("stroke")).map(tag => tag.attribute("d"))
-      expect lines.has("M14 125L44 125")
-      expect lines.any(line => line.starts_with("M14 105L44 105L44 70L14 70ZM77.75 105L114 105"))
-    }
-  }
-}
-
-test "a name isn't written across the inner wall of an L" {
-  garden_room = drafts.Building {
-    name: "Garden room",
-    footprint: [(6, 9), (12, 9), (12, 11.05), (7.5, 11.05), (7.5, 13), (6, 13)],
-    eaves: 3,
-  }
-
-  expect not words(sheet_at_one(Draft { ..example(), extension: [garden_room] })).has("Garden room")
-}
-
-type Depth = Int where 0 <= it <= 5
-type Letters = Int where 1 <= it <= 24
-
-// The "New shade" panel at noon, with this extension on the lawn.
-fn panel_with(footprint: Polygon, name: Str) -> Text {
-  extension = Building { name, footprint, eaves: 3000 }
-  panels(hour_plans(Site { ..open_lawn().surveyed(), extension: [extension] })[0])[2]
-}
-
-test "naming a building of any shape changes the colour of no ground" (
-  near: [Depth; 4],
-  deep: [Depth; 4],
-  letters: Letters,
-) {
-  // Its front and back walls are 12 m long, and each may bend in or out at two corners.
-  front = List.filled_by(4, i => (4 * i, Int(near[i])))
-  back = List.filled_by(4, i => (4 * i, near[i] + 1 + deep[i]))
-  footprint = shapes.outline(front + back.reversed())
-  shown = open_lawn().surveyed()
-  around = spots(shown, shapes.centres(Grid.new(shapes.rectangle(0, 0, 12, 11), 230_000)))
-  named = svg.colours_at(panel_with(footprint, "n".repeat(letters)), around)
-  unnamed = svg.colours_at(panel_with(footprint, ""), around)
-  for i, colour in named { expect colour == unnamed[i] }
-}
-
-test "a name is shown on a roof of any shape that has room for it" {
-  footprint = shapes.outline(
-    each<List<(Int, Int)>>(
-      [(4, 0), (10, 6), (6, 10), (0, 4)],
-      [(0, 0), (0, 6), (2, 6), (2, 4), (8, 4), (8, 0)],
-    )
-  )
-  expect words(panel_with(footprint, "Garden room")).has("Garden room")
-}
-
-test "a new fence has its own colour, and is drawn only once it's proposed" {
-  line: List<Point> = [shapes.at(8, 0), shapes.at(8, 8), shapes.at(12, 8)]
-  shown = Site { ..awkward().surveyed(), new_fences: [Fence { line, height: 2400 }] }
-  without = all_plans(awkward().surveyed())
-  for i, page in all_plans(shown) {
-    colour = svg.key_colour(page, "New fence")
-    expect not without[i].contains(colour) and not without[i].contains("New fence")
-    expect panels(page)[0] == panels(without[i])[0]
-    for panel in panels(page)[1..] {
-      expect svg.lines_in(panel, colour).flat_map(tag => tag.shapes()) == [spots(shown, line)]
-    }
-  }
-}
-
-test "the existing plan is the same whatever is proposed" {
-  shown = cleared().surveyed()
-  unchanged = Site {
-    ..shown,
-    buildings: shown.buildings.map(standing => Building { ..standing, is_demolished: false }),
-    fences: shown.fences.map(fence => Fence { ..fence, is_demolished: false }),
-    new_fences: [],
-  }
-
-  expect hour_plans(shown).map(page => Text(panels(page)[0]))
-    == hour_plans(unchanged).map(page => Text(panels(page)[0]))
-}
-
-test "afterwards, what's demolished is only a dashed line, over whatever takes its place" {
-  shown = cleared().surveyed()
-  outlines: List<List<(Int, Int)>> = [
-    [(9, 5), (9, 7), (11, 7), (11, 5), (9, 5)],
-    [(-2, 1), (0, 1), (0, 3), (-2, 3), (-2, 1)],
-    [(8, 0), (8, 8), (0, 8)],
-  ]
-  for page in all_plans(shown) {
-    colour = svg.key_mark(page, "Demolished").attribute("stroke")
-    expect not panels(page)[0].contains(colour)
-    for panel in panels(page)[1..] {
-      [line] = svg.lines_in(panel, colour) else panic("nothing else has that colour")
-      expect line.shapes() == outlines.map(corners => spots(shown, shapes.outline(corners)))
-      expect line.attribute("fill") == "none"
-
-      dashes = line.attribute("stroke-dasharray")
-      expect dashes != ""
-        and dashes == svg.key_mark(page, "Demolished").attribute("stroke-dasharray")
-      expect dashes != svg.lines_in(panel, "#1d7a2e")[0].attribute("stroke-dasharray")
-
-      above = panel.cut_text(colour).1 else panic("it's there")
-      expect not above.contains("<path") and not above.contains("<rect")
-      expect svg.colours_at(panel, spots(shown, [shapes.at(10, 6)])) != [roof]
-      expect not words(panel).has("Shed") and svg.lines_in(panel, timber)[0].shapes().is_empty()
-    }
-  }
 }
 
 test "the ground where a shed stood is newly sunny, if it's in a garden" {
@@ -350,23 +331,7 @@ test "the ground where a shed stood is newly sunny, if it's in a garden" {
   }
 }
 
-test "the key names just the new marks that a site calls for, each in a colour of its own" {
-  (is_demolished, has_new_fence) = (each(false, true), each(false, true))
-  fence = Fence { line: [shapes.at(0, 20), shapes.at(20, 20)], height: 2000 }
-  var shown = Site { ..open_lawn().surveyed(), fences: [Fence { ..fence, is_demolished }] }
-  if has_new_fence { shown.new_fences.push(fence) }
-  for page in all_plans(shown) {
-    below_plans = page.split_text("</svg>").list()[3]
-    for (label, colour, is_needed) in [
-      ("New fence", new_timber, has_new_fence),
-      ("Demolished", demolition, is_demolished),
-      ("Newly sunny garden", new_sun, is_demolished),
-    ] {
-      expect words(page).has(label) == is_needed
-      expect below_plans.count(colour) == if is_needed { 1 } else { 0 }
-    }
-  }
-}
+// ---- Gardens whose squares overlap
 
 // The garage example, with other outlines for its garden and its patio.
 fn garage_with(garden: Points, patio: Points) -> Site {
@@ -451,11 +416,15 @@ test "a day's three plans all show the square of the smallest garden there, or t
   }
 }
 
-test "a name in capitals is left off a roof that's too short for it" {
-  // It's 43.6 mm long, and the roofs are 40 mm and 60 mm.
-  name = "PROPOSED GARDEN ROOM"
-  expect not words(panel_with(shapes.rectangle(0, 0, 8, 4), name)).has(name)
-  expect words(panel_with(shapes.rectangle(0, 0, 12, 4), name)).has(name)
+// ---- Buildings' names
+
+type Depth = Int where 0 <= it <= 5
+type Letters = Int where 1 <= it <= 24
+
+// The "New shade" panel at noon, with this extension on the lawn.
+fn panel_with(footprint: Polygon, name: Str) -> Text {
+  extension = Building { name, footprint, eaves: 3000 }
+  panels(hour_plans(Site { ..open_lawn().surveyed(), extension: [extension] })[0])[2]
 }
 
 test "the examples have all their names and numbers in the usual places" {
@@ -475,6 +444,49 @@ test "the examples have all their names and numbers in the usual places" {
       .map(label => "{label.letters.text} at {label.centre.x},{label.centre.y}")
     expect Set.of(places).keys().join("|") == expected
   }
+}
+
+test "a name is shown on a roof of any shape that has room for it" {
+  footprint = shapes.outline(
+    each<List<(Int, Int)>>(
+      [(4, 0), (10, 6), (6, 10), (0, 4)],
+      [(0, 0), (0, 6), (2, 6), (2, 4), (8, 4), (8, 0)],
+    )
+  )
+  expect words(panel_with(footprint, "Garden room")).has("Garden room")
+}
+
+test "a name isn't written across the inner wall of an L" {
+  garden_room = drafts.Building {
+    name: "Garden room",
+    footprint: [(6, 9), (12, 9), (12, 11.05), (7.5, 11.05), (7.5, 13), (6, 13)],
+    eaves: 3,
+  }
+
+  expect not words(sheet_at_one(Draft { ..example(), extension: [garden_room] })).has("Garden room")
+}
+
+test "a name in capitals is left off a roof that's too short for it" {
+  // It's 43.6 mm long, and the roofs are 40 mm and 60 mm.
+  name = "PROPOSED GARDEN ROOM"
+  expect not words(panel_with(shapes.rectangle(0, 0, 8, 4), name)).has(name)
+  expect words(panel_with(shapes.rectangle(0, 0, 12, 4), name)).has(name)
+}
+
+test "naming a building of any shape changes the colour of no ground" (
+  near: [Depth; 4],
+  deep: [Depth; 4],
+  letters: Letters,
+) {
+  // Its front and back walls are 12 m long, and each may bend in or out at two corners.
+  front = List.filled_by(4, i => (4 * i, Int(near[i])))
+  back = List.filled_by(4, i => (4 * i, near[i] + 1 + deep[i]))
+  footprint = shapes.outline(front + back.reversed())
+  shown = open_lawn().surveyed()
+  around = spots(shown, shapes.centres(Grid.new(shapes.rectangle(0, 0, 12, 11), 230_000)))
+  named = svg.colours_at(panel_with(footprint, "n".repeat(letters)), around)
+  unnamed = svg.colours_at(panel_with(footprint, ""), around)
+  for i, colour in named { expect colour == unnamed[i] }
 }
 
 // Tries a name on roofs of every length, whose ends lean in by this many metres.
