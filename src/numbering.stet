@@ -1,15 +1,23 @@
 // Chooses where each garden's number goes on the plans.
+//
+// Each number starts at the best of a few evenly spaced places, which is quick to find and usually
+// clear. One that isn't clear then has its whole garden searched for room.
 import ./frame { Frame }
 import ./geometry { Bounds, Point, Polygon }
 import ./grid { Grid }
-import ./site { Site }
+import ./site { Garden, Site }
 
 // The radius of a number's disc, in millimetres of paper.
 pub const radius = 2.6
 pub const rim_width = 0.2
 
-// The disc's whole width, with its rim.
-const diameter = 2.0 * radius + rim_width
+// How a disc is fitted. A rough fit leaves out the rim, and keeps numbers apart as if they were
+// square. It only chooses where a number starts, and the exact fit decides whether it stays there.
+// The exact fit could do both jobs, but some numbers would then move on plans that are redrawn.
+table Fit | width: F64 {
+  rough   | 2.0 * radius
+  exact   | 2.0 * radius + rim_width
+}
 
 // In a 7 mm square, a disc can move 1.6 mm each way. So a search in these steps can't miss one.
 const search_step = 1.5
@@ -27,53 +35,40 @@ fn choices(grid: Grid) -> List<Point> {
   })
 }
 
-fn under_disc(view: Frame, centre: Point) -> Bounds {
-  view.under(centre, 2.0 * radius, 2.0 * radius)
-}
-
-// Gives each garden the best of its choices. Smaller gardens choose first, having less room.
-fn first_places(site: Site, view: Frame) -> List<Point> {
-  gardens = site.gardens
-  order = site.gardens_by_size()
-  var placed = gardens.map(garden => choices(garden.grid)[0]), taken = List<Bounds>()
-  for turn, i in order {
-    free = choices(gardens[i].grid).filter(point => {
-      disc = under_disc(view, point)
-      not taken.any(other => other.overlaps(disc))
-    })
-
-    clear = free.first_where(point => {
-      disc = under_disc(view, point)
-      geometry.encloses(gardens[i].outline, disc)
-        and not order[..turn].any(smaller => geometry.meets(gardens[smaller].outline, disc))
-    })
-
-    if (clear else free.first()) is some(point) { placed[i] = point }
-    taken.push(under_disc(view, placed[i]))
-  }
-
-  placed
-}
-
 // The part of a garden that's outside some other gardens, and isn't under another number.
-data Room { outline: Polygon, gardens: List<Polygon>, numbers: List<Point> }
+data Room { view: Frame, outline: read Polygon, gardens: [Polygon], numbers: [Point] }
 
-fn Room.holds_disc(self, view: Frame, centre: Point) -> Bool {
-  disc = view.under(centre, diameter, diameter)
-  @numbers.all(other => geometry.distance(centre, other) >= F64(disc.width()))
+fn Room.is_clear_of_numbers(self, centre: Point, fit: Fit) -> Bool {
+  width = @view.under(centre, fit.width, fit.width).width()
+  @numbers.all(other => match fit {
+    :rough => max((centre.x - other.x).abs(), (centre.y - other.y).abs()) > width
+    :exact => geometry.distance(centre, other) >= F64(width)
+  })
+}
+
+fn Room.holds_disc(self, centre: Point, fit: Fit) -> Bool {
+  disc = @view.under(centre, fit.width, fit.width)
+  @is_clear_of_numbers(centre, fit)
     and geometry.encloses(@outline, disc)
     and not @gardens.any(other => geometry.meets(other, disc))
 }
 
+// The first point that has room for a disc. Failing that, it's one that hides no other number.
+fn Room.best_of(self, points: [Point]) -> Point {
+  points.first_where(point => @holds_disc(point, :rough))
+    else points.first_where(point => @is_clear_of_numbers(point, :rough))
+    else points[0]
+}
+
 // Finds the place for a disc that's nearest the middle of the room.
-fn Room.search(self, view: Frame) -> Point? {
-  grid = Grid.new(@outline, view.ground_length(search_step))
+fn Room.search(self) -> Point? {
+  grid = Grid.new(@outline, @view.ground_length(search_step))
   covered = grid.covered_by(@gardens)  // This saves trying the places in other gardens.
   var found = List<Point>()
   for run in grid.runs {
     for i in 0..run.size {
       point = Point { x: run.first.x + i * grid.side, y: run.first.y }
-      if not covered[run.start + i] and @holds_disc(view, point) { found.push(point) }
+      if not covered[run.start + i] and @holds_disc(point, :exact) { found.push(point) }
     }
   }
 
@@ -82,19 +77,33 @@ fn Room.search(self, view: Frame) -> Point? {
   found.min_by(point => geometry.distance(point, middle))
 }
 
-// Where a garden's number should move to. It's none if it's clear already, or has nowhere to go.
-fn better_place(site: Site, view: Frame, placed: [Point], garden: Int, earlier: [Int]) -> Point? {
-  // If it can't keep off the earlier gardens of its own size, it still keeps off the smaller ones.
-  smaller = earlier.filter(i => site.gardens[i].grid.size < site.gardens[garden].grid.size)
-  for avoided in [earlier, smaller[..]] {
-    room = Room {
-      outline: site.gardens[garden].outline,
-      gardens: avoided.map(i => site.gardens[i].outline),
-      numbers: placed[..garden] + placed[garden + 1..],
-    }
+// The gardens that have a number so far. They take turns from the smallest, which has least room,
+// and each list is in that order.
+data Numbered {
+  view: Frame,
+  outlines: List<Polygon> = [],
+  sizes: List<Size> = [],  // In squares.
+  numbers: List<Point> = [],
+}
 
-    if room.holds_disc(view, placed[garden]) { return none }
-    if room.search(view) is some(point) { return point }
+fn Numbered.add(edit self, garden: Garden) {
+  room = Room { view: @view, outline: garden.outline, gardens: @outlines, numbers: @numbers }
+  start = room.best_of(choices(garden.grid))
+  @outlines.push(garden.outline)
+  @sizes.push(garden.grid.size)
+  @numbers.push(start)
+}
+
+// Where a garden's number should move to. It's none if it's clear already, or has nowhere to go.
+fn Numbered.better_place(self, turn: Int) -> Point? {
+  others = @numbers[..turn] + @numbers[turn + 1..]
+
+  // If it can't keep off the earlier gardens of its own size, it still keeps off the smaller ones.
+  smaller = @sizes.count(size => size < @sizes[turn])
+  for avoided in [@outlines[..turn], @outlines[..smaller]] {
+    room = Room { view: @view, outline: @outlines[turn], gardens: avoided, numbers: others }
+    if room.holds_disc(@numbers[turn], :exact) { return none }
+    if room.search() is some(point) { return point }
   }
 
   none
@@ -104,18 +113,21 @@ fn better_place(site: Site, view: Frame, placed: [Point], garden: Int, earlier: 
 // numbers and of smaller gardens, such as its patio, its number is wholly inside it and clear of
 // them.
 pub fn places(site: Site) -> List<Point> {
-  view = Frame.of(site)
   order = site.gardens_by_size()
-  var placed = first_places(site, view), has_moved = true
+  var numbered = Numbered { view: Frame.of(site) }
+  for i in order { numbered.add(site.gardens[i]) }
 
   // One number's move can make room for another. It never lands on another, so this ends.
+  var has_moved = true
   while has_moved {
     has_moved = false
-    for turn, i in order {
-      placed[i] = better_place(site, view, placed, i, order[..turn]) else continue
+    for turn in 0..order.size {
+      numbered.numbers[turn] = numbered.better_place(turn) else continue
       has_moved = true
     }
   }
 
-  placed
+  var as_listed = copy numbered.numbers
+  for turn, i in order { as_listed[i] = numbered.numbers[turn] }
+  as_listed
 }
