@@ -1,20 +1,19 @@
 // Draws the sheets of a site's first date, for tests.
 import ./frame { Frame }
 import ./geometry { Point }
-import ./numbering
-import ./plans { day_plan, hour_plan }
+import ./plans { Plotter }
 import ./site { Site }
 import ./study
 import ./svg { Spot }
 
 pub fn hour_plans(shown: Site) -> List<Text> {
   day = study.examine(shown, shown.dates[0])
-  day.hours.map(hour => hour_plan(shown, numbering.places(shown), day, hour))
+  plotter = Plotter.new(shown)
+  day.hours.map(hour => plotter.hour_plan(day, hour))
 }
 
 pub fn all_plans(shown: Site) -> List<Text> {
-  hour_plans(shown)
-    + [day_plan(shown, numbering.places(shown), study.examine(shown, shown.dates[0]))]
+  hour_plans(shown) + [Plotter.new(shown).day_plan(study.examine(shown, shown.dates[0]))]
 }
 
 // Where these points are on a panel.

@@ -5,8 +5,7 @@
 import cli
 import io
 import system
-import ./numbering
-import ./plans
+import ./plans { Plotter }
 import ./site { Site }
 import ./study { Day }
 import ./tables
@@ -73,13 +72,12 @@ fn save_study(folder: Path, surveyed: Site, days: [Day]) {
   // checked, this one stops here, before it has put any plans among that run's.
   io.save_new("{folder}/hourly.csv", tables.hourly_csv(surveyed, days))
 
-  // This can take a long search, so every sheet shares it.
-  places = numbering.places(surveyed)
+  plotter = Plotter.new(surveyed)
   for day in days {
-    io.save_new("{folder}/{day.date}-day.svg", plans.day_plan(surveyed, places, day))
+    io.save_new("{folder}/{day.date}-day.svg", plotter.day_plan(day))
     for hour in day.hours {
       time = wording.clock("%H%M", hour.scene.moment)
-      io.save_new("{folder}/{day.date}-{time}.svg", plans.hour_plan(surveyed, places, day, hour))
+      io.save_new("{folder}/{day.date}-{time}.svg", plotter.hour_plan(day, hour))
     }
   }
 

@@ -112,9 +112,9 @@ fn Numbered.better_place(self, turn: Int) -> Point? {
 // Returns a point in each garden. Where a garden has a 7 mm square of paper that's clear of other
 // numbers and of smaller gardens, such as its patio, its number is wholly inside it and clear of
 // them.
-pub fn places(site: Site) -> List<Point> {
+pub fn places(site: Site, view: Frame) -> List<Point> {
   order = site.gardens_by_size()
-  var numbered = Numbered { view: Frame.of(site) }
+  var numbered = Numbered { view }
   for i in order { numbered.add(site.gardens[i]) }
 
   // One number's move can make room for another. It never lands on another, so this ends.

@@ -28,7 +28,8 @@ fn drawn_as(outlines: [List<(Int, Int)>], scale: Int) -> Site {
 // Where the numbers go, in the same tenths of a millimetre.
 fn numbers_in(outlines: [List<(Int, Int)>], scale: Int = 200) -> List<Spot> {
   tenth = F64(scale * millimetre / 10)
-  places(drawn_as(outlines, scale))
+  shown = drawn_as(outlines, scale)
+  places(shown, Frame.of(shown))
     .map(point => Spot { x: F64(point.x) / tenth, y: F64(point.y) / tenth })
 }
 

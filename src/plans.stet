@@ -25,6 +25,15 @@ const timber: Str = "#6b4420"
 const new_timber: Str = "#a64ce0"
 const demolition: Str = "#a50021"
 
+// Draws a site's sheets. They all share its frame and the places of its gardens' numbers, which can
+// take a long search to find.
+pub type Plotter { site: read Site, view: Frame, numbers: List<Point> }
+
+pub fn Plotter.new(site: Site) -> Plotter {
+  view = Frame.of(site)
+  Plotter { site, view, numbers: numbering.places(site, view) }
+}
+
 fn fill(view: Frame, polygons: [Polygon], colour: Str) -> Html {
   "<path d='{view.shapes(polygons)}' fill='{colour}'/>\n"
 }
@@ -87,38 +96,38 @@ fn garden_number(view: Frame, centre: Point, count: Int) -> Html {
 }
 
 // They're wider than old fences and go under them, so both show where they share a line.
-fn new_fences(site: Site, view: Frame) -> Html {
-  if site.new_fences.is_empty() { return "" }
-  lines = site.new_fences.map(fence => view.line(fence.line)).join("")
+fn Plotter.new_fences(self) -> Html {
+  if @site.new_fences.is_empty() { return "" }
+  lines = @site.new_fences.map(fence => @view.line(fence.line)).join("")
   "<path d='{lines}' fill='none' stroke='{new_timber}' stroke-width='1.4'/>\n"
 }
 
-fn demolished(site: Site, view: Frame) -> Html {
-  walls = site.demolished_buildings().map(shown => shown.footprint + [shown.footprint[0]])
-  fences = site.demolished_fences().map(fence => fence.line)
+fn Plotter.demolished(self) -> Html {
+  walls = @site.demolished_buildings().map(shown => shown.footprint + [shown.footprint[0]])
+  fences = @site.demolished_fences().map(fence => fence.line)
 
   // If a shared wall were drawn twice, one line's dashes could fill the other's gaps.
   lines = geometry.without_overlaps(walls + fences)
-  sheet.dashed(lines.map(line => view.line(line)).join(""), demolition)
+  sheet.dashed(lines.map(line => @view.line(line)).join(""), demolition)
 }
 
 type Stage = before | after
 
 // Draws the site around `shading`, which lies on the ground under everything that's built.
-fn plan(site: Site, view: Frame, places: [Point], shading: [Html], stage: Stage) -> Html {
-  gardens = garden_outlines(site)
+fn Plotter.plan(self, shading: [Html], stage: Stage) -> Html {
+  gardens = garden_outlines(@site)
   built: List<Html> = match stage {
-    :before => [standing(view, site.buildings, site.fences)]
-    :after => [new_fences(site, view), standing(view, site.kept_buildings(), site.kept_fences())]
-      + site.extension.map(shown => building(view, shown, new_roof))
+    :before => [standing(@view, @site.buildings, @site.fences)]
+    :after => [@new_fences(), standing(@view, @site.kept_buildings(), @site.kept_fences())]
+      + @site.extension.map(shown => building(@view, shown, new_roof))
   }
 
   // This goes over whatever takes its place, and over the garden's outline that a fence follows.
-  gone: Html = if stage is :after and site.has_demolition() { demolished(site, view) } else { "" }
-  numbers = List.filled_by(places.size, i => garden_number(view, places[i], i + 1))
+  gone: Html = if stage is :after and @site.has_demolition() { @demolished() } else { "" }
+  numbers = List.filled_by(@numbers.size, i => garden_number(@view, @numbers[i], i + 1))
   """
     <rect width="{frame.panel_width}" height="{frame.panel_height}" fill="{ground}"/>
-    {fill(view, gardens, lawn)}{Html.join(shading)}{built}<path d="{view.shapes(gardens)}" fill="none" stroke="#1d7a2e" stroke-width="0.35" stroke-dasharray="1.6 1"/>
+    {fill(@view, gardens, lawn)}{Html.join(shading)}{built}<path d="{@view.shapes(gardens)}" fill="none" stroke="#1d7a2e" stroke-width="0.35" stroke-dasharray="1.6 1"/>
     {gone}{numbers}
     """
 }
@@ -157,28 +166,28 @@ fn clipped(view: Frame, id: Literal, window: [Polygon], drawing: Html) -> Html {
 }
 
 // Ground that's shaded both times is painted last, which leaves just the changes showing.
-fn new_shade_layers(site: Site, view: Frame, scene: study.Scene) -> List<Html> {
-  gardens = garden_outlines(site)
+fn Plotter.new_shade_layers(self, scene: study.Scene) -> List<Html> {
+  gardens = garden_outlines(@site)
   var layers: List<Html> = [
-    fill(view, scene.extension, new_shade_elsewhere),
-    clipped(view, "gardens", gardens, fill(view, scene.extension, new_shade)),
+    fill(@view, scene.extension, new_shade_elsewhere),
+    clipped(@view, "gardens", gardens, fill(@view, scene.extension, new_shade)),
   ]
   if not scene.demolished.is_empty() {
-    layers.push(clipped(view, "gained", gardens, fill(view, scene.demolished, new_sun)))
-    layers.push(clipped(view, "replaced", scene.extension, fill(view, scene.demolished, old_shade)))
+    layers.push(clipped(@view, "gained", gardens, fill(@view, scene.demolished, new_sun)))
+    layers.push(
+      clipped(@view, "replaced", scene.extension, fill(@view, scene.demolished, old_shade))
+    )
   }
 
-  layers.push(fill(view, scene.kept, old_shade))
+  layers.push(fill(@view, scene.kept, old_shade))
   layers
 }
 
-// `places` is where the gardens' numbers go, here and on a day's sheet.
-pub fn hour_plan(site: Site, places: [Point], day: Day, hour: Hour) -> Text {
-  view = Frame.of(site)
+pub fn Plotter.hour_plan(self, day: Day, hour: Hour) -> Text {
   scene = hour.scene
-  existing = plan(site, view, places, [fill(view, scene.kept + scene.demolished, shade)], :before)
-  proposed = plan(site, view, places, [fill(view, scene.kept + scene.extension, shade)], :after)
-  difference = plan(site, view, places, new_shade_layers(site, view, scene), :after)
+  existing = @plan([fill(@view, scene.kept + scene.demolished, shade)], :before)
+  proposed = @plan([fill(@view, scene.kept + scene.extension, shade)], :after)
+  difference = @plan(@new_shade_layers(scene), :after)
   key: List<Swatch> = [
     Swatch { colour: lawn, label: "Garden in sun" },
     Swatch { colour: shade, label: "Shadow" },
@@ -186,7 +195,7 @@ pub fn hour_plan(site: Site, places: [Point], day: Day, hour: Hour) -> Text {
     Swatch { colour: new_shade, label: "Newly shaded garden" },
     Swatch { colour: new_shade_elsewhere, label: "Other newly shaded ground" },
   ]
-  columns = tables.hour_columns(site)
+  columns = tables.hour_columns(@site)
   Sheet {
     heading: "Shadows at {wording.clock("%H:%M %Z", scene.moment)}, {wording.date(day.date)}",
     detail: "Sun {scene.sun.altitude.to_fixed(1)}° above the horizon, on a bearing of {scene.sun.azimuth.to_fixed(1)}°",
@@ -195,12 +204,12 @@ pub fn hour_plan(site: Site, places: [Point], day: Day, hour: Hour) -> Text {
       Panel { heading: "Proposed", drawing: proposed },
       Panel { heading: "New shade", drawing: difference },
     ],
-    key: key + site_key(site),
+    key: key + site_key(@site),
     columns: columns.map(column => Text(column.heading)),
-    rows: hour.gardens.map(counts => columns.map(column => column.cell(site, counts))),
-    notes: ["The table counts sample squares at this moment. {wording.method(site)}"]
-      + wording.further_notes(site),
-  }.svg(site, view)
+    rows: hour.gardens.map(counts => columns.map(column => column.cell(@site, counts))),
+    notes: ["The table counts sample squares at this moment. {wording.method(@site)}"]
+      + wording.further_notes(@site),
+  }.svg(@site, @view)
 }
 
 // A square's colour on each of a day's three plans.
@@ -213,13 +222,13 @@ table day_colours(kind: Exposure) -> [Str; 3] {
 
 // Colours the sample squares on one of a day's plans. Each garden is painted whole, over the larger
 // ones, so where their squares overlap, the same one is on top in all three plans.
-fn squares(site: Site, view: Frame, day: Day, panel: Int) -> List<Html> {
+fn Plotter.squares(self, day: Day, panel: Int) -> List<Html> {
   var layers = List<Html>()
-  for i in site.gardens_by_size().reversed() {
+  for i in @site.gardens_by_size().reversed() {
     found = day.gardens[i].squares
     for colour, kinds in Exposure.all.group_by(kind => Text(day_colours(kind)[panel])) {
-      patches = site.gardens[i].grid.patches(square => kinds.has(found[square]))
-      if not patches.is_empty() { layers.push(fill(view, patches, colour)) }
+      patches = @site.gardens[i].grid.patches(square => kinds.has(found[square]))
+      if not patches.is_empty() { layers.push(fill(@view, patches, colour)) }
     }
   }
 
@@ -227,33 +236,32 @@ fn squares(site: Site, view: Frame, day: Day, panel: Int) -> List<Html> {
 }
 
 // Shows the very squares that the table counts.
-pub fn day_plan(site: Site, places: [Point], day: Day) -> Text {
-  view = Frame.of(site)
-  existing = squares(site, view, day, panel: 0)
-  proposed = squares(site, view, day, panel: 1)
-  difference = squares(site, view, day, panel: 2)
+pub fn Plotter.day_plan(self, day: Day) -> Text {
+  existing = @squares(day, panel: 0)
+  proposed = @squares(day, panel: 1)
+  difference = @squares(day, panel: 2)
   key: List<Swatch> = [
-    Swatch { colour: sunlit, label: "At least {wording.sun_hours(site)}" },
-    Swatch { colour: shade, label: "Less than {wording.sun_hours(site)}" },
+    Swatch { colour: sunlit, label: "At least {wording.sun_hours(@site)}" },
+    Swatch { colour: shade, label: "Less than {wording.sun_hours(@site)}" },
     Swatch { colour: old_shade, label: "Already had less" },
     Swatch { colour: new_shade, label: "Less because of the extension" },
   ]
-  columns = tables.columns(site).filter(column => column is not :garden)
+  columns = tables.columns(@site).filter(column => column is not :garden)
   Sheet {
-    heading: "Gardens with {wording.sun_hours(site)}, {wording.date(day.date)}",
+    heading: "Gardens with {wording.sun_hours(@site)}, {wording.date(day.date)}",
     detail: "Over the whole day",
     panels: [
-      Panel { heading: "Existing", drawing: plan(site, view, places, existing, :before) },
-      Panel { heading: "Proposed", drawing: plan(site, view, places, proposed, :after) },
-      Panel { heading: "New shade", drawing: plan(site, view, places, difference, :after) },
+      Panel { heading: "Existing", drawing: @plan(existing, :before) },
+      Panel { heading: "Proposed", drawing: @plan(proposed, :after) },
+      Panel { heading: "New shade", drawing: @plan(difference, :after) },
     ],
-    key: key + site_key(site),
+    key: key + site_key(@site),
     columns: columns.map(column => Text("{column.group} {column.heading}".trim())),
-    rows: List.filled_by(site.gardens.size, i => {
+    rows: List.filled_by(@site.gardens.size, i => {
       columns.map(
-        column => column.cell(site, site.gardens[i], day.gardens[i], site.whole_percentages)
+        column => column.cell(@site, @site.gardens[i], day.gardens[i], @site.whole_percentages)
       )
     }),
-    notes: [wording.rule(site), wording.method(site)] + wording.further_notes(site),
-  }.svg(site, view)
+    notes: [wording.rule(@site), wording.method(@site)] + wording.further_notes(@site),
+  }.svg(@site, @view)
 }

@@ -67,11 +67,11 @@ test "a sheet names its site and its own date, and says how its figures were rea
   method =
     "Level ground, sampled in 0.1 m squares every 60 minutes. Sun below 10° isn&#39;t counted."
 
-  whole_day = words(day_plan(shown, numbering.places(shown), june))
+  whole_day = words(Plotter.new(shown).day_plan(june))
   expect whole_day[..2] == [title, "Gardens with 2 hours of sun, 21 June 2027"]
   expect whole_day.last_items(2) == [wording.rule(shown), method]
 
-  morning = words(hour_plan(shown, numbering.places(shown), june, june.hours[3]))
+  morning = words(Plotter.new(shown).hour_plan(june, june.hours[3]))
   expect morning[..3] == [
     title,
     "Shadows at 10:00 BST, 21 June 2027",
@@ -218,7 +218,7 @@ test "each hour's plan shades as many squares as its table counts" {
   for hour in day.hours {
     already = hour.gardens.sum(counts => counts.already_shaded)
     newly = hour.gardens.sum(counts => counts.newly_shaded)
-    page = hour_plan(shown, numbering.places(shown), day, hour)
+    page = Plotter.new(shown).hour_plan(day, hour)
     [existing, proposed, difference] = panels(page) else panic("there are three panels")
     expect squares_in(shown, existing, [shade]) == [already]
     expect squares_in(shown, proposed, [shade]) == [already + newly]
@@ -234,7 +234,7 @@ test "the day's plan paints as many squares as its table counts" {
   newly = day.gardens.sum(finding => finding.counts.newly_shaded)
   expect min(sunny, min(already, newly)) > 0
 
-  page = day_plan(shown, numbering.places(shown), day)
+  page = Plotter.new(shown).day_plan(day)
   [existing, proposed, difference] = panels(page) else panic("there are three panels")
   expect squares_in(shown, existing, [sunlit, shade]) == [sunny + newly, already]
   expect squares_in(shown, proposed, [sunlit, shade]) == [sunny, already + newly]
@@ -264,7 +264,7 @@ test "at each hour, a viewer shows every square in the key's colour for what it'
   day = study.examine(shown, shown.dates[0])
   var kinds = Set<Exposure>()
   for hour in day.hours {
-    page = hour_plan(shown, numbering.places(shown), day, hour)
+    page = Plotter.new(shown).hour_plan(day, hour)
     for i, garden in shown.gardens {
       counted = exposure.subtract(
         garden.grid.covered_by(hour.scene.kept),
@@ -290,7 +290,7 @@ table day_labels(kind: Exposure) -> [Str; 3] {
 test "over the day, a viewer shows every square in the key's colour for what it's counted as" {
   (shown, varied, kind_count) = each((awkward().surveyed(), 0, 3), (cleared().surveyed(), 2, 4))
   day = study.examine(shown, shown.dates[0])
-  page = day_plan(shown, numbering.places(shown), day)
+  page = Plotter.new(shown).day_plan(day)
   expect Set.of(day.gardens[varied].squares).size == kind_count
   for i, garden in shown.gardens {
     expect_seen(
@@ -347,7 +347,7 @@ test "a day's sheet doesn't show old shade as new where gardens overlap or share
     (drafts.rectangle(0, 8, 3.3, 19), drafts.rectangle(3.3, 8, 6, 19)),
   )
   shown = garage_with(garden, patio)
-  page = day_plan(shown, numbering.places(shown), study.examine(shown, shown.dates[0]))
+  page = Plotter.new(shown).day_plan(study.examine(shown, shown.dates[0]))
   around = spots(shown, shapes.centres(Grid.new(shapes.rectangle(0, 8, 6, 19), 250_000)))
   before = svg.colours_at(panels(page)[0], around)
   change = svg.colours_at(panels(page)[2], around)
@@ -409,7 +409,7 @@ test "a day's three plans all show the square of the smallest garden there, or t
     }
   }
 
-  page = day_plan(shown, numbering.places(shown), day)
+  page = Plotter.new(shown).day_plan(day)
   expect_seen(page, spots(shown, covered), kinds.map(day_labels))
   for panel in panels(page) {
     expect svg.colours_at(panel, spots(shown, bare)).all(colour => colour == lawn or colour == "")

@@ -1,6 +1,5 @@
 // Measures finished sheets, as the officer would with a ruler and a protractor.
-import ./numbering
-import ./plans
+import ./plans { Plotter }
 import ./shadow { Fence }
 import ./shapes { at }
 import ./study
@@ -27,10 +26,8 @@ fn sheets(metres: Int, north: Int = 0, name: Str = "Lawn") -> List<Text> {
 fn sheets_of(shown: Site) -> List<Text> {
   day = study.examine(shown, shown.dates[0])
   [noon] = day.hours else panic("the sun is that high only at noon")
-  [
-    plans.hour_plan(shown, numbering.places(shown), day, noon),
-    plans.day_plan(shown, numbering.places(shown), day),
-  ]
+  plotter = Plotter.new(shown)
+  [plotter.hour_plan(day, noon), plotter.day_plan(day)]
 }
 
 fn is_near(a: F64, b: F64, margin: F64) -> Bool { (a - b).abs() <= margin }
