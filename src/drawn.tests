@@ -6,14 +6,14 @@ import ./site { Site }
 import ./study
 import ./svg { Spot }
 
-pub fn hour_plans(shown: Site) -> List<Text> {
+pub fn hour_sheets(shown: Site) -> List<Text> {
   day = study.examine(shown, shown.dates[0])
   plotter = Plotter.new(shown)
-  day.hours.map(hour => plotter.hour_plan(day, hour))
+  day.hours.map(hour => plotter.hour_sheet(day, hour))
 }
 
-pub fn all_plans(shown: Site) -> List<Text> {
-  hour_plans(shown) + [Plotter.new(shown).day_plan(study.examine(shown, shown.dates[0]))]
+pub fn all_sheets(shown: Site) -> List<Text> {
+  hour_sheets(shown) + [Plotter.new(shown).day_sheet(study.examine(shown, shown.dates[0]))]
 }
 
 // Where these points are on a panel.

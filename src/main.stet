@@ -74,10 +74,10 @@ fn save_study(folder: Path, surveyed: Site, days: [Day]) {
 
   plotter = Plotter.new(surveyed)
   for day in days {
-    io.save_new("{folder}/{day.date}-day.svg", plotter.day_plan(day))
+    io.save_new("{folder}/{day.date}-day.svg", plotter.day_sheet(day))
     for hour in day.hours {
       time = wording.clock("%H%M", hour.scene.moment)
-      io.save_new("{folder}/{day.date}-{time}.svg", plotter.hour_plan(day, hour))
+      io.save_new("{folder}/{day.date}-{time}.svg", plotter.hour_sheet(day, hour))
     }
   }
 

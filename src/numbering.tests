@@ -1,6 +1,6 @@
 import random
 import ./drafts { awkward, garage, open_lawn }
-import ./drawn { all_plans, hour_plans, spots }
+import ./drawn { all_sheets, hour_sheets, spots }
 import ./geometry { Polygon, millimetre }
 import ./shadow { Fence }
 import ./shapes
@@ -143,7 +143,7 @@ fn number_on(panel: Str, garden: Int) -> Spot {
 
 // Where each garden's number is written.
 fn numbers_on(shown: Site) -> List<Spot> {
-  page = hour_plans(shown)[0]
+  page = hour_sheets(shown)[0]
   List.filled_by(shown.gardens.size, i => number_on(panels(page)[0], i))
 }
 
@@ -165,7 +165,7 @@ fn expect_legible(shown: Site, numbers: [Spot]) {
 
 test "each garden's number on the plan is inside that garden" {
   shown = awkward().surveyed()
-  for panel in all_plans(shown).flat_map(page => panels(page).map(panel => Text(panel))) {
+  for panel in all_sheets(shown).flat_map(page => panels(page).map(panel => Text(panel))) {
     for i, garden in shown.gardens {
       expect svg.is_filled([spots(shown, garden.outline)], number_on(panel, i))
     }

@@ -7,7 +7,7 @@ import ./numbering
 import ./shadow { Building, Fence }
 import ./sheet { Panel, Sheet, Swatch, ink }
 import ./site { Site }
-import ./study { Day, Hour }
+import ./study { Day, Hour, Scene }
 import ./tables
 import ./wording
 
@@ -24,6 +24,13 @@ const new_roof: Str = "#d5b8e6"
 const timber: Str = "#6b4420"
 const new_timber: Str = "#a64ce0"
 const demolition: Str = "#a50021"
+
+// The three plans on a sheet, from left to right.
+table Plan   | heading: Str | is_after_works: Bool {
+  existing   | "Existing"   | false
+  proposed   | "Proposed"   | true
+  difference | "New shade"  | true
+}
 
 // Draws a site's sheets. They all share its frame and the places of its gardens' numbers, which can
 // take a long search to find.
@@ -111,19 +118,22 @@ fn Plotter.demolished(self) -> Html {
   sheet.dashed(lines.map(line => @view.line(line)).join(""), demolition)
 }
 
-type Stage = before | after
+fn Plotter.panels(self, shading: fn(Plan) -> List<Html>) -> List<Panel> {
+  Plan.all.map(plan => Panel { heading: plan.heading, drawing: @draw(plan, shading(plan)) })
+}
 
 // Draws the site around `shading`, which lies on the ground under everything that's built.
-fn Plotter.plan(self, shading: [Html], stage: Stage) -> Html {
+fn Plotter.draw(self, plan: Plan, shading: [Html]) -> Html {
   gardens = garden_outlines(@site)
-  built: List<Html> = match stage {
-    :before => [standing(@view, @site.buildings, @site.fences)]
-    :after => [@new_fences(), standing(@view, @site.kept_buildings(), @site.kept_fences())]
+  built: List<Html> = if plan.is_after_works {
+    [@new_fences(), standing(@view, @site.kept_buildings(), @site.kept_fences())]
       + @site.extension.map(shown => building(@view, shown, new_roof))
+  } else {
+    [standing(@view, @site.buildings, @site.fences)]
   }
 
   // This goes over whatever takes its place, and over the garden's outline that a fence follows.
-  gone: Html = if stage is :after and @site.has_demolition() { @demolished() } else { "" }
+  gone: Html = if plan.is_after_works and @site.has_demolition() { @demolished() } else { "" }
   numbers = List.filled_by(@numbers.size, i => garden_number(@view, @numbers[i], i + 1))
   """
     <rect width="{frame.panel_width}" height="{frame.panel_height}" fill="{ground}"/>
@@ -166,7 +176,7 @@ fn clipped(view: Frame, id: Literal, window: [Polygon], drawing: Html) -> Html {
 }
 
 // Ground that's shaded both times is painted last, which leaves just the changes showing.
-fn Plotter.new_shade_layers(self, scene: study.Scene) -> List<Html> {
+fn Plotter.new_shade_layers(self, scene: Scene) -> List<Html> {
   gardens = garden_outlines(@site)
   var layers: List<Html> = [
     fill(@view, scene.extension, new_shade_elsewhere),
@@ -183,11 +193,16 @@ fn Plotter.new_shade_layers(self, scene: study.Scene) -> List<Html> {
   layers
 }
 
-pub fn Plotter.hour_plan(self, day: Day, hour: Hour) -> Text {
+fn Plotter.shadows(self, plan: Plan, scene: Scene) -> List<Html> {
+  match plan {
+    :existing => [fill(@view, scene.kept + scene.demolished, shade)]
+    :proposed => [fill(@view, scene.kept + scene.extension, shade)]
+    :difference => @new_shade_layers(scene)
+  }
+}
+
+pub fn Plotter.hour_sheet(self, day: Day, hour: Hour) -> Text {
   scene = hour.scene
-  existing = @plan([fill(@view, scene.kept + scene.demolished, shade)], :before)
-  proposed = @plan([fill(@view, scene.kept + scene.extension, shade)], :after)
-  difference = @plan(@new_shade_layers(scene), :after)
   key: List<Swatch> = [
     Swatch { colour: lawn, label: "Garden in sun" },
     Swatch { colour: shade, label: "Shadow" },
@@ -199,11 +214,7 @@ pub fn Plotter.hour_plan(self, day: Day, hour: Hour) -> Text {
   Sheet {
     heading: "Shadows at {wording.clock("%H:%M %Z", scene.moment)}, {wording.date(day.date)}",
     detail: "Sun {scene.sun.altitude.to_fixed(1)}° above the horizon, on a bearing of {scene.sun.azimuth.to_fixed(1)}°",
-    panels: [
-      Panel { heading: "Existing", drawing: existing },
-      Panel { heading: "Proposed", drawing: proposed },
-      Panel { heading: "New shade", drawing: difference },
-    ],
+    panels: @panels(plan => @shadows(plan, scene)),
     key: key + site_key(@site),
     columns: columns.map(column => Text(column.heading)),
     rows: hour.gardens.map(counts => columns.map(column => column.cell(@site, counts))),
@@ -212,21 +223,27 @@ pub fn Plotter.hour_plan(self, day: Day, hour: Hour) -> Text {
   }.svg(@site, @view)
 }
 
-// A square's colour on each of a day's three plans.
-table day_colours(kind: Exposure) -> [Str; 3] {
-  :sunny        => [sunlit, sunlit, sunlit]
-  :newly_shaded => [sunlit, shade, new_shade]
-  :still_shaded => [shade, shade, old_shade]
-  :newly_sunny  => [shade, sunlit, new_sun]
+// A square's colour on one of a day's plans.
+fn square_colour(plan: Plan, kind: Exposure) -> Str {
+  match plan {
+    :existing => if kind.is_sunny_before { sunlit } else { shade }
+    :proposed => if kind.is_sunny_after { sunlit } else { shade }
+    :difference => match kind {
+      :sunny => sunlit
+      :newly_shaded => new_shade
+      :still_shaded => old_shade
+      :newly_sunny => new_sun
+    }
+  }
 }
 
 // Colours the sample squares on one of a day's plans. Each garden is painted whole, over the larger
 // ones, so where their squares overlap, the same one is on top in all three plans.
-fn Plotter.squares(self, day: Day, panel: Int) -> List<Html> {
+fn Plotter.squares(self, plan: Plan, day: Day) -> List<Html> {
   var layers = List<Html>()
   for i in @site.gardens_by_size().reversed() {
     found = day.gardens[i].squares
-    for colour, kinds in Exposure.all.group_by(kind => Text(day_colours(kind)[panel])) {
+    for colour, kinds in Exposure.all.group_by(kind => Text(square_colour(plan, kind))) {
       patches = @site.gardens[i].grid.patches(square => kinds.has(found[square]))
       if not patches.is_empty() { layers.push(fill(@view, patches, colour)) }
     }
@@ -236,10 +253,7 @@ fn Plotter.squares(self, day: Day, panel: Int) -> List<Html> {
 }
 
 // Shows the very squares that the table counts.
-pub fn Plotter.day_plan(self, day: Day) -> Text {
-  existing = @squares(day, panel: 0)
-  proposed = @squares(day, panel: 1)
-  difference = @squares(day, panel: 2)
+pub fn Plotter.day_sheet(self, day: Day) -> Text {
   key: List<Swatch> = [
     Swatch { colour: sunlit, label: "At least {wording.sun_hours(@site)}" },
     Swatch { colour: shade, label: "Less than {wording.sun_hours(@site)}" },
@@ -250,11 +264,7 @@ pub fn Plotter.day_plan(self, day: Day) -> Text {
   Sheet {
     heading: "Gardens with {wording.sun_hours(@site)}, {wording.date(day.date)}",
     detail: "Over the whole day",
-    panels: [
-      Panel { heading: "Existing", drawing: @plan(existing, :before) },
-      Panel { heading: "Proposed", drawing: @plan(proposed, :after) },
-      Panel { heading: "New shade", drawing: @plan(difference, :after) },
-    ],
+    panels: @panels(plan => @squares(plan, day)),
     key: key + site_key(@site),
     columns: columns.map(column => Text("{column.group} {column.heading}".trim())),
     rows: List.filled_by(@site.gardens.size, i => {

@@ -2,7 +2,7 @@
 // the plans.
 import random
 import ./drafts { Draft, Points, acacia_road, awkward, cleared, garage, open_lawn }
-import ./drawn { all_plans, hour_plans, spots }
+import ./drawn { all_sheets, hour_sheets, spots }
 import ./grid { Grid }
 import ./shapes
 import ./svg { Spot, panels, words }
@@ -12,14 +12,14 @@ fn example() -> Draft { Draft { ..acacia_road(), step_minutes: 60 } }
 
 // The sheet for 13:00 on the first date.
 fn sheet_at_one(draft: Draft) -> Text {
-  pages = hour_plans(draft.surveyed())
+  pages = hour_sheets(draft.surveyed())
   pages.first_where(page => page.contains(">Shadows at 13:00 ")) else panic("the sun is up")
 }
 
 // ---- Scale, position and wording
 
 test "every panel of every plan draws a house in the same place, at the printed scale" {
-  for page in all_plans(example().surveyed()) {
+  for page in all_sheets(example().surveyed()) {
     expect page.contains(`width="420mm" height="297mm" viewBox="0 0 420 297"`)
     expect page.contains("Scale 1:200")
 
@@ -33,7 +33,7 @@ test "every panel of every plan draws a house in the same place, at the printed 
 
 test "many gardens lengthen the sheet, and don't change the scale" {
   shown = example().surveyed()
-  page = hour_plans(Site { ..shown, gardens: List.filled(20, shown.gardens[0]) })[0]
+  page = hour_sheets(Site { ..shown, gardens: List.filled(20, shown.gardens[0]) })[0]
   expect page.contains(`width="420mm" height="359mm" viewBox="0 0 420 359"`)
     and page.contains("Scale 1:200")
 }
@@ -42,7 +42,7 @@ test "the origin makes no difference to any sheet, even on the National Grid" {
   (east, north) = each((471_003, 173_001), (-999_987, -999_991))
   far = awkward().moved(east, north).surveyed()
   expect far.gardens[0].outline[0] == shapes.at(east, north)
-  expect all_plans(far) == all_plans(awkward().surveyed())
+  expect all_sheets(far) == all_sheets(awkward().surveyed())
 }
 
 test "a site in Lerwick can be given in National Grid coordinates" {
@@ -52,11 +52,11 @@ test "a site in Lerwick can be given in National Grid coordinates" {
 
 // The Grid is 700 km from west to east, and 1,300 km from south to north.
 test "a site has the same plan in every 100 km square of the National Grid" {
-  home = hour_plans(open_lawn().surveyed())
+  home = hour_sheets(open_lawn().surveyed())
   east = each(0..7) * 100_000
   north = each(0..13) * 100_000
   for inset in [0, 99_980] {
-    expect hour_plans(open_lawn().moved(east + inset, north + inset).surveyed()) == home
+    expect hour_sheets(open_lawn().moved(east + inset, north + inset).surveyed()) == home
   }
 }
 
@@ -67,11 +67,11 @@ test "a sheet names its site and its own date, and says how its figures were rea
   method =
     "Level ground, sampled in 0.1 m squares every 60 minutes. Sun below 10° isn&#39;t counted."
 
-  whole_day = words(Plotter.new(shown).day_plan(june))
+  whole_day = words(Plotter.new(shown).day_sheet(june))
   expect whole_day[..2] == [title, "Gardens with 2 hours of sun, 21 June 2027"]
   expect whole_day.last_items(2) == [wording.rule(shown), method]
 
-  morning = words(Plotter.new(shown).hour_plan(june, june.hours[3]))
+  morning = words(Plotter.new(shown).hour_sheet(june, june.hours[3]))
   expect morning[..3] == [
     title,
     "Shadows at 10:00 BST, 21 June 2027",
@@ -84,7 +84,7 @@ test "names can't break the drawing" {
   var draft = Draft { ..example(), title: "Rear extension at 14 <b>& Road, Reading" }
   draft.gardens[0].name = "12 <b>& Road"
   draft.gardens[1].name = "16 <b>& Road"
-  page = hour_plans(draft.surveyed())[0]
+  page = hour_sheets(draft.surveyed())[0]
   expect page.contains("12 &lt;b&gt;&amp; Road") and not page.contains("<b>")
 }
 
@@ -93,7 +93,7 @@ test "names can't break the drawing" {
 test "what's built is drawn where it stands, and the extension only once it's proposed" {
   shown = awkward().surveyed()
   roofs = spots(shown, [shapes.at(2, -1), shapes.at(10, 6), shapes.at(6, -2), shapes.at(-1, 2)])
-  for page in all_plans(shown) {
+  for page in all_sheets(shown) {
     standing = svg.key_colour(page, "Existing building")
     proposed = svg.key_colour(page, "Extension")
     for i, panel in panels(page) {
@@ -110,7 +110,7 @@ test "what's built is drawn where it stands, and the extension only once it's pr
 }
 
 test "every panel shows a house's name and ridge, and the gardens' outlines" {
-  for page in all_plans(example().surveyed()) {
+  for page in all_sheets(example().surveyed()) {
     for panel in panels(page) {
       expect words(panel).has("No. 12")
       lines =
@@ -139,15 +139,15 @@ test "the existing plan is the same whatever is proposed" {
     new_fences: [],
   }
 
-  expect hour_plans(shown).map(page => Text(panels(page)[0]))
-    == hour_plans(unchanged).map(page => Text(panels(page)[0]))
+  expect hour_sheets(shown).map(page => Text(panels(page)[0]))
+    == hour_sheets(unchanged).map(page => Text(panels(page)[0]))
 }
 
 test "a new fence has its own colour, and is drawn only once it's proposed" {
   line: List<Point> = [shapes.at(8, 0), shapes.at(8, 8), shapes.at(12, 8)]
   shown = Site { ..awkward().surveyed(), new_fences: [Fence { line, height: 2400 }] }
-  without = all_plans(awkward().surveyed())
-  for i, page in all_plans(shown) {
+  without = all_sheets(awkward().surveyed())
+  for i, page in all_sheets(shown) {
     colour = svg.key_colour(page, "New fence")
     expect not without[i].contains(colour) and not without[i].contains("New fence")
     expect panels(page)[0] == panels(without[i])[0]
@@ -164,7 +164,7 @@ test "afterwards, what's demolished is only a dashed line, over whatever takes i
     [(-2, 1), (0, 1), (0, 3), (-2, 3), (-2, 1)],
     [(8, 0), (8, 8), (0, 8)],
   ]
-  for page in all_plans(shown) {
+  for page in all_sheets(shown) {
     colour = svg.key_mark(page, "Demolished").attribute("stroke")
     expect not panels(page)[0].contains(colour)
     for panel in panels(page)[1..] {
@@ -190,7 +190,7 @@ test "the key names just the new marks that a site calls for, each in a colour o
   fence = Fence { line: [shapes.at(0, 20), shapes.at(20, 20)], height: 2000 }
   var shown = Site { ..open_lawn().surveyed(), fences: [Fence { ..fence, is_demolished }] }
   if has_new_fence { shown.new_fences.push(fence) }
-  for page in all_plans(shown) {
+  for page in all_sheets(shown) {
     below_plans = page.split_text("</svg>").list()[3]
     for (label, colour, is_needed) in [
       ("New fence", new_timber, has_new_fence),
@@ -218,7 +218,7 @@ test "each hour's plan shades as many squares as its table counts" {
   for hour in day.hours {
     already = hour.gardens.sum(counts => counts.already_shaded)
     newly = hour.gardens.sum(counts => counts.newly_shaded)
-    page = Plotter.new(shown).hour_plan(day, hour)
+    page = Plotter.new(shown).hour_sheet(day, hour)
     [existing, proposed, difference] = panels(page) else panic("there are three panels")
     expect squares_in(shown, existing, [shade]) == [already]
     expect squares_in(shown, proposed, [shade]) == [already + newly]
@@ -234,7 +234,7 @@ test "the day's plan paints as many squares as its table counts" {
   newly = day.gardens.sum(finding => finding.counts.newly_shaded)
   expect min(sunny, min(already, newly)) > 0
 
-  page = Plotter.new(shown).day_plan(day)
+  page = Plotter.new(shown).day_sheet(day)
   [existing, proposed, difference] = panels(page) else panic("there are three panels")
   expect squares_in(shown, existing, [sunlit, shade]) == [sunny + newly, already]
   expect squares_in(shown, proposed, [sunlit, shade]) == [sunny, already + newly]
@@ -264,7 +264,7 @@ test "at each hour, a viewer shows every square in the key's colour for what it'
   day = study.examine(shown, shown.dates[0])
   var kinds = Set<Exposure>()
   for hour in day.hours {
-    page = Plotter.new(shown).hour_plan(day, hour)
+    page = Plotter.new(shown).hour_sheet(day, hour)
     for i, garden in shown.gardens {
       counted = exposure.subtract(
         garden.grid.covered_by(hour.scene.kept),
@@ -290,7 +290,7 @@ table day_labels(kind: Exposure) -> [Str; 3] {
 test "over the day, a viewer shows every square in the key's colour for what it's counted as" {
   (shown, varied, kind_count) = each((awkward().surveyed(), 0, 3), (cleared().surveyed(), 2, 4))
   day = study.examine(shown, shown.dates[0])
-  page = Plotter.new(shown).day_plan(day)
+  page = Plotter.new(shown).day_sheet(day)
   expect Set.of(day.gardens[varied].squares).size == kind_count
   for i, garden in shown.gardens {
     expect_seen(
@@ -323,7 +323,7 @@ test "the ground where a shed stood is newly sunny, if it's in a garden" {
     buildings: [Building { footprint, eaves: 2000, is_demolished: true }],
   }
 
-  for page in all_plans(shown) {
+  for page in all_sheets(shown) {
     under = spots(shown, [shapes.at(12, 19), shapes.at(12, 21)])
     expect svg.colours_at(panels(page)[0], under) == [roof, roof]
     expect svg.colours_at(panels(page)[2], under)
@@ -347,7 +347,7 @@ test "a day's sheet doesn't show old shade as new where gardens overlap or share
     (drafts.rectangle(0, 8, 3.3, 19), drafts.rectangle(3.3, 8, 6, 19)),
   )
   shown = garage_with(garden, patio)
-  page = Plotter.new(shown).day_plan(study.examine(shown, shown.dates[0]))
+  page = Plotter.new(shown).day_sheet(study.examine(shown, shown.dates[0]))
   around = spots(shown, shapes.centres(Grid.new(shapes.rectangle(0, 8, 6, 19), 250_000)))
   before = svg.colours_at(panels(page)[0], around)
   change = svg.colours_at(panels(page)[2], around)
@@ -409,7 +409,7 @@ test "a day's three plans all show the square of the smallest garden there, or t
     }
   }
 
-  page = Plotter.new(shown).day_plan(day)
+  page = Plotter.new(shown).day_sheet(day)
   expect_seen(page, spots(shown, covered), kinds.map(day_labels))
   for panel in panels(page) {
     expect svg.colours_at(panel, spots(shown, bare)).all(colour => colour == lawn or colour == "")
@@ -424,7 +424,7 @@ type Letters = Int where 1 <= it <= 24
 // The "New shade" panel at noon, with this extension on the lawn.
 fn panel_with(footprint: Polygon, name: Str) -> Text {
   extension = Building { name, footprint, eaves: 3000 }
-  panels(hour_plans(Site { ..open_lawn().surveyed(), extension: [extension] })[0])[2]
+  panels(hour_sheets(Site { ..open_lawn().surveyed(), extension: [extension] })[0])[2]
 }
 
 test "the examples have all their names and numbers in the usual places" {
@@ -438,7 +438,7 @@ test "the examples have all their names and numbers in the usual places" {
       "No. 12 at 49,117.5|No. 14 at 79,117.5|Garage at 73,57.5|1 at 49,68.75|2 at 49,83.75|Extension at 77,86.25",
     ),
   )
-  for page in all_plans(draft.surveyed()) {
+  for page in all_sheets(draft.surveyed()) {
     places = panels(page)
       .flat_map(panel => svg.labels(panel))
       .map(label => "{label.letters.text} at {label.centre.x},{label.centre.y}")

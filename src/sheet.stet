@@ -15,7 +15,7 @@ pub data Swatch { colour: Text, label: Text, is_dashed: Bool = false }
 pub data Sheet {
   heading: Text,
   detail: Text,
-  panels: [Panel; 3],
+  panels: List<Panel>,
   key: List<Swatch>,
   columns: List<Text>,     // The table's headings, after the gardens' names.
   rows: List<List<Text>>,  // One for each garden.
@@ -57,8 +57,10 @@ pub fn Sheet.svg(self, site: Site, view: Frame) -> Text {
       """
   })
 
-  panels =
-    List.filled_by(3, i => panel(@panels[i], margin + i * (panel_width + panel_gap), panel_top))
+  panels = List.filled_by(@panels.size, i => {
+    panel(@panels[i], margin + i * (panel_width + panel_gap), panel_top)
+  })
+
   notes: List<Html> = List.filled_by(@notes.size, i => {
     "<text x='{margin}' y='{notes_top + i * line_height}' fill='#555c64'>{@notes[i]}</text>\n"
   })

@@ -27,7 +27,7 @@ fn sheets_of(shown: Site) -> List<Text> {
   day = study.examine(shown, shown.dates[0])
   [noon] = day.hours else panic("the sun is that high only at noon")
   plotter = Plotter.new(shown)
-  [plotter.hour_plan(day, noon), plotter.day_plan(day)]
+  [plotter.hour_sheet(day, noon), plotter.day_sheet(day)]
 }
 
 fn is_near(a: F64, b: F64, margin: F64) -> Bool { (a - b).abs() <= margin }
