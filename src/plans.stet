@@ -267,11 +267,7 @@ pub fn Plotter.day_sheet(self, day: Day) -> Text {
     panels: @panels(plan => @squares(plan, day)),
     key: key + site_key(@site),
     columns: columns.map(column => Text("{column.group} {column.heading}".trim())),
-    rows: List.filled_by(@site.gardens.size, i => {
-      columns.map(
-        column => column.cell(@site, @site.gardens[i], day.gardens[i], @site.whole_percentages)
-      )
-    }),
+    rows: tables.garden_rows(@site, day, columns),
     notes: [wording.rule(@site), wording.method(@site)] + wording.further_notes(@site),
   }.svg(@site, @view)
 }

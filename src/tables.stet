@@ -4,7 +4,7 @@ import unicode
 import ./exposure { Counts }
 import ./site { Garden, Site }
 import ./study { Day, Finding }
-import ./wording
+import ./wording { Shares }
 
 pub table Column    | group: Str | heading: Str {
   garden            | ""         | "Garden"
@@ -26,15 +26,9 @@ pub fn columns(site: Site) -> List<Column> {
   Column.all.filter(column => column is not :newly_sunny or site.has_demolition())
 }
 
-pub fn Column.is_number(self) -> Bool { self is not (:garden | :verdict) }
+fn Column.is_number(self) -> Bool { self is not (:garden | :verdict) }
 
-pub fn Column.cell(
-  self,
-  site: Site,
-  garden: Garden,
-  finding: Finding,
-  whole_percentages: Bool,
-) -> Text {
+fn Column.cell(self, site: Site, garden: Garden, finding: Finding, shares: Shares) -> Text {
   counts = finding.counts
   squares = garden.grid.size
   match self {
@@ -45,20 +39,31 @@ pub fn Column.cell(
     :already_shaded => "{counts.already_shaded}"
     :newly_shaded => "{counts.newly_shaded}"
     :newly_sunny => "{counts.newly_sunny}"
-    :percent_before => wording.shares(site, counts, whole_percentages).before
-    :percent_after => wording.shares(site, counts, whole_percentages).after
-    :percent_of_former => wording.shares(site, counts, whole_percentages).of_former
+    :percent_before => shares.before
+    :percent_after => shares.after
+    :percent_of_former => shares.of_former
     :mean_hours_before => wording.mean_hours(finding.minutes_before, squares)
     :mean_hours_after => wording.mean_hours(finding.minutes_after, squares)
     :verdict => finding.verdict.label
   }
 }
 
-fn garden_rows(site: Site, day: Day, whole_percentages: Bool) -> List<List<Text>> {
-  shown = columns(site)
+// A row for each garden, with its percentages written by `shares_of`.
+fn rows_with(
+  site: Site,
+  day: Day,
+  shown: [Column],
+  shares_of: fn(Counts) -> Shares,
+) -> List<List<Text>> {
   List.filled_by(site.gardens.size, i => {
-    shown.map(column => column.cell(site, site.gardens[i], day.gardens[i], whole_percentages))
+    shares = shares_of(day.gardens[i].counts)
+    shown.map(column => column.cell(site, site.gardens[i], day.gardens[i], shares))
   })
+}
+
+// The rows of the summary, and of a day's sheet.
+pub fn garden_rows(site: Site, day: Day, shown: [Column]) -> List<List<Text>> {
+  rows_with(site, day, shown, counts => wording.shares(site, counts))
 }
 
 pub fn summary(site: Site, days: [Day]) -> Text {
@@ -70,15 +75,15 @@ pub fn summary(site: Site, days: [Day]) -> Text {
 
     """
   for note in wording.further_notes(site) { text.add("{note}\n") }
+  shown = columns(site)
   headings: List<List<Text>> = [
-    columns(site).map(column => Text(column.group)),
-    columns(site).map(column => Text(column.heading)),
+    shown.map(column => Text(column.group)),
+    shown.map(column => Text(column.heading)),
   ]
-  alignments =
-    columns(site).map(column => if column.is_number() { unicode.Align.right } else { :left })
+  alignments = shown.map(column => if column.is_number() { unicode.Align.right } else { :left })
   for day in days {
     text.add("\n{wording.date(day.date)}\n")
-    rows = garden_rows(site, day, site.whole_percentages)
+    rows = garden_rows(site, day, shown)
     text.add(unicode.format_table(copy headings + rows, alignments))
   }
 
@@ -90,11 +95,12 @@ const byte_order_mark = "\u{feff}"
 
 pub fn daily_csv(site: Site, days: [Day]) -> Text {
   var sheet = csv.Writer.for_people(',')
+  shown = columns(site)
   leading: List<Text> = ["date", "sun_hours"]
-  sheet.write_row(leading + columns(site).map(column => Text(column.name)))
+  sheet.write_row(leading + shown.map(column => Text(column.name)))
   for day in days {
     // The officer does her own sums with these, so they keep their tenths.
-    for row in garden_rows(site, day, whole_percentages: false) {
+    for row in rows_with(site, day, shown, wording.shares_in_tenths) {
       sheet.write_row(["{day.date}", "{site.sun_hours}"] + row)
     }
   }

@@ -36,16 +36,18 @@ fn share(part: Size, whole: Size) -> Text {
 // The three percentages in a garden's row.
 pub data Shares { before: Text, after: Text, of_former: Text }
 
-pub fn shares(site: Site, counts: Counts, are_whole: Bool) -> Shares {
-  if are_whole {
-    rounded = threshold.whole_shares(counts, site.threshold)
-    return Shares {
-      before: "{rounded.before}",
-      after: "{rounded.after}",
-      of_former: if rounded.of_former is some(percent) { "{percent}" } else { "n/a" },
-    }
+// As the officer asked to see them.
+pub fn shares(site: Site, counts: Counts) -> Shares {
+  if not site.whole_percentages { return shares_in_tenths(counts) }
+  rounded = threshold.whole_shares(counts, site.threshold)
+  Shares {
+    before: "{rounded.before}",
+    after: "{rounded.after}",
+    of_former: if rounded.of_former is some(percent) { "{percent}" } else { "n/a" },
   }
+}
 
+pub fn shares_in_tenths(counts: Counts) -> Shares {
   Shares {
     before: share(counts.formerly_sunny(), counts.total()),
     after: share(counts.sunny_after(), counts.total()),
