@@ -32,9 +32,17 @@ const panel_gap = 6
 const title_top = 16
 const line_height = 5
 const key_columns = 4
-const name_width = 92
+
+// The table's first column has room for a garden's number, and a name of this many characters.
+const garden_column_width = 92
 const name_length = 42
-const max_equal_columns = 11
+
+// The other columns share the rest equally, if that leaves room for the widest heading, which is
+// "% sunny before", and a gap. It does for a day's 11 columns, but not once "Newly sunny" is added.
+const min_equal_column_width = 27
+const max_equal_columns = (right - margin - garden_column_width) / min_equal_column_width
+
+// In characters. However short its heading, a column has room for a result such as "no threshold".
 const min_column_length = 12
 
 // A line has room for this many characters that are about as wide as a W, the widest letter.
@@ -193,7 +201,7 @@ fn column_ends(headings: [Text]) -> List<Int> {
     }
   })
 
-  left = margin + name_width
+  left = margin + garden_column_width
   List.filled_by(shares.size, i => left + shares[..i + 1].sum() * (right - left) / shares.sum())
 }
 
