@@ -65,18 +65,18 @@ pub proof fn brighter_squares_count_better(squares: [Exposure], brighter: [Expos
 
 // Compares the shade before the works with the shade after them. Each list says which squares are
 // in the shade of those things.
-pub fn subtract(kept: [Bool], demolished: [Bool], extension: [Bool]) -> List<Exposure> {
-  require kept.size == demolished.size, kept.size == extension.size
+pub fn subtract(kept: [Bool], demolished: [Bool], added: [Bool]) -> List<Exposure> {
+  require kept.size == demolished.size, kept.size == added.size
 
   claim result.size == kept.size
   claim every i in 0..kept.size {
     (result[i] is :still_shaded | :newly_sunny) == (kept[i] or demolished[i])
-      and (result[i] is :newly_shaded) == (extension[i] and not kept[i] and not demolished[i])
-      and (result[i] is :newly_sunny) == (demolished[i] and not kept[i] and not extension[i])
+      and (result[i] is :newly_shaded) == (added[i] and not kept[i] and not demolished[i])
+      and (result[i] is :newly_sunny) == (demolished[i] and not kept[i] and not added[i])
   }
 
   List.filled_by(kept.size, i => {
-    exposure_of(not (kept[i] or demolished[i]), not (kept[i] or extension[i]))
+    exposure_of(not (kept[i] or demolished[i]), not (kept[i] or added[i]))
   })
 }
 
@@ -95,6 +95,8 @@ pub fn add_minutes(edit squares: [Sunlight], now: [Exposure], minutes: u16) {
         == (old squares)[i].after + (if now[i].is_sunny_after { minutes } else { 0 })
   }
 
+  // These patterns spell out `is_sunny_before` and `is_sunny_after` for speed. Looking those up in
+  // the table makes a large study take over twice as long.
   for i, edit square in squares {
     square.before += if now[i] is :sunny | :newly_shaded { minutes } else { 0 }
     square.after += if now[i] is :sunny | :newly_sunny { minutes } else { 0 }

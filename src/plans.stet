@@ -179,14 +179,12 @@ fn clipped(view: Frame, id: Literal, window: [Polygon], drawing: Html) -> Html {
 fn Plotter.new_shade_layers(self, scene: Scene) -> List<Html> {
   gardens = garden_outlines(@site)
   var layers: List<Html> = [
-    fill(@view, scene.extension, new_shade_elsewhere),
-    clipped(@view, "gardens", gardens, fill(@view, scene.extension, new_shade)),
+    fill(@view, scene.added, new_shade_elsewhere),
+    clipped(@view, "gardens", gardens, fill(@view, scene.added, new_shade)),
   ]
   if not scene.demolished.is_empty() {
     layers.push(clipped(@view, "gained", gardens, fill(@view, scene.demolished, new_sun)))
-    layers.push(
-      clipped(@view, "replaced", scene.extension, fill(@view, scene.demolished, old_shade))
-    )
+    layers.push(clipped(@view, "replaced", scene.added, fill(@view, scene.demolished, old_shade)))
   }
 
   layers.push(fill(@view, scene.kept, old_shade))
@@ -196,7 +194,7 @@ fn Plotter.new_shade_layers(self, scene: Scene) -> List<Html> {
 fn Plotter.shadows(self, plan: Plan, scene: Scene) -> List<Html> {
   match plan {
     :existing => [fill(@view, scene.kept + scene.demolished, shade)]
-    :proposed => [fill(@view, scene.kept + scene.extension, shade)]
+    :proposed => [fill(@view, scene.kept + scene.added, shade)]
     :difference => @new_shade_layers(scene)
   }
 }

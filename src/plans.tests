@@ -269,7 +269,7 @@ test "at each hour, a viewer shows every square in the key's colour for what it'
       counted = exposure.subtract(
         garden.grid.covered_by(hour.scene.kept),
         garden.grid.covered_by(hour.scene.demolished),
-        garden.grid.covered_by(hour.scene.extension),
+        garden.grid.covered_by(hour.scene.added),
       )
       expect exposure.count(counted) == hour.gardens[i]
       kinds.extend(counted)

@@ -13,7 +13,7 @@ pub data Scene {
   sun: sun.Position,
   kept: Shadow,        // Cast both before the works and after them.
   demolished: Shadow,  // Cast only before.
-  extension: Shadow,   // Cast only after, by the extension and the new fences.
+  added: Shadow,       // Cast only after, by the extension and the new fences.
 }
 
 // What one garden keeps of the officer's hours of sun on one date.
@@ -44,8 +44,7 @@ spec fn is_scene_of(site: Site, scene: Scene) -> Bool {
       site.fences.filter(fence => fence.is_demolished),
       Reach.of(scene.sun, site.north),
     )
-    and scene.extension
-      == shadow.cast(site.extension, site.new_fences, Reach.of(scene.sun, site.north))
+    and scene.added == shadow.cast(site.extension, site.new_fences, Reach.of(scene.sun, site.north))
 }
 
 spec fn is_sun_counted(site: Site, moment: Moment) -> Bool {
@@ -87,7 +86,7 @@ fn scenes(site: Site, date: time.Date, step: Step) -> List<Scene> {
       sun: position,
       kept: shadow.cast(kept_buildings, kept_fences, reach),
       demolished: shadow.cast(demolished_buildings, demolished_fences, reach),
-      extension: shadow.cast(site.extension, site.new_fences, reach),
+      added: shadow.cast(site.extension, site.new_fences, reach),
     })
   }
 
@@ -107,7 +106,7 @@ fn compare(grid: Grid, scene: Scene) -> List<Exposure> {
   exposure.subtract(
     grid.covered_by(scene.kept),
     grid.covered_by(scene.demolished),
-    grid.covered_by(scene.extension),
+    grid.covered_by(scene.added),
   )
 }
 
@@ -120,7 +119,7 @@ spec fn is_shaded_before(grid: Grid, scene: Scene, square: Int) -> Bool {
 }
 
 spec fn is_shaded_after(grid: Grid, scene: Scene, square: Int) -> Bool {
-  is_under(grid, scene.kept, square) or is_under(grid, scene.extension, square)
+  is_under(grid, scene.kept, square) or is_under(grid, scene.added, square)
 }
 
 // In how many of the scenes a square has the sun, before the works and after them.
@@ -288,7 +287,7 @@ pub proof fn blame_needs_new_shadow(
 ) {
   require is_sorted_fairly(site, grid, day, squares), 0 <= square < squares.size
   require every scene in day {
-    if is_under(grid, scene.extension, square) { is_shaded_before(grid, scene, square) }
+    if is_under(grid, scene.added, square) { is_shaded_before(grid, scene, square) }
   }
 
   claim squares[square] is not :newly_shaded
@@ -304,7 +303,7 @@ pub proof fn rebuilding_changes_nothing(
 ) {
   require is_sorted_fairly(site, grid, day, squares), 0 <= square < squares.size
   require every scene in day {
-    is_under(grid, scene.extension, square) == is_under(grid, scene.demolished, square)
+    is_under(grid, scene.added, square) == is_under(grid, scene.demolished, square)
   }
 
   claim squares[square] is not (:newly_shaded | :newly_sunny)
