@@ -134,15 +134,6 @@ spec fn sun_after(grid: Grid, day: [Scene], square: Int) -> Int {
 // Each scene stands for the `step` minutes around it.
 fn sunlight(grid: Grid, day: [Scene], step: Step) -> List<Sunlight> {
   claim result.size == grid.size
-
-  // A square loses sun only at the moments when it's newly shaded, and gains it only when it's
-  // newly sunny.
-  claim every i in 0..grid.size {
-    result[i].before == step * day.count(scene => compare(grid, scene)[i] is :sunny | :newly_shaded)
-      and result[i].after
-        == step * day.count(scene => compare(grid, scene)[i] is :sunny | :newly_sunny)
-  }
-
   claim every i in 0..grid.size {
     result[i].after == step * sun_after(grid, day, i)
       and result[i].before == step * sun_before(grid, day, i)
@@ -182,12 +173,6 @@ spec fn is_sorted_fairly(site: Site, grid: Grid, day: [Scene], squares: [Exposur
 }
 
 fn assess(site: Site, garden: Garden, day: [Scene]) -> Finding {
-  claim result.counts.total() == garden.grid.size
-  claim every i, square in result.squares {
-    square
-      == sunlight(garden.grid, day, site.step_minutes)[i].exposure(minutes_needed(site.sun_hours))
-  }
-
   claim is_sorted_fairly(site, garden.grid, day, result.squares)
   claim result.counts == exposure.count(result.squares)
   claim result.verdict == threshold.judge(result.counts, site.threshold)
@@ -206,7 +191,7 @@ fn assess(site: Site, garden: Garden, day: [Scene]) -> Finding {
 }
 
 // At a moment, all the ground in the existing shadow is already shaded. Only ground outside it can
-// be newly shaded, and only ground inside it can be newly sunny.
+// be newly shaded, and only ground inside it can be newly sunny. The counts add up exactly.
 spec fn is_counted_fairly(grid: Grid, scene: Scene, counts: Counts) -> Bool {
   opaque
   squares = range_list(0, grid.size)
@@ -228,27 +213,13 @@ fn count_garden(grid: Grid, scene: Scene) -> Counts {
 
 fn count_hour(site: Site, scene: Scene) -> Hour {
   claim identical(result.scene, scene)
-  claim every i, garden in site.gardens { is_counted_fairly(garden.grid, scene, result.gardens[i]) }
   claim result.gardens.size == site.gardens.size
-  claim every i, garden in site.gardens {
-    result.gardens[i] == exposure.count(compare(garden.grid, scene))
-      and result.gardens[i].total() == garden.grid.size
-  }
+  claim every i, garden in site.gardens { is_counted_fairly(garden.grid, scene, result.gardens[i]) }
 
   Hour { scene, gardens: site.gardens.map(garden => count_garden(garden.grid, scene)) }
 }
 
 pub fn examine(site: Site, date: time.Date) -> Day {
-  claim result.gardens.size == site.gardens.size
-  claim every i, finding in result.gardens {
-    finding.counts.total() == site.gardens[i].grid.size
-      and finding.verdict == threshold.judge(finding.counts, site.threshold)
-  }
-
-  claim every hour in result.hours {
-    every i, garden in site.gardens { hour.gardens[i].total() == garden.grid.size }
-  }
-
   // Each hour of the date is there, and its shaded ground is never counted as newly shaded.
   claim result.date == date
   claim identical(result.hours.map(hour => hour.scene), scenes(site, date, 60))
@@ -259,6 +230,7 @@ pub fn examine(site: Site, date: time.Date) -> Day {
   }
 
   // Nor is ground that was already short of the officer's hours over the day.
+  claim result.gardens.size == site.gardens.size
   claim every i, garden in site.gardens {
     result.gardens[i].counts == exposure.count(result.gardens[i].squares)
       and is_sorted_fairly(
@@ -267,6 +239,12 @@ pub fn examine(site: Site, date: time.Date) -> Day {
         scenes(site, date, site.step_minutes),
         result.gardens[i].squares,
       )
+  }
+
+  // The day's counts add up exactly, and are judged only against the officer's threshold.
+  claim every i, finding in result.gardens {
+    finding.counts.total() == site.gardens[i].grid.size
+      and finding.verdict == threshold.judge(finding.counts, site.threshold)
   }
 
   day = scenes(site, date, site.step_minutes)

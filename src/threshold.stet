@@ -59,10 +59,8 @@ pub fn judge(counts: Counts, threshold: Threshold?) -> Verdict {
   claim (result is :flagged)
     == (threshold is some(given) and shrinks(counts) and falls_below(counts, given))
 
-  // Nobody is blamed without a threshold, or for shade that was already there.
-  claim if threshold is none or counts.newly_shaded == 0 { result is not :flagged }
-
-  // The reason that's given for not flagging a garden is true.
+  // Nobody is blamed without a threshold, or for shade that was already there, and the reason
+  // that's given for not flagging a garden is true.
   claim (result is :no_threshold) == (threshold is none)
   claim (result is :no_area_lost) == (threshold is not none and counts.newly_shaded == 0)
   claim (result is :no_net_loss)
