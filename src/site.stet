@@ -2,11 +2,12 @@
 import format
 import json { Json }
 import time
-import ./geometry { Bounds, Point, Polygon, metre }
+import ./geometry { Polygon }
 import ./grid { Grid }
+import ./origins
 import ./shadow { Building, Fence }
 import ./sun
-import ./survey { BuildingEntry, Corner, FenceEntry, Mistake, Name }
+import ./survey { BuildingEntry, FenceEntry, GardenEntry, Mistake, Name }
 import ./threshold { Threshold }
 
 // Times are on the UK's clocks, so the site has to be there. This also catches swapped coordinates.
@@ -18,8 +19,6 @@ type Altitude = F64 where 0.0 <= it <= 90.0, "must be from 0 to 90 degrees"
 pub type SquareSide = Decimal(2) where 0 < it <= 100, "must be from 0.01 to 100 metres"
 pub type Hours = Decimal(2) where 0 < it <= 24, "must be above 0 and at most 24"
 pub type Step = Int where 1 <= it <= 60 and 60 % it == 0, "must be a number that divides 60"
-
-data GardenEntry { name: Name, outline: List<Corner> }
 
 // Only what stands today can be demolished, so no other entry has this field.
 data Standing<T> { entry: format.Flat<T>, demolish: Bool = false }
@@ -43,7 +42,6 @@ data SiteFile {
   gardens: List<GardenEntry>,
 }
 
-GardenEntry is Json
 Standing<T: Json> is Json
 SiteFile is Json
 
@@ -88,25 +86,6 @@ pub fn Site.gardens_by_size(self) -> List<Int> {
   List.filled_by(@gardens.size, i => i).sorted_by(i => @gardens[i].grid.size)
 }
 
-// An outline that was entered in millimetres would otherwise use up the machine's memory.
-const max_squares = 10_000_000
-
-// Whether the points are all within 10 km of the first garden's first corner, both in x and in y.
-spec fn is_on_site(site: Site, points: [Point]) -> Bool {
-  site.gardens.size > 0 and every point in points {
-    (point.x - site.gardens[0].outline[0].x).abs() <= 10_000 * metre
-      and (point.y - site.gardens[0].outline[0].y).abs() <= 10_000 * metre
-  }
-}
-
-spec fn has_one_origin(site: Site) -> Bool {
-  (every building in site.buildings { is_on_site(site, building.footprint) })
-    and (every building in site.extension { is_on_site(site, building.footprint) })
-    and (every fence in site.fences { is_on_site(site, fence.line) })
-    and (every fence in site.new_fences { is_on_site(site, fence.line) })
-    and (every plot in site.gardens { is_on_site(site, plot.outline) })
-}
-
 pub fn read(source: [u8]) -> Site {
   // The threshold, the hours and the dates are the officer's own. None is made up or dropped.
   claim if succeeds {
@@ -130,7 +109,7 @@ pub fn read(source: [u8]) -> Site {
   }
 
   // Nothing is so far off that it must have been measured from another origin.
-  claim if succeeds { has_one_origin(result) }
+  claim if succeeds { origins.has_one_origin(result) }
 
   file = json.decode_strict<SiteFile>(source, accepts_non_finite: false) catch e {
     fail Mistake { place: e.path, reason: "{e.reason}" }
@@ -156,37 +135,12 @@ pub fn read(source: [u8]) -> Site {
     extension: extension(file.extension),
     fences: fences(file.fences),
     new_fences: new_fences(file.new_fences),
-    gardens: gardens(file.gardens, file.square),
+    gardens: survey.gardens(file.gardens, file.square),
   }
 
   // This comes last, so that a mistake within an entry is the one that's named.
-  check_origins(site)
+  origins.check(site)
   site
-}
-
-// In metres. Anything further off was surely measured from another origin.
-const max_reach = 10_000
-
-fn check_origins(site: Site) {
-  claim if succeeds { has_one_origin(site) }
-
-  corner = site.gardens[0].outline[0]
-  for i, building in site.buildings { check_near(corner, building.footprint, "buildings[{i}]") }
-  for i, building in site.extension { check_near(corner, building.footprint, "extension[{i}]") }
-  for i, fence in site.fences { check_near(corner, fence.line, "fences[{i}]") }
-  for i, fence in site.new_fences { check_near(corner, fence.line, "new_fences[{i}]") }
-  for i, plot in site.gardens { check_near(corner, plot.outline, "gardens[{i}]") }
-}
-
-fn check_near(corner: Point, points: [Point], place: Str) {
-  for point in points {
-    if max((point.x - corner.x).abs(), (point.y - corner.y).abs()) > max_reach * metre {
-      fail Mistake {
-        place,
-        reason: "has a point over {max_reach.with_commas()} metres in x or y from the first garden's first corner; measure everything from one origin",
-      }
-    }
-  }
 }
 
 fn check_dates(dates: [time.Date]) {
@@ -233,39 +187,4 @@ fn fences(entries: [Standing<FenceEntry>]) -> List<Fence> {
 
 fn new_fences(entries: [FenceEntry]) -> List<Fence> {
   List.filled_by(entries.size, i => survey.fence(entries[i], "new_fences[{i}]"))
-}
-
-fn gardens(entries: [GardenEntry], square: SquareSide) -> List<Garden> {
-  if entries.is_empty() { fail Mistake { place: "gardens", reason: "needs a garden" } }
-  var found = List<Garden>()
-  for i, entry in entries {
-    place = "gardens[{i}].name"
-    if entry.name.is_blank() { fail Mistake { place, reason: "can't be blank" } }
-    if found.any(other => other.name == entry.name) {
-      fail Mistake { place, reason: "is used twice" }
-    }
-
-    found.push(garden(entry, square, "gardens[{i}].outline"))
-  }
-
-  found
-}
-
-fn garden(entry: GardenEntry, square: SquareSide, place: Str) -> Garden {
-  outline = survey.outline(entry.outline, place)
-  side = square.units * 10 * geometry.millimetre
-  bounds = Bounds.around(outline)
-  if bounds.width().ceil_div(side) * bounds.height().ceil_div(side) > max_squares {
-    fail Mistake {
-      place,
-      reason: "spans over {max_squares.with_commas()} squares; check that it's in metres, or set a larger square",
-    }
-  }
-
-  grid = Grid.new(outline, side)
-  if grid.size == 0 {
-    fail Mistake { place, reason: "holds no sample square; set a smaller square" }
-  }
-
-  Garden { name: entry.name, outline, grid }
 }

@@ -1,8 +1,10 @@
-// Turns the outlines and heights that the officer measured, in metres, into shapes that can cast
-// shadows. It refuses those that couldn't be built.
+// Turns the outlines and heights that the officer measured, in metres, into buildings, fences and
+// gardens. It refuses those that couldn't be built or sampled.
 import json { Json }
-import ./geometry { Point, Polygon, millimetre }
+import ./geometry { Bounds, Point, Polygon, millimetre }
+import ./grid { Grid }
 import ./shadow { Building, Fence, Height, Ridge }
+import ./site { Garden, SquareSide }
 
 // The National Grid's northings end at 1,300 km, beyond Shetland.
 type Coordinate = F64 where -1.3e6 <= it <= 1.3e6, "must be from -1,300,000 to 1,300,000 metres"
@@ -23,9 +25,11 @@ pub data BuildingEntry {
 }
 
 pub data FenceEntry { line: List<Corner>, height: Metres }
+pub data GardenEntry { name: Name, outline: List<Corner> }
 
 BuildingEntry is Json
 FenceEntry is Json
+GardenEntry is Json
 
 // `place` is a path in the site file, such as buildings[2].ridge.
 pub data Mistake { place: Text, reason: Text }
@@ -118,4 +122,42 @@ fn ridge_line(entry: BuildingEntry, footprint: Polygon, place: Str) -> (Point, P
   }
 
   (geometry.midpoint(d, a), geometry.midpoint(b, c))
+}
+
+pub fn gardens(entries: [GardenEntry], square: SquareSide) -> List<Garden> {
+  if entries.is_empty() { fail Mistake { place: "gardens", reason: "needs a garden" } }
+  var found = List<Garden>()
+  for i, entry in entries {
+    place = "gardens[{i}].name"
+    if entry.name.is_blank() { fail Mistake { place, reason: "can't be blank" } }
+    if found.any(other => other.name == entry.name) {
+      fail Mistake { place, reason: "is used twice" }
+    }
+
+    found.push(garden(entry, square, "gardens[{i}].outline"))
+  }
+
+  found
+}
+
+// An outline that was entered in millimetres would otherwise use up the machine's memory.
+const max_squares = 10_000_000
+
+fn garden(entry: GardenEntry, square: SquareSide, place: Str) -> Garden {
+  boundary = outline(entry.outline, place)
+  side = square.units * 10 * millimetre
+  bounds = Bounds.around(boundary)
+  if bounds.width().ceil_div(side) * bounds.height().ceil_div(side) > max_squares {
+    fail Mistake {
+      place,
+      reason: "spans over {max_squares.with_commas()} squares; check that it's in metres, or set a larger square",
+    }
+  }
+
+  grid = Grid.new(boundary, side)
+  if grid.size == 0 {
+    fail Mistake { place, reason: "holds no sample square; set a smaller square" }
+  }
+
+  Garden { name: entry.name, outline: boundary, grid }
 }
