@@ -3,6 +3,7 @@
 import json { Json }
 import ./shapes
 import ./site { Site }
+import ./site_file
 
 pub type Points = List<(F64, F64)>
 
@@ -48,7 +49,7 @@ Draft is Json { omits_defaults = true }
 pub fn Draft.text(self) -> Text { json.encode(self) }
 
 // The site as the program reads it.
-pub fn Draft.surveyed(self) -> Site { site.read(@text()) }
+pub fn Draft.surveyed(self) -> Site { site_file.read(@text()) }
 
 fn parse(source: Str) -> Draft {
   json.decode_strict<Draft>(source) catch _ { panic("it has the form of a site file") }

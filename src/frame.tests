@@ -1,8 +1,7 @@
+import ./drafts { acacia_road }
 import ./geometry { metre }
 import ./shadow
 import ./shapes { at, rectangle }
-
-const example: Str = embed "../examples/acacia-road.json"
 
 fn scale_for(width: Int, height: Int) -> Int {
   choose_scale(Bounds.around(rectangle(0, 0, width, height)))
@@ -17,21 +16,21 @@ test "the largest standard scale that fits is chosen" {
 }
 
 test "at 1:200, a metre is 5 mm, and up the plan is up the page" {
-  frame = Frame.of(site.read(example))
+  frame = Frame.of(acacia_road().surveyed())
   expect frame == Frame { centre: at(10, 11), scale: 200 }
   expect frame.length(metre) == 5.0
   expect frame.shapes([rectangle(10, 11, 12, 12)]) == "M64 90L74 90L74 85L64 85Z"
 }
 
 test "a distant tower doesn't shrink the gardens to nothing" {
-  shown = site.read(example)
+  shown = acacia_road().surveyed()
   tower = shadow.Building { footprint: rectangle(300, 0, 320, 20), eaves: 60_000 }
   expect Frame.of(Site { ..shown, buildings: shown.buildings + [tower] })
     == Frame { centre: at(10, 15), scale: 250 }
 }
 
 test "buildings and fences are all shown, if that's possible at 1:250" {
-  shown = site.read(example)
+  shown = acacia_road().surveyed()
   shed = shadow.Building { footprint: rectangle(28, 0, 30, 2), eaves: 2000 }
   fence = shadow.Fence { line: [at(0, 0), at(30, 0)], height: 2000 }
   wider = Frame { centre: at(15, 11), scale: 250 }
@@ -41,12 +40,12 @@ test "buildings and fences are all shown, if that's possible at 1:250" {
 
 test "a new fence is shown whole, however far it runs" {
   fence = shadow.Fence { line: [at(0, 0), at(100, 0)], height: 2000 }
-  expect Frame.of(Site { ..site.read(example), new_fences: [fence] })
+  expect Frame.of(Site { ..acacia_road().surveyed(), new_fences: [fence] })
     == Frame { centre: at(50, 11), scale: 1000 }
 }
 
 test "whatever is demolished is shown whole, however far off it is" {
-  shown = site.read(example)
+  shown = acacia_road().surveyed()
   tower = shadow.Building {
     footprint: rectangle(90, 0, 100, 20),
     eaves: 60_000,

@@ -7,6 +7,7 @@ import io
 import system
 import ./plans { Plotter }
 import ./site { Site }
+import ./site_file
 import ./study { Day }
 import ./tables
 import ./wording
@@ -26,15 +27,15 @@ claim never uses files except [files.read, io.make_folders, io.save_new]
 
 // Every table is made from the site that was read, and has each of its dates' own findings.
 claim before tables.summary(shown, days) {
-  last site.read returned given and identical(shown, given) and is_study_of(shown, days)
+  last site_file.read returned given and identical(shown, given) and is_study_of(shown, days)
 }
 
 claim before tables.daily_csv(shown, days) {
-  last site.read returned given and identical(shown, given) and is_study_of(shown, days)
+  last site_file.read returned given and identical(shown, given) and is_study_of(shown, days)
 }
 
 claim before tables.hourly_csv(shown, days) {
-  last site.read returned given and identical(shown, given) and is_study_of(shown, days)
+  last site_file.read returned given and identical(shown, given) and is_study_of(shown, days)
 }
 
 spec fn is_study_of(surveyed: Site, days: [Day]) -> Bool {
@@ -44,7 +45,7 @@ spec fn is_study_of(surveyed: Site, days: [Day]) -> Bool {
 
 fn read_site(path: Path) -> Site {
   source = io.read(path) catch e { fail Failure { exit_code: 2, message: "{e}" } }
-  site.read(source) catch mistake {
+  site_file.read(source) catch mistake {
     place = if mistake.place.is_empty() { "the site file" } else { mistake.place }
     fail Failure { exit_code: 1, message: "{place} {mistake.reason}" }
   }

@@ -1,4 +1,5 @@
 // Measures finished sheets, as the officer would with a ruler and a protractor.
+import ./drafts { Building, Draft, Garden, rectangle }
 import ./plans { Plotter }
 import ./shadow { Fence }
 import ./shapes { at }
@@ -8,15 +9,19 @@ import ./svg { Spot }
 // A garden that's `metres` wide, and a post that stands in it. On 15 April, the sun is due south at
 // noon GMT.
 fn lawn(metres: Int, north: Int = 0, name: Str = "Lawn") -> Site {
-  depth = min(metres, 100)
-  site.read("""
-    \{
-      "latitude": 51.5, "longitude": 0, "dates": ["2027-04-15"], "north": {north},
-      "sun_hours": 1, "lowest_sun": 47.5, "step_minutes": 60, "square": {depth},
-      "extension": [\{ "footprint": [[1, 1], [1.01, 1], [1, 1.01]], "eaves": 10 }],
-      "gardens": [\{ "name": "{name}", "outline": [[0, 0], [{metres}, 0], [{metres}, {depth}], [0, {depth}]] }]
-    }
-    """)
+  depth = F64(min(metres, 100))
+  Draft {
+    latitude: 51.5,
+    longitude: 0,
+    north: F64(north),
+    dates: ["2027-04-15"],
+    sun_hours: 1,
+    lowest_sun: 47.5,
+    square: depth,
+    step_minutes: 60,
+    extension: [Building { footprint: [(1, 1), (1.01, 1), (1, 1.01)], eaves: 10 }],
+    gardens: [Garden { name, outline: rectangle(0, 0, F64(metres), depth) }],
+  }.surveyed()
 }
 
 fn sheets(metres: Int, north: Int = 0, name: Str = "Lawn") -> List<Text> {

@@ -1,49 +1,14 @@
-// Reads the officer's site file, and refuses one with a mistake in it.
-import format
-import json { Json }
+// A site that has been read and checked: what stands on it, what's proposed, and how to study it.
 import time
 import ./geometry { Polygon }
 import ./grid { Grid }
-import ./origins
 import ./shadow { Building, Fence }
 import ./sun
-import ./survey { BuildingEntry, FenceEntry, GardenEntry, Mistake, Name }
 import ./threshold { Threshold }
 
-// Times are on the UK's clocks, so the site has to be there. This also catches swapped coordinates.
-type Latitude = F64 where 49.0 <= it <= 61.0, "must be in the UK, from 49 to 61"
-type Longitude = F64 where -9.0 <= it <= 2.0, "must be in the UK, from -9 to 2 (west is negative)"
-
-type Bearing = F64 where -360.0 <= it <= 360.0, "must be from -360 to 360 degrees"
-type Altitude = F64 where 0.0 <= it <= 90.0, "must be from 0 to 90 degrees"
 pub type SquareSide = Decimal(2) where 0 < it <= 100, "must be from 0.01 to 100 metres"
 pub type Hours = Decimal(2) where 0 < it <= 24, "must be above 0 and at most 24"
 pub type Step = Int where 1 <= it <= 60 and 60 % it == 0, "must be a number that divides 60"
-
-// Only what stands today can be demolished, so no other entry has this field.
-data Standing<T> { entry: format.Flat<T>, demolish: Bool = false }
-
-data SiteFile {
-  title: Name = "Extension shadow comparison",
-  latitude: Latitude,
-  longitude: Longitude,
-  north: Bearing = 0.0,
-  dates: List<time.Date>,
-  sun_hours: Hours,
-  threshold: Threshold? = none,
-  lowest_sun: Altitude = 0.0,
-  square: SquareSide = 0.1,
-  step_minutes: Step = 1,
-  whole_percentages: Bool = false,
-  buildings: List<Standing<BuildingEntry>> = [],
-  extension: List<BuildingEntry>,
-  fences: List<Standing<FenceEntry>> = [],
-  new_fences: List<FenceEntry> = [],
-  gardens: List<GardenEntry>,
-}
-
-Standing<T: Json> is Json
-SiteFile is Json
 
 pub data Garden { name: Text, outline: Polygon, grid: Grid } where grid.size > 0
 
@@ -57,7 +22,7 @@ pub data Site {
   lowest_sun: F64,     // Sun below this altitude, in degrees, isn't counted.
   square: SquareSide,  // In metres.
   step_minutes: Step,
-  whole_percentages: Bool = false,
+  whole_percentages: Bool,
   buildings: List<Building>,  // These and `fences` all stand today, even if they're to come down.
   extension: List<Building>,
   fences: List<Fence>,
@@ -84,107 +49,4 @@ pub fn Site.has_demolition(self) -> Bool {
 // listed comes first.
 pub fn Site.gardens_by_size(self) -> List<Int> {
   List.filled_by(@gardens.size, i => i).sorted_by(i => @gardens[i].grid.size)
-}
-
-pub fn read(source: [u8]) -> Site {
-  // The threshold, the hours and the dates are the officer's own. None is made up or dropped.
-  claim if succeeds {
-    any json.decode_strict<SiteFile> returned file {
-      result.threshold == file.threshold
-        and result.sun_hours == file.sun_hours
-        and result.dates == file.dates
-    }
-  }
-
-  // Just what she marked is demolished.
-  claim if succeeds {
-    any json.decode_strict<SiteFile> returned file {
-      result.buildings.size == file.buildings.size
-        and result.fences.size == file.fences.size
-        and (every i, entry in file.buildings {
-          result.buildings[i].is_demolished == entry.demolish
-        })
-        and (every i, entry in file.fences { result.fences[i].is_demolished == entry.demolish })
-    }
-  }
-
-  // Nothing is so far off that it must have been measured from another origin.
-  claim if succeeds { origins.has_one_origin(result) }
-
-  file = json.decode_strict<SiteFile>(source, accepts_non_finite: false) catch e {
-    fail Mistake { place: e.path, reason: "{e.reason}" }
-  }
-
-  check_dates(file.dates)
-  if file.extension.is_empty() {
-    fail Mistake { place: "extension", reason: "needs a building" }
-  }
-
-  site = Site {
-    title: file.title,
-    place: sun.Place { latitude: file.latitude, longitude: file.longitude },
-    north: file.north,
-    dates: file.dates,
-    sun_hours: file.sun_hours,
-    threshold: file.threshold,
-    lowest_sun: file.lowest_sun,
-    square: file.square,
-    step_minutes: file.step_minutes,
-    whole_percentages: file.whole_percentages,
-    buildings: buildings(file.buildings),
-    extension: extension(file.extension),
-    fences: fences(file.fences),
-    new_fences: new_fences(file.new_fences),
-    gardens: survey.gardens(file.gardens, file.square),
-  }
-
-  // This comes last, so that a mistake within an entry is the one that's named.
-  origins.check(site)
-  site
-}
-
-fn check_dates(dates: [time.Date]) {
-  if dates.is_empty() { fail Mistake { place: "dates", reason: "needs a date" } }
-  for i, date in dates {
-    place = "dates[{i}]"
-
-    // The formulas for the sun's position drift outside these years.
-    if not (1900 <= date.year <= 2100) {
-      fail Mistake { place, reason: "must be from 1900 to 2100" }
-    }
-
-    if dates[..i].has(date) { fail Mistake { place, reason: "is listed twice" } }
-  }
-}
-
-fn buildings(entries: [Standing<BuildingEntry>]) -> List<Building> {
-  claim if succeeds {
-    result.size == entries.size
-      and every i, entry in entries { result[i].is_demolished == entry.demolish }
-  }
-
-  List.filled_by(entries.size, i => {
-    building = survey.building(entries[i].entry.value, "buildings[{i}]")
-    Building { ..building, is_demolished: entries[i].demolish }
-  })
-}
-
-fn extension(entries: [BuildingEntry]) -> List<Building> {
-  List.filled_by(entries.size, i => survey.building(entries[i], "extension[{i}]"))
-}
-
-fn fences(entries: [Standing<FenceEntry>]) -> List<Fence> {
-  claim if succeeds {
-    result.size == entries.size
-      and every i, entry in entries { result[i].is_demolished == entry.demolish }
-  }
-
-  List.filled_by(entries.size, i => {
-    fence = survey.fence(entries[i].entry.value, "fences[{i}]")
-    Fence { ..fence, is_demolished: entries[i].demolish }
-  })
-}
-
-fn new_fences(entries: [FenceEntry]) -> List<Fence> {
-  List.filled_by(entries.size, i => survey.fence(entries[i], "new_fences[{i}]"))
 }

@@ -28,6 +28,7 @@ fn open_site(step_minutes: Step = 1) -> Site {
     lowest_sun: 0.0,
     square: 0.25,
     step_minutes,
+    whole_percentages: false,
     buildings: [],
     extension: [],
     fences: [],

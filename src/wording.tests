@@ -1,9 +1,8 @@
+import ./drafts { acacia_road }
 import ./threshold { Threshold }
 
-const example: Str = embed "../examples/acacia-road.json"
-
 test "the rule that's printed is the one that was supplied" {
-  shown = site.read(example)
+  shown = acacia_road().surveyed()
   start = "A garden is flagged if the extension shrinks its sunny area to"
   expect rule(shown) == "{start} under 50.0% of the garden and under 80.0% of its former size."
   expect rule(Site { ..shown, threshold: Threshold { percent_of_former: 12.5 } })
@@ -11,7 +10,7 @@ test "the rule that's printed is the one that was supplied" {
 }
 
 test "the hours and the method that are printed are the ones that were used" {
-  shown = Site { ..site.read(example), lowest_sun: 0.0 }
+  shown = Site { ..acacia_road().surveyed(), lowest_sun: 0.0 }
   expect sun_hours(Site { ..shown, sun_hours: 1 }) == "1 hour of sun"
   expect sun_hours(Site { ..shown, sun_hours: 10 }) == "10 hours of sun"
   expect sun_hours(Site { ..shown, sun_hours: 2.25 }) == "2.25 hours of sun"
@@ -19,7 +18,7 @@ test "the hours and the method that are printed are the ones that were used" {
 }
 
 test "areas and mean hours are rounded to the nearest" {
-  shown = Site { ..site.read(example), square: 0.05 }
+  shown = Site { ..acacia_road().surveyed(), square: 0.05 }
   expect [1, 2, 401].map(squares => area(shown, squares)) == ["0.00", "0.01", "1.00"]
   expect [1229, 1230].map(minutes => mean_hours(minutes, 10)) == ["2.0", "2.1"]
 }
