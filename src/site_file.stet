@@ -86,10 +86,10 @@ pub fn read(source: [u8]) -> Site {
     square: file.square,
     step_minutes: file.step_minutes,
     whole_percentages: file.whole_percentages,
-    buildings: buildings(file.buildings),
-    extension: extension(file.extension),
-    fences: fences(file.fences),
-    new_fences: new_fences(file.new_fences),
+    buildings: read_list(file.buildings, "buildings", standing_building),
+    extension: read_list(file.extension, "extension", survey.building),
+    fences: read_list(file.fences, "fences", standing_fence),
+    new_fences: read_list(file.new_fences, "new_fences", survey.fence),
     gardens: survey.gardens(file.gardens, file.square),
   }
 
@@ -98,10 +98,12 @@ pub fn read(source: [u8]) -> Site {
   site
 }
 
+fn place_in(list: Str, index: Int) -> Text { "{list}[{index}]" }
+
 fn check_dates(dates: [time.Date]) {
   if dates.is_empty() { fail Mistake { place: "dates", reason: "needs a date" } }
   for i, date in dates {
-    place = "dates[{i}]"
+    place = place_in("dates", i)
 
     // The formulas for the sun's position drift outside these years.
     if not (1900 <= date.year <= 2100) {
@@ -112,34 +114,28 @@ fn check_dates(dates: [time.Date]) {
   }
 }
 
-fn buildings(entries: [Standing<BuildingEntry>]) -> List<Building> {
+// Reads each entry of the list that has this name. `read_entry` is told the entry's place.
+fn read_list<Entry, T: Owned>(
+  entries: [Entry],
+  name: Str,
+  read_entry: fn(Entry, Str) -> T fails Mistake,
+) -> List<T> {
   claim if succeeds {
     result.size == entries.size
-      and every i, entry in entries { result[i].is_demolished == entry.demolish }
+      and every i, entry in entries { identical(result[i], read_entry(entry, place_in(name, i))) }
   }
 
-  List.filled_by(entries.size, i => {
-    building = survey.building(entries[i].entry.value, "buildings[{i}]")
-    Building { ..building, is_demolished: entries[i].demolish }
-  })
+  List.filled_by(entries.size, i => read_entry(entries[i], place_in(name, i)))
 }
 
-fn extension(entries: [BuildingEntry]) -> List<Building> {
-  List.filled_by(entries.size, i => survey.building(entries[i], "extension[{i}]"))
+fn standing_building(standing: Standing<BuildingEntry>, place: Str) -> Building {
+  claim if succeeds { result.is_demolished == standing.demolish }
+
+  Building { ..survey.building(standing.entry.value, place), is_demolished: standing.demolish }
 }
 
-fn fences(entries: [Standing<FenceEntry>]) -> List<Fence> {
-  claim if succeeds {
-    result.size == entries.size
-      and every i, entry in entries { result[i].is_demolished == entry.demolish }
-  }
+fn standing_fence(standing: Standing<FenceEntry>, place: Str) -> Fence {
+  claim if succeeds { result.is_demolished == standing.demolish }
 
-  List.filled_by(entries.size, i => {
-    fence = survey.fence(entries[i].entry.value, "fences[{i}]")
-    Fence { ..fence, is_demolished: entries[i].demolish }
-  })
-}
-
-fn new_fences(entries: [FenceEntry]) -> List<Fence> {
-  List.filled_by(entries.size, i => survey.fence(entries[i], "new_fences[{i}]"))
+  Fence { ..survey.fence(standing.entry.value, place), is_demolished: standing.demolish }
 }
