@@ -120,7 +120,7 @@ garage:
 The sunny area after is then still sunny plus newly sunny, so "% of former" can pass 100. Over a day, sun that a square
 gains at one time can make up for sun that it loses at another.
 
-To replace a fence, demolish the old one and add a new one:
+A new fence doesn't remove an old one on the same line. To replace a fence, demolish the old one and add a new one:
 
     "fences": [{ "line": [[6, 8], [6, 19]], "height": 3, "demolish": true }],
     "new_fences": [{ "line": [[6, 8], [6, 19]], "height": 1.8 }],
