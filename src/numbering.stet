@@ -40,9 +40,12 @@ data Room { view: Frame, outline: read Polygon, gardens: [Polygon], numbers: [Po
 
 fn Room.is_clear_of_numbers(self, centre: Point, fit: Fit) -> Bool {
   width = @view.under(centre, fit.width, fit.width).width()
-  @numbers.all(other => match fit {
-    :rough => max((centre.x - other.x).abs(), (centre.y - other.y).abs()) > width
-    :exact => geometry.distance(centre, other) >= F64(width)
+  (left, right) = (centre.x - width, centre.x + width)
+  (bottom, top) = (centre.y - width, centre.y + width)
+  not @numbers.any(other => {
+    left <= other.x <= right
+      and bottom <= other.y <= top
+      and (fit is :rough or geometry.distance(centre, other) < F64(width))
   })
 }
 
@@ -99,7 +102,7 @@ fn Numbered.better_place(self, turn: Int) -> Point? {
   others = @numbers[..turn] + @numbers[turn + 1..]
 
   // If it can't keep off the earlier gardens of its own size, it still keeps off the smaller ones.
-  smaller = @sizes.count(size => size < @sizes[turn])
+  smaller = @sizes.partition_point(size => size < @sizes[turn])
   for avoided in [@outlines[..turn], @outlines[..smaller]] {
     room = Room { view: @view, outline: @outlines[turn], gardens: avoided, numbers: others }
     if room.holds_disc(@numbers[turn], :exact) { return none }
