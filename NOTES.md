@@ -14,7 +14,7 @@
 6. Shadows fall where the real sun would put them, at the time on the clock.
 7. All the plans of a site have the same scale and position, and the scale that's printed on them is true.
 8. No word of the title is missing from a sheet.
-9. A mistake in the site file is refused and named, and never taken to mean something else.
+9. A mistake in the site file is refused and named.
 10. None of the officer's files is ever overwritten.
 
 ## Other rules
